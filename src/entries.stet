@@ -1,0 +1,98 @@
+// Everything that's known about one trace number, and the rules for matching it.
+import ./reasons { Code }
+
+// It's text, since its leading zeros matter.
+pub type Trace = Text where is_digits(it), "must be digits"
+pub type PaymentId = Text where not it.is_empty(), "can't be blank"
+pub type Money = Decimal(2)
+pub type Amount = Money where it >= 0, "can't be negative"
+
+fn is_digits(text: Str) -> Bool {
+  not text.is_empty() and text.bytes.all(byte => byte.is_digit())
+}
+
+// One presentation of a payment. A retry has the same `payment` and a new `trace`.
+pub data Original { trace: Trace, amount: Amount, payment: PaymentId, file: Text }
+pub data Return { trace: Trace, amount: Amount, code: Code, file: Text }
+
+pub type Standing = matched | held | wrong_amount | already_returned
+
+// `returns` has every return that has come, and `matched` is the position of the one that was
+// paired with the original. So there's no way to record a second match, or to mark an original
+// returned without one. `refused` has the later originals that tried to use this number.
+pub type Entry {
+  pub readonly trace: Trace,
+  pub readonly original: Original? = none,
+  pub readonly returns: List<Return> = [],
+  pub readonly matched: Size? = none,
+  pub readonly refused: List<Original> = [],
+}
+  claim if @original is some(original) { original.trace == @trace }
+  claim every item in @returns { item.trace == @trace }
+
+  // A match has the same trace number and the same amount on both sides.
+  claim if @matched is some(at) {
+    at < @returns.size
+      and @original is some(original)
+      and @returns[at].trace == original.trace
+      and @returns[at].amount == original.amount
+  }
+
+  // No return is left waiting once an original that it could match is here.
+  claim if @matched is none and @original is some(original) {
+    every item in @returns { item.amount != original.amount }
+  }
+
+pub fn Entry.new(trace: Trace) -> Entry { Entry { trace } }
+
+// Whether this has every return that `earlier` had, and the same original and match, if it had
+// them.
+pub spec fn Entry.keeps(self, earlier: Entry) -> Bool {
+  earlier.returns.size <= @returns.size
+    and @returns[..earlier.returns.size] == earlier.returns
+    and (earlier.original is none or @original == earlier.original)
+    and (earlier.matched is none or @matched == earlier.matched)
+}
+
+// Returns false if the number already has an original, which then stands.
+pub fn Entry.add_original(edit self, take original: Original) -> Bool {
+  proved require original.trace == @trace
+  claim result == (old @original is none)
+  claim if result { @original == old original } else { @refused == old @refused + [old original] }
+  claim @returns == old @returns and @keeps(old self)
+
+  if @original is not none {
+    @refused.push(original)
+    return false
+  }
+
+  @matched = @returns.find_where(item => item.amount == original.amount)
+  @original = original
+  true
+}
+
+pub fn Entry.add_return(edit self, take item: Return) -> Standing {
+  proved require item.trace == @trace
+  claim @returns == old @returns + [old item] and @keeps(old self)
+
+  at = @returns.size
+  if @matched is none and @original?.amount == item.amount { @matched = at }
+  @returns.push(item)
+  @standing(at)
+}
+
+// Says what has become of the return at this position.
+pub fn Entry.standing(self, at: Size) -> Standing {
+  require at < @returns.size
+  claim (result is :matched) == (@matched == at)
+  claim (result is :held) == (@original is none)
+
+  original = @original else return :held
+  if @matched == at {
+    :matched
+  } else if @returns[at].amount == original.amount {
+    :already_returned
+  } else {
+    :wrong_amount
+  }
+}
