@@ -1,0 +1,57 @@
+import ./samples { returned, sent }
+
+fn problem_with(kind: Kind, contents: [u8]) -> Text {
+  _ = parse(kind, "file", contents) catch e { return e.problem }
+  "none"
+}
+
+test "columns are found by name, and others are ignored" {
+  contents = "\u{feff}name,payment,amount,trace\r\n\"Lee, Ann\", rent ,12.5,007\r\n\r\n"
+  expect parse(:batches, "batch", contents).items == :originals([sent("007", 12.50)])
+}
+
+test "a reason code may be in lower case, or unknown" {
+  expect parse(:returns, "bank", "trace,amount,reason\n1,0,r01\n2,5,X9").items
+    == :returns([returned("1", 0, "R01"), returned("2", 5, "X9")])
+}
+
+test "a file may have no rows" {
+  expect parse(:returns, "bank", "trace,amount,reason\n").items == :returns([])
+}
+
+table Mistake   | row: Str                     | problem: Str {
+  rounded_trace | "9.1E+13,5,R01"              | "trace: must be digits"
+  blank_trace   | ",5,R01"                     | "trace: must be digits"
+  negative      | "2,-5,R01"                   | "amount: can't be negative"
+  part_of_cent  | "2,5.001,R01"                | "amount: "
+  too_large     | "2,99999999999999999999,R01" | "amount: "
+  blank_reason  | "2,5, "                      | "reason: can't be blank"
+  cut_short     | "2,5"                        | "a row has a different number of cells"
+}
+
+test "one bad row refuses the file, and says where" {
+  mistake = each(Mistake.all)
+  problem = problem_with(:returns, "trace,amount,reason\n1,5,R01\n{mistake.row}\n")
+  expect problem.starts_with(mistake.problem) and problem.ends_with("on line 3")
+}
+
+test "a file of the wrong kind, an empty one or one that isn't text is refused" {
+  expect problem_with(:batches, "trace,amount,reason\n").starts_with("payment: there's no column")
+  expect problem_with(:returns, "").starts_with("trace: there's no column")
+  expect problem_with(:returns, [0xff, 0xfe]) == "it isn't UTF-8 text"
+}
+
+test "a fingerprint depends on the kind and the contents, but not the name" {
+  contents = "trace,amount,payment,reason\n1,5,rent,R01\n"
+  fingerprint = parse(:batches, "a", contents).fingerprint
+  expect parse(:batches, "b", contents).fingerprint == fingerprint
+  expect parse(:returns, "a", contents).fingerprint != fingerprint
+  expect parse(:batches, "a", contents.replace("5", "6")).fingerprint != fingerprint
+}
+
+test "a damaged file is read or refused, and never panics" (position: u8, new_byte: u8?) {
+  var contents = copy "trace,amount,reason\n1,5.00,R01\n\"2\",6,R02\n".bytes
+  at = Int(position) % contents.size
+  if new_byte is some(byte) { contents[at] = byte } else { contents.truncate(at) }
+  expect not problem_with(:returns, contents).is_empty()
+}
