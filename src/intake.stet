@@ -1,0 +1,68 @@
+// Takes files into the books. The two streams do that at the same time, on separate cores.
+import logging
+import ./entries { Original, Return, Standing, Trace }
+import ./formats { Delivery }
+import ./ledger { Admission, Ledger }
+
+// `files` has the fingerprint of each file whose rows are in the ledger.
+pub type Books { pub readonly ledger: Ledger, files: Set<Text> }
+
+pub fn Books.new() -> Books { Books { ledger: Ledger.new(), files: Set() } }
+
+pub locked port Desk = Books { add_file, add_original, add_return }
+
+// Returns false if it has been added before.
+fn Books.add_file(edit self, fingerprint: Str) -> Bool { @files.add(fingerprint) }
+
+fn Books.add_original(edit self, original: Original) -> Admission { @ledger.add_original(original) }
+fn Books.add_return(edit self, item: Return) -> Standing { @ledger.add_return(item) }
+
+// What happened to each row of a file.
+pub type Receipt = repeat | originals(List<Admission>) | returns(List<Standing>)
+
+// A file's rows, and the matches that they make, go in as one step. So the other stream sees all of
+// a file or none of it, and the log has each return's hold before its match.
+pub fn ingest(delivery: Delivery) -> Receipt {
+  atomic Desk {
+    if not Desk.add_file(delivery.fingerprint) {
+      logging.warn("skipped a file that was already taken in", [("file", "{delivery.file}")])
+      return :repeat
+    }
+
+    match delivery.items {
+      :originals(originals) => :originals(originals.map(ingest_original))
+      :returns(returns) => :returns(returns.map(ingest_return))
+    }
+  }
+}
+
+fn ingest_original(original: Original) -> Admission {
+  admission = Desk.add_original(original)
+  match admission {
+    :accepted(held) => for standing in held { log_return(original.trace, standing, original.file) }
+    :trace_taken => logging.warn("refused an original whose trace number is taken", [
+      ("trace", "{original.trace}"),
+      ("file", "{original.file}"),
+    ])
+  }
+
+  admission
+}
+
+fn ingest_return(item: Return) -> Standing {
+  standing = Desk.add_return(item)
+  log_return(item.trace, standing, item.file)
+  standing
+}
+
+// `file` is the one being taken in, which is a batch if the return was being held.
+fn log_return(trace: Trace, standing: Standing, file: Str) {
+  fields: List<(LogLine, LogLine)> = [("trace", "{trace}"), ("file", "{file}")]
+  match standing {
+    :matched => logging.info("matched a return", fields)
+    :held => logging.info("holding a return until its original arrives", fields)
+    :wrong_amount => logging.warn("refused a return whose amount isn't its original's", fields)
+    :already_returned =>
+      logging.warn("refused a return whose original was already returned", fields)
+  }
+}
