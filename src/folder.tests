@@ -1,0 +1,64 @@
+import clock { FakeClock }
+import file_details
+import system { FakeDisk }
+
+with Fs, Disk, FileInfo, FileControl = FakeDisk.new()
+
+fn names(folder: DropFolder, stage: Stage) -> List<Text> {
+  folder.list(stage, :returns).map(name => copy (name.cut('-').1 else panic("it has a stamp")))
+}
+
+test "complete files are collected, and ones with temporary names are left alone" {
+  folder = DropFolder.create("drop")
+  for name in ["b", "a", ".c", "d~", "e.part"] { io.save("drop/returns/{name}", "text") }
+  expect folder.collect(:returns, 1s) == []
+  expect names(folder, :working) == ["a", "b"]
+  expect io.list_names("drop/returns") == [".c", "d~", "e.part"]
+}
+
+test "a file that's still growing waits" {
+  folder = DropFolder.create("drop")
+  io.save("drop/returns/a", "one\n")
+  (waiting, _) = tasks.all(
+    () => folder.collect(:returns, 2s),
+    () => {
+      _ = tasks.sleep(1s)
+      io.append_lines("drop/returns/a", "two\n")
+    },
+  )
+  expect waiting == ["a"]
+  expect folder.collect(:returns, 2s) == []
+}
+
+test "a file that's open for writing waits, however quiet it is" {
+  folder = DropFolder.create("drop")
+  file = io.open_to_write("drop/returns/a")
+  expect folder.collect(:returns, 1s) == ["a"]
+  file.add("text")
+  _ = take file
+  expect folder.collect(:returns, 1s) == []
+}
+
+test "no file replaces another, even if their names are alike or very long" {
+  folder = DropFolder.create("drop")
+  long = "x".repeat(250)
+  for name in ["{long}1", "{long}2"] { io.save("drop/returns/{name}", name) }
+  expect folder.collect(:returns, 1s) == ["{long}2"]
+  folder.put_away(:returns, folder.list(:working, :returns)[0], :done)
+  expect folder.collect(:returns, 0s) == ["{long}2"]
+  expect folder.collect(:returns, 1s) == []
+  expect folder.read(:done, :returns, folder.list(:done, :returns)[0]) == "{long}1"
+  expect folder.read(:working, :returns, folder.list(:working, :returns)[0]) == "{long}2"
+}
+
+test "a folder or a link is collected, but isn't read" {
+  folder = DropFolder.create("drop")
+  io.save("secret", "text")
+  io.make_folders("drop/returns/folder")
+  file_details.make_symlink("../../secret", "drop/returns/link")
+  expect folder.collect(:returns, 1s) == []
+  expect names(folder, :working) == ["folder", "link"]
+  for name in folder.list(:working, :returns) {
+    expect folder.read(:working, :returns, name) fails Malformed { .. }
+  }
+}
