@@ -1,4 +1,5 @@
 // Everything that's known about one trace number, and the rules for matching it.
+import bytes { Bytes }
 import ./reasons { Code }
 
 // It's text, since its leading zeros matter.
@@ -42,6 +43,8 @@ pub type Entry {
   claim if @matched is none and @original is some(original) {
     every item in @returns { item.amount != original.amount }
   }
+
+pub Entry is Bytes
 
 pub fn Entry.new(trace: Trace) -> Entry { Entry { trace } }
 

@@ -1,5 +1,5 @@
-// The drop folder, and the places that a file moves through. A rename is atomic, so a file is in
-// just one of them even after a power failure.
+// The drop folder, and the places that a file moves through. A power failure can leave a file in
+// two of them, but never in none.
 import io
 import tasks
 import time
@@ -24,6 +24,9 @@ pub fn DropFolder.create(top: Path) -> DropFolder {
   folder
 }
 
+pub fn DropFolder.ledger(self) -> Path { "{@top}/ledger" }
+pub fn DropFolder.worklist(self) -> Path { "{@top}/worklist.csv" }
+pub fn DropFolder.lock(self) -> Path { "{@top}/.lock" }
 fn DropFolder.inbox(self, kind: Kind) -> Path { "{@top}/{kind.name}" }
 fn DropFolder.of(self, stage: Stage, kind: Kind) -> Path { "{@top}/{stage.name}/{kind.name}" }
 
@@ -88,5 +91,11 @@ pub fn DropFolder.read(self, stage: Stage, kind: Kind, name: Str) -> List<u8> {
 
 pub fn DropFolder.put_away(self, kind: Kind, name: Str, stage: Stage) {
   target = io.Folder.open_to_edit(@of(stage, kind))
-  io.Folder.open_to_edit(@of(:working, kind)).rename_new(name, name, into: target)
+  working = io.Folder.open_to_edit(@of(:working, kind))
+  working.rename_new(name, name, into: target) catch io.Error { reason: :exists, .. } {
+    // No two files are collected under one name, so this is a move that a power failure left half
+    // done.
+    target.sync()
+    working.remove(name)
+  }
 }

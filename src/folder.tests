@@ -1,4 +1,3 @@
-import clock { FakeClock }
 import file_details
 import system { FakeDisk }
 
@@ -61,4 +60,11 @@ test "a folder or a link is collected, but isn't read" {
   for name in folder.list(:working, :returns) {
     expect folder.read(:working, :returns, name) fails Malformed { .. }
   }
+}
+
+test "a move that a power failure left half done is finished" {
+  folder = DropFolder.create("drop")
+  for stage in ["working", "done"] { io.save("drop/{stage}/returns/1-a", "text") }
+  folder.put_away(:returns, "1-a", :done)
+  expect names(folder, :working) == [] and names(folder, :done) == ["a"]
 }

@@ -1,21 +1,27 @@
 // Takes files into the books. The two streams do that at the same time, on separate cores.
+import bytes { Bytes }
 import logging
 import ./entries { Original, Return, Standing, Trace }
 import ./formats { Delivery }
 import ./ledger { Admission, Ledger }
+import ./worklist { Row }
 
 // `files` has the fingerprint of each file whose rows are in the ledger.
-pub type Books { pub readonly ledger: Ledger, files: Set<Text> }
+pub type Books { ledger: Ledger, files: Set<Text> }
+
+pub Books is Bytes { is_saved = true }
 
 pub fn Books.new() -> Books { Books { ledger: Ledger.new(), files: Set() } }
 
-pub locked port Desk = Books { add_file, add_original, add_return }
+pub locked port Desk = Books { add_file, add_original, add_return, encode, rows }
 
 // Returns false if it has been added before.
 fn Books.add_file(edit self, fingerprint: Str) -> Bool { @files.add(fingerprint) }
 
 fn Books.add_original(edit self, original: Original) -> Admission { @ledger.add_original(original) }
 fn Books.add_return(edit self, item: Return) -> Standing { @ledger.add_return(item) }
+fn Books.encode(self) -> List<u8> { bytes.encode(self) }
+fn Books.rows(self) -> List<Row> { worklist.rows(@ledger) }
 
 // What happened to each row of a file.
 pub type Receipt = repeat | originals(List<Admission>) | returns(List<Standing>)

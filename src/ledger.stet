@@ -1,4 +1,5 @@
 // Every original and every return that has been taken in, by trace number.
+import bytes { Bytes }
 import ./entries { Entry, Original, Return, Standing, Trace }
 
 pub type Ledger { pub readonly entries: Map<Trace, Entry> = Map() }
@@ -8,6 +9,8 @@ pub type Ledger { pub readonly entries: Map<Trace, Entry> = Map() }
   claim every method {
     every trace, earlier in old @entries { @entries.get(trace) is some(now) and now.keeps(earlier) }
   }
+
+pub Ledger is Bytes
 
 pub fn Ledger.new() -> Ledger { Ledger {} }
 
