@@ -1,5 +1,6 @@
 // These tests run the real main on a simulated machine.
 import csv
+import file_details
 import server/scenarios { CommandResult, read_file, remove_file, run_command, write_file }
 
 const monday = "trace,amount,payment\n1,10.00,rent\n2,20.00,gas\n3,30.00,power\n"
@@ -21,11 +22,16 @@ fn with_files(scene: fn()) {
 
 fn run_once() -> CommandResult { run_command("drop") }
 
+// The worklist's cells, without its header.
+fn sheet() -> List<List<Text>> {
+  text = read_file("drop/worklist.csv") else return []
+  rows = csv.rows(text, ',') catch e { panic("the worklist isn't CSV: {e}") }
+  copy rows[1..]
+}
+
 // The status, payment, trace number and allowance on each line of the worklist.
 fn work() -> List<Text> {
-  sheet = read_file("drop/worklist.csv") else return []
-  rows = csv.rows(sheet, ',') catch e { panic("the worklist isn't CSV: {e}") }
-  rows[1..].map(row => [row[0], row[1], row[2], row[5]].filter(cell => cell != "").join(" "))
+  sheet().map(row => [row[0], row[1], row[2], row[5]].filter(cell => cell != "").join(" "))
 }
 
 test "a held return is matched in a later run, and counts against its payment" with scenarios {
@@ -45,6 +51,38 @@ test "a file that's sent twice counts once, whatever its name" with scenarios {
     write_file("drop/returns/again.csv", bounces)
     expect run_once().stderr.contains("skipped a file")
     expect work() == before_retry
+  })
+}
+
+test "a bad file is set aside whole, and listed until it's put right" with scenarios {
+  with_files(() => {
+    write_file("drop/batches/tuesday.csv", retry + "5,lots,water\n")
+    expect run_once().exit_code == 0
+    expect work()[0] == "rejected_file" and work()[1..] == before_retry
+
+    cells = sheet()[0]
+    expect cells[6].starts_with("amount: ") and cells[6].ends_with("on line 3")
+    path = "drop/{cells[7]}"
+    expect read_file(path) == retry + "5,lots,water\n"
+
+    write_file(path, retry)
+    _ = run_once()
+    expect sheet()[0][6] == "it can be read now, so move it back to batches/"
+
+    remove_file(path)
+    write_file("drop/batches/tuesday.csv", retry)
+    _ = run_once()
+    expect work() == after_retry
+  })
+}
+
+test "a file that the matcher may not read doesn't hold up the others" with scenarios {
+  with_files(() => {
+    write_file("drop/returns/private.csv", bounces)
+    scenarios.main_host().run_function(() => { file_details.chmod("drop/returns/private.csv", 0) })
+    expect run_once().exit_code == 0
+    expect sheet()[0][6] == "the matcher has no permission to read it"
+    expect work()[1..] == before_retry
   })
 }
 

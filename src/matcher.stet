@@ -9,7 +9,7 @@ import tasks
 import ./folder { DropFolder, Stage }
 import ./formats { Kind, Malformed }
 import ./intake { Books, Desk }
-import ./worklist
+import ./worklist { Row }
 
 pub type Matcher { folder: DropFolder, settle: Duration }
 
@@ -64,4 +64,27 @@ fn Matcher.commit(self, files: [Handled]) {
   for file in files { @folder.put_away(file.kind, file.name, file.stage) }
 }
 
-fn Matcher.write_worklist(self) { io.save(@folder.worklist(), worklist.to_csv(Desk.rows())) }
+fn Matcher.write_worklist(self) {
+  rejected = Kind.all.flat_map(kind => {
+    @folder.list(:rejected, kind).filter_map(name => @rejected_row(kind, name))
+  })
+
+  io.save(@folder.worklist(), worklist.to_csv(rejected + Desk.rows()))
+}
+
+// A rejected file may have returns in it, so it's listed until the clerk takes it away. It's read
+// again each time, which tells the clerk whether a correction has worked.
+fn Matcher.rejected_row(self, kind: Kind, name: Str) -> Row? {
+  note = {
+    _ = formats.parse(kind, name, @folder.read(:rejected, kind, name))
+    "it can be read now, so move it back to {kind.name}/"
+  } catch e {
+    match e {
+      Malformed(malformed) => malformed.problem
+      io.Error(failure) if failure.reason is :missing => return none
+      io.Error(failure) => "{failure}"  // The clerk may be in the middle of saving it.
+    }
+  }
+
+  Row { status: :rejected_file, note, file: "rejected/{kind.name}/{name}" }
+}
