@@ -1,5 +1,6 @@
 // The drop folder, and the places that a file moves through. A power failure can leave a file in
 // two of them, but never in none.
+import file_watch
 import io
 import tasks
 import time
@@ -15,13 +16,22 @@ const max_name_bytes = 200
 pub type DropFolder { top: Path }
 
 pub fn DropFolder.create(top: Path) -> DropFolder {
+  io.make_folders(top)
   folder = DropFolder { top }
-  for kind in Kind.all {
-    io.make_folders(folder.inbox(kind))
-    for stage in Stage.all { io.make_folders(folder.of(stage, kind)) }
-  }
-
+  folder.make_subfolders()
   folder
+}
+
+pub fn DropFolder.make_subfolders(self) {
+  top = io.Folder.open_to_edit(@top)
+  for kind in Kind.all {
+    top.make_folders(kind.name)
+    for stage in Stage.all { top.make_folders("{stage.name}/{kind.name}") }
+  }
+}
+
+pub fn DropFolder.watch(self) -> file_watch.TreeWatch {
+  file_watch.watch_tree(@top, ["/done", "/working"])
 }
 
 pub fn DropFolder.ledger(self) -> Path { "{@top}/ledger" }
@@ -42,6 +52,11 @@ fn visible_entries(path: Path) -> List<io.Entry> {
 // The names are in the order that the files were collected.
 pub fn DropFolder.list(self, stage: Stage, kind: Kind) -> List<Text> {
   io.list_names(@of(stage, kind)).filter(name => not name.starts_with("."))
+}
+
+// This changes whenever a rejected file is edited or taken away.
+pub fn DropFolder.rejected_entries(self) -> List<io.Entry> {
+  Kind.all.flat_map(kind => io.list(@of(:rejected, kind)))
 }
 
 // Moves each file that's complete from the inbox to `working`, and returns the names of the rest. A

@@ -1,8 +1,7 @@
-// matcher FOLDER [--settle DURATION]
+// matcher FOLDER [--once] [--settle DURATION]
 import cli
 import error
 import io
-import logging
 import ./folder { DropFolder }
 import ./intake { Desk }
 import ./matcher { Matcher }
@@ -10,6 +9,7 @@ import ./matcher { Matcher }
 // Matches the files in FOLDER/returns to those in FOLDER/batches, and writes FOLDER/worklist.csv.
 data Options {
   folder: cli.File,     // the drop folder, which is made if it's missing
+  once: Bool,           // take in the files that are there now, and exit
   settle: Settle = 1s,  // how long a file has to stay unchanged before it's read
 }
 
@@ -24,9 +24,8 @@ fn run(options: Options) {
   }
 
   with Desk = matcher.load_books(folder) {
-    for name in Matcher.new(folder, options.settle).run_round() {
-      logging.warn("left a file that's still being written", [("file", "{name}")])
-    }
+    var running = Matcher.new(folder, options.settle)
+    if options.once { running.run_round() } else { running.watch() }
   }
 }
 

@@ -1,7 +1,10 @@
 // These tests run the real main on a simulated machine.
 import csv
 import file_details
-import server/scenarios { CommandResult, read_file, remove_file, run_command, write_file }
+import io
+import server/scenarios {
+  CommandResult, becomes_true, read_file, remove_file, run_command, start_command, wait, write_file,
+}
 
 const monday = "trace,amount,payment\n1,10.00,rent\n2,20.00,gas\n3,30.00,power\n"
 const bounces = "trace,amount,reason\n1,10.00,R01\n2,20.00,R02\n4,10.00,R01\n"
@@ -20,7 +23,7 @@ fn with_files(scene: fn()) {
   })
 }
 
-fn run_once() -> CommandResult { run_command("drop") }
+fn run_once() -> CommandResult { run_command("drop --once") }
 
 // The worklist's cells, without its header.
 fn sheet() -> List<List<Text>> {
@@ -111,6 +114,45 @@ test "whatever fails, a return that was being held is still matched" with scenar
     write_file("drop/batches/tuesday.csv", retry)
     _ = simulate(run_once)
     expect run_once().exit_code == 0 and work() == after_retry
+  })
+}
+
+// Writes a file as another program would, so that the watch reports it.
+fn deliver(path: Path, contents: Str) {
+  scenarios.main_host().run_function(() => io.save(path, contents))
+}
+
+test "a file is taken in within seconds of landing" with scenarios {
+  with_files(() => {
+    process = start_command("drop")
+    expect becomes_true(3s, () => work() == before_retry)
+    wait(5s)
+    deliver("drop/batches/tuesday.csv", retry)
+    expect becomes_true(3s, () => work() == after_retry)
+    process.signal(:term)
+  })
+}
+
+test "the worklist is kept up when the clerk removes it, or the rejected files" with scenarios {
+  with_files(() => {
+    write_file("drop/returns/empty.csv", "")
+    process = start_command("drop")
+    expect becomes_true(3s, () => work().first() == "rejected_file")
+    scenarios.main_host().run_function(() => io.remove_tree("drop/rejected"))
+    expect becomes_true(3s, () => work() == before_retry)
+    scenarios.main_host().run_function(() => io.remove("drop/worklist.csv"))
+    expect becomes_true(3s, () => work() == before_retry)
+    process.signal(:term)
+  })
+}
+
+test "a second matcher refuses to start on the same folder" with scenarios {
+  with_files(() => {
+    process = start_command("drop")
+    wait(100ms)
+    expect run_once()
+      == CommandResult { exit_code: 1, stderr: "matcher: another matcher is using this folder\n" }
+    process.signal(:term)
   })
 }
 

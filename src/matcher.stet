@@ -11,7 +11,17 @@ import ./formats { Kind, Malformed }
 import ./intake { Books, Desk }
 import ./worklist { Row }
 
-pub type Matcher { folder: DropFolder, settle: Duration }
+// A watch doesn't see what another machine writes to a shared disk, so we also look this often.
+const poll_interval = 30s
+
+pub type Matcher {
+  folder: DropFolder,
+  settle: Duration,
+  // The files that the last round left, because they were still being written.
+  waiting: Set<Text> = Set(),
+  // What rejected/ had when the worklist was last written, or none before the first time.
+  rejected: List<io.Entry>? = none,
+}
 
 // A file that has been read, and where it's to go.
 data Handled { kind: Kind, name: Text, stage: Stage }
@@ -31,18 +41,52 @@ pub fn load_books(folder: DropFolder) -> Books {
   bytes.try_decode<Books>(saved) else fail error.other("the ledger is damaged")
 }
 
-// Takes in the files that are complete, and returns the names of those that aren't.
-pub fn Matcher.run_round(self) -> List<Text> {
-  waiting = tasks.map(Kind.all, kind => @folder.collect(kind, @settle))
+// Runs a round whenever the folder changes. There's nothing to do at a signal, since it's safe to
+// stop at any point.
+pub fn Matcher.watch(edit self) {
+  // The watch begins before the first round, so that no file can arrive unseen between the two.
+  var watcher = @folder.watch()
+  while not tasks.is_canceled() {
+    @run_round()
+    if not @waiting.is_empty() { continue }  // The next round begins by waiting for them.
+
+    changes = tasks.limit_waits(poll_interval, () => watcher.next()) else continue
+    if changes.any(change => change.kind is :watch_ended) {
+      fail error.other("the drop folder has been moved or removed")
+    }
+  }
+}
+
+pub fn Matcher.run_round(edit self) {
+  @folder.make_subfolders()  // The clerk may have cleared one away.
+  @collect()
 
   // Each stream takes its own files in order, so the outcome doesn't depend on which is faster.
-  handled = cores.map(Kind.all, kind => {
+  streams = cores.map(Kind.all, kind => {
     @folder.list(:working, kind).map(name => take_in(@folder, kind, name))
   })
 
-  @commit(handled.flat_map(files => files))
-  @write_worklist()
-  waiting.flat_map(names => names)
+  handled = streams.flat_map(files => files)
+  if not handled.is_empty() { @commit(handled) }
+
+  rejected = @folder.rejected_entries()
+  if not handled.is_empty() or @rejected != rejected or not io.exists(@folder.worklist()) {
+    @write_worklist()
+    @rejected = rejected
+  }
+}
+
+fn Matcher.collect(edit self) {
+  left = tasks.map(Kind.all, kind => {
+    @folder.collect(kind, @settle).map(name => "{kind.name}/{name}")
+  })
+
+  waiting = Set.of(left.flat_map(names => names))
+  for name in waiting.difference(@waiting) {
+    logging.info("left a file that's still being written", [("file", "{name}")])
+  }
+
+  @waiting = waiting
 }
 
 fn take_in(folder: DropFolder, kind: Kind, name: Str) -> Handled {
@@ -59,7 +103,6 @@ fn take_in(folder: DropFolder, kind: Kind, name: Str) -> Handled {
 fn Matcher.commit(self, files: [Handled]) {
   claim before DropFolder.put_away(_, _, _, _) { io.save returned _ }
 
-  if files.is_empty() { return }
   io.save(@folder.ledger(), Desk.encode())
   for file in files { @folder.put_away(file.kind, file.name, file.stage) }
 }
