@@ -48,12 +48,23 @@ fn returned_payments(ledger: Ledger) -> Map<PaymentId, Returned> {
   }
 
   for _, entry in ledger.entries {
-    if entry.original is some(original) and edit payments.get(original.payment) is some(returned) {
-      returned.presentations += 1
+    original = entry.original else continue
+    count_presentation(edit payments, original)
+
+    // Refusing an original doesn't stop the bank from trying it. So it counts against its payment,
+    // unless it's only the same row sent again.
+    for other in entry.refused {
+      if other.payment != original.payment or other.amount != original.amount {
+        count_presentation(edit payments, other)
+      }
     }
   }
 
   payments
+}
+
+fn count_presentation(edit payments: Map<PaymentId, Returned>, original: Original) {
+  if edit payments.get(original.payment) is some(returned) { returned.presentations += 1 }
 }
 
 fn Returned.add(edit self, entry: Entry, matched: Size) {

@@ -56,16 +56,30 @@ test "a final code in a second return stops the retries" {
   expect rows(ledger).map(row => row.status) == [:unmatched, :final_failure]
 }
 
+test "a retry counts even if it was refused for its trace number, but a repeated row doesn't" {
+  originals = [sent("1", 5), sent("1", 5), sent("2", 5, "gas"), sent("2", 5)]
+  expect rows(ledger_of(originals[..3], [returned("1", 5)])).map(row => row.status)
+    == [:re_present, :refused]
+  expect rows(ledger_of(originals, [returned("1", 5)])).map(row => row.status)
+    == [:refused, :refused, :presented_again]
+}
+
+test "any text and any amount can be written" (payment: PaymentId, code: Code, amount: Amount) {
+  ledger = ledger_of([sent("1", amount, payment)], [returned("1", amount, code)])
+  expect csv.rows(to_csv(rows(ledger)), ',').map(cells => cells.size) == [8, 8]
+}
+
 // Steps use a few values of each thing, so that they often collide.
 type Few = Int where 1 <= it <= 4
 type Step = send(Few, large: Bool, rent: Bool) | bounce(Few, large: Bool, closed: Bool)
 
 // What the spec says the worklist has, worked out from all the originals and returns at once.
 fn model(originals: [Original], returns: [Return]) -> List<Text> {
-  var lines = List<Text>(), standing = List<Original>()
+  var lines = List<Text>(), standing = List<Original>(), clashes = List<Original>()
   for original in originals {
     if standing.any(other => other.trace == original.trace) {
       lines.push("refused {original.trace}")
+      if not standing.has(original) { clashes.push(original) }
     } else {
       standing.push(original)
     }
@@ -82,10 +96,12 @@ fn model(originals: [Original], returns: [Return]) -> List<Text> {
     tries = standing.filter(original => original.payment == payment)
     bounces = returns.filter(item => tries.any(original => fits(original, item)))
     if bounces.is_empty() { continue }
+    is_out = clashes.any(original => original.payment == payment)
+      or not tries.all(original => bounces.any(item => fits(original, item)))
     lines.push(
       if bounces.any(item => item.code == "R02") {
         "final_failure {payment} 0"
-      } else if not tries.all(original => bounces.any(item => fits(original, item))) {
+      } else if is_out {
         "presented_again {payment} 0"
       } else if tries.size >= 3 {
         "final_failure {payment} 0"
