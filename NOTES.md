@@ -3,7 +3,7 @@
 ## Open questions
 - **What do the files look like?** The spec gives no format, so both kinds are CSV. NACHA's fixed-width files aren't read.
 - **How is a re-presentment recognized?** An original can be returned only once, so a re-presentment has to be a new original with a new trace number. We take it that the billing system gives each payment an id, and repeats the id when it presents that payment again.
-- **Are trace numbers ever reused?** We take it that they aren't. The first original with a number stands, and a later one is refused and shown to the clerk.
+- **Are trace numbers ever reused?** We take it that they aren't. The first original with a number stands, and a later one is refused and shown to the clerk. If the billing system did send a retry under its old number, that would look like a repeated row, and wouldn't use up the allowance.
 - **What's the full table of reason codes?** The spec names two reasons. We use the ACH codes: R01 and R09 allow two retries, and every other code, known or not, is final.
 - **When is a line of the worklist finished with?** The spec gives the clerk no way to tick one off, so final failures and refusals stay on it.
 
@@ -13,3 +13,18 @@
 3. I'm never told to present a payment more often than its reason code allows, and never at all after a final code.
 4. A return is never lost. One that comes early is held, and is matched as soon as its original arrives.
 5. Stopping the matcher at any moment, or sending it the same file twice, loses nothing and counts nothing twice.
+
+## Other rules
+- Trace numbers are digits, of any length, and are compared as written, so 007 isn't 7.
+- An amount may be zero, but not negative, and has at most two decimal places. A reason code may be in either case.
+- One bad row rejects its whole file. So does being a link, a folder or a pipe, or unreadable.
+- A file with the same bytes as an earlier one of its kind is skipped, whatever its name.
+- Files of one kind are taken in the order that they're collected, and by name within a round. The first return with the right amount is the one that's matched.
+- A return for the wrong amount doesn't use up the original, and its code has no effect on the payment.
+- A second return for the right amount isn't matched, but its code counts: the strictest code that a payment has had decides.
+- A refused original still counts as a presentation of its payment, unless it repeats the standing one's amount and payment.
+- A retry counts once its batch has been taken in. Until then, its payment stays listed as `re_present`.
+- A payment has one line, which shows its returned presentation with the highest trace number. Lines are in order of status, and then of trace number as text.
+- Only one matcher runs on a folder. It won't start if the ledger can't be read, or is missing while done/ has files.
+- `--once` leaves a file that's still being written, logs that, and exits with 0.
+- The log is written before the ledger is saved, so after a crash it may repeat some lines.
