@@ -27,7 +27,9 @@ pub fn Ledger.add_original(edit self, original: Original) -> Admission {
 }
 
 pub fn Ledger.add_return(edit self, item: Return) -> Standing {
-  claim @entries.get(item.trace) is some(entry) and entry.returns.last() == item
+  // It's added even if it's just like the one before.
+  spec earlier = (old @entries).get(item.trace)?.returns else []
+  claim @entries.get(item.trace) is some(entry) and entry.returns == earlier + [item]
 
   edit entry = @entries.get_or_insert_by(item.trace, () => Entry.new(item.trace))
   entry.add_return(item)
