@@ -105,6 +105,9 @@ pub fn DropFolder.read(self, stage: Stage, kind: Kind, name: Str) -> List<u8> {
 }
 
 pub fn DropFolder.put_away(self, kind: Kind, name: Str, stage: Stage) {
+  // A file only loses its old name once the new one is sure to last.
+  claim before io.Folder.remove(_, _, _) { io.Folder.sync returned _ }
+
   target = io.Folder.open_to_edit(@of(stage, kind))
   working = io.Folder.open_to_edit(@of(:working, kind))
   working.rename_new(name, name, into: target) catch io.Error { reason: :exists, .. } {

@@ -9,10 +9,12 @@ fn names(folder: DropFolder, stage: Stage) -> List<Text> {
 
 test "complete files are collected, and ones with temporary names are left alone" {
   folder = DropFolder.create("drop")
-  for name in ["b", "a", ".c", "d~", "e.part"] { io.save("drop/returns/{name}", "text") }
+  temporary: List<Text> = [".c", "d~", "e.part", "f.tmp", "g.filepart"]
+  complete: List<Text> = ["b", "a", "h.tmp.csv", "~counterpart"]
+  for name in complete + temporary { io.save("drop/returns/{name}", "text") }
   expect folder.collect(:returns, 1s) == []
-  expect names(folder, :working) == ["a", "b"]
-  expect io.list_names("drop/returns") == [".c", "d~", "e.part"]
+  expect names(folder, :working) == complete.sorted()
+  expect io.list_names("drop/returns") == temporary
 }
 
 test "a file that's still growing waits" {
@@ -67,4 +69,23 @@ test "a move that a power failure left half done is finished" {
   for stage in ["working", "done"] { io.save("drop/{stage}/returns/1-a", "text") }
   folder.put_away(:returns, "1-a", :done)
   expect names(folder, :working) == [] and names(folder, :done) == ["a"]
+}
+
+test "finishing such a move can't lose the file, even if its new name wasn't on the disk yet" {
+  folder = DropFolder.create("drop")
+  io.save("drop/working/returns/1-a", "text")
+  io.save("drop/rejected/returns/1-a", "text", durable: false)
+  folder.put_away(:returns, "1-a", :rejected)
+  Disk.restart(each(0..10))
+  expect names(folder, :working) == [] and names(folder, :rejected) == ["a"]
+}
+
+test "files are listed in the order that they were collected, and by name within a round" {
+  folder = DropFolder.create("drop")
+  for round in [["z", "y"], ["b", "a"]] {
+    for name in round { io.save("drop/returns/{name}", "text") }
+    expect folder.collect(:returns, 1s) == []
+  }
+
+  expect names(folder, :working) == ["y", "z", "a", "b"]
 }

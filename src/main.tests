@@ -3,7 +3,8 @@ import csv
 import file_details
 import io
 import server/scenarios {
-  CommandResult, becomes_true, read_file, remove_file, run_command, start_command, wait, write_file,
+  CommandResult, becomes_true, read_file, read_file_bytes, remove_file, run_command, start_command,
+  wait, write_file,
 }
 
 const monday = "trace,amount,payment\n1,10.00,rent\n2,20.00,gas\n3,30.00,power\n"
@@ -57,6 +58,23 @@ test "a file that's sent twice counts once, whatever its name" with scenarios {
   })
 }
 
+test "files are taken by name, so the first original stands and the first return is matched"
+    with scenarios {
+  with_files(() => {
+    write_file("drop/batches/tuesday.csv", "trace,amount,payment\n1,10.00,water\n")
+    write_file("drop/returns/later.csv", "trace,amount,reason\n1,10.00,R09\n")
+    expect run_once().exit_code == 0
+
+    // Each line about trace number 1, with the file that it came from.
+    lines = sheet().filter(row => row[2] == "1")
+    expect lines.map(row => "{row[0]} {row[1]} {row[4]} {row[7].cut('-').1 else ""}") == [
+      "re_present rent R01 bank.csv",
+      "unmatched rent R09 later.csv",
+      "refused water  tuesday.csv",
+    ]
+  })
+}
+
 test "a bad file is set aside whole, and listed until it's put right" with scenarios {
   with_files(() => {
     write_file("drop/batches/tuesday.csv", retry + "5,lots,water\n")
@@ -101,6 +119,18 @@ test "a damaged or missing ledger stops the matcher, and nothing is overwritten"
   })
 }
 
+test "a missing ledger is noticed even if only one kind of file has come" with scenarios {
+  with_files(() => {
+    remove_file(each("drop/batches/monday.csv", "drop/returns/bank.csv"))
+    expect run_once().exit_code == 0
+    listed = work()
+    remove_file("drop/ledger")
+    result = run_once()
+    expect result.exit_code == 1 and result.stderr.contains("the ledger is missing")
+    expect work() == listed and read_file_bytes("drop/ledger") is none
+  })
+}
+
 test "whatever fails, the next run loses nothing and counts nothing twice" with scenarios {
   with_files(() => {
     _ = simulate(run_once)
@@ -128,6 +158,40 @@ test "a file is taken in within seconds of landing" with scenarios {
     expect becomes_true(3s, () => work() == before_retry)
     wait(5s)
     deliver("drop/batches/tuesday.csv", retry)
+    expect becomes_true(3s, () => work() == after_retry)
+    process.signal(:term)
+  })
+}
+
+// Writes a file as another machine would on a shared disk, so that the watch doesn't report it.
+fn deliver_unreported(path: Str, contents: Str) {
+  scenarios.main_host().edit_disk(disk => { disk.files[path] = copy contents.bytes })
+}
+
+test "a file that the watch doesn't report is taken in within about half a minute" with scenarios {
+  with_files(() => {
+    process = start_command("drop")
+    wait(5s)
+    deliver_unreported("drop/batches/tuesday.csv", retry)
+    wait(5s)
+    expect work() == before_retry
+    expect becomes_true(30s, () => work() == after_retry)
+    process.signal(:term)
+  })
+}
+
+test "a file that was left waiting is taken in soon after it's complete, even unreported"
+    with scenarios {
+  with_files(() => {
+    process = start_command("drop")
+    wait(5s)
+    deliver("drop/batches/tuesday.csv", retry[..1])
+    for size in 2..=retry.size {
+      wait(300ms)
+      deliver_unreported("drop/batches/tuesday.csv", retry[..size])
+    }
+
+    expect work() == before_retry and process.stderr().contains("still being written")
     expect becomes_true(3s, () => work() == after_retry)
     process.signal(:term)
   })
