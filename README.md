@@ -58,4 +58,4 @@ The whole ledger is kept in memory, and saved whenever files come. With two mill
 - That a kill, a power failure or a failing disk loses nothing and counts nothing twice.
 - Watching the folder, and the log.
 
-A saved ledger is checked as it's loaded, for matches that don't fit and for returns that should have been matched.
+A saved ledger is checked as it's loaded, against its checksum, for matches that don't fit and for returns that should have been matched.

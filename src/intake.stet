@@ -1,6 +1,7 @@
 // Takes files into the books. The two streams do that at the same time, on separate cores.
 import bytes { Bytes }
 import logging
+import ./checksum
 import ./entries { Original, Return, Standing, Trace }
 import ./formats { Delivery }
 import ./ledger { Admission, Ledger }
@@ -13,6 +14,28 @@ pub Books is Bytes { is_saved = true }
 
 pub fn Books.new() -> Books { Books { ledger: Ledger.new(), files: Set() } }
 
+// Saved books begin with this, and end with a checksum. The matcher's first version wrote neither.
+const heading = "matcher ledger with CRC-32\n"
+
+pub fn has_checksum(saved: [u8]) -> Bool { saved.starts_with(heading) }
+
+pub fn Books.encode(self) -> List<u8> {
+  claim has_checksum(result) and Books.decode(result) == self
+
+  var contents = copy heading.bytes
+  bytes.encode_to(self, edit contents)
+  checksum.appended(contents)
+}
+
+// Returns none if the bytes are damaged.
+pub fn Books.decode(saved: [u8]) -> Books? {
+  claim if has_checksum(saved) and checksum.verified(saved) is none { result is none }
+
+  if not has_checksum(saved) { return bytes.try_decode<Books>(saved) }
+  contents = try checksum.verified(saved)
+  bytes.try_decode<Books>(try contents.strip_prefix(heading))
+}
+
 pub locked port Desk = Books { add_file, add_original, add_return, encode, rows }
 
 // Returns false if it has been added before.
@@ -20,7 +43,6 @@ fn Books.add_file(edit self, fingerprint: Str) -> Bool { @files.add(fingerprint)
 
 fn Books.add_original(edit self, original: Original) -> Admission { @ledger.add_original(original) }
 fn Books.add_return(edit self, item: Return) -> Standing { @ledger.add_return(item) }
-fn Books.encode(self) -> List<u8> { bytes.encode(self) }
 fn Books.rows(self) -> List<Row> { worklist.rows(@ledger) }
 
 // What happened to each row of a file.

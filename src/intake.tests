@@ -89,3 +89,34 @@ test "files that are taken in at once act as if they came one after another" {
 
   expect violation is none
 }
+
+fn saved_books() -> List<u8> {
+  for file in rival_files() { _ = ingest(file) }
+  Desk.encode()
+}
+
+test "saved books are refused if a bit has changed, or if they've been cut short or added to" {
+  saved = saved_books()
+  expect Books.decode(saved)?.encode() == saved
+  for at in 0..saved.size {
+    expect Books.decode(saved[..at]) is none
+    for bit in 0..8 {
+      var damaged = copy saved
+      damaged[at] ^= u8(1) << bit
+      expect Books.decode(damaged) is none
+    }
+  }
+
+  expect Books.decode(saved + [0]) is none
+}
+
+test "books with a damaged heading don't pass for ones that have no checksum" {
+  saved = saved_books()
+  for at in 0..heading.size {
+    for byte in 0..=255 {
+      var damaged = copy saved
+      damaged[at] = u8(byte)
+      expect (Books.decode(damaged) is none) == (damaged != saved)
+    }
+  }
+}

@@ -119,6 +119,46 @@ test "a damaged or missing ledger stops the matcher, and nothing is overwritten"
   })
 }
 
+fn saved_ledger() -> List<u8> {
+  read_file_bytes("drop/ledger") else panic("it has been saved")
+}
+
+// Changes the closed account's code to one that allows retries, and expects that to be noticed.
+fn expect_changed_code_is_refused() {
+  damaged = saved_ledger().replace("R02", "R01")
+  write_file("drop/ledger", damaged)
+  listed = work()
+  expect run_once() == CommandResult { exit_code: 1, stderr: "matcher: the ledger is damaged\n" }
+  expect work() == listed and saved_ledger() == damaged
+}
+
+test "a code that has changed in the saved ledger stops the matcher" with scenarios {
+  with_files(() => {
+    expect run_once().exit_code == 0
+    expect_changed_code_is_refused()
+  })
+}
+
+// What two versions of the matcher saved after `monday` and `bounces`.
+const ledger_without_checksum: [u8] = embed "golden/ledger-without-checksum"
+const ledger_with_checksum: [u8] = embed "golden/ledger-with-checksum"
+
+test "a ledger that was saved earlier is read, and has a checksum from then on" with scenarios {
+  scenarios.run(main, autostart: false, () => {
+    write_file("drop/ledger", each(ledger_without_checksum, ledger_with_checksum))
+    expect run_once().exit_code == 0 and work() == before_retry
+    expect_changed_code_is_refused()
+  })
+}
+
+test "whatever fails while a ledger is given its checksum, nothing is lost" with scenarios {
+  scenarios.run(main, autostart: false, () => {
+    write_file("drop/ledger", ledger_without_checksum)
+    _ = simulate(run_once)
+    expect run_once().exit_code == 0 and work() == before_retry
+  })
+}
+
 test "a missing ledger is noticed even if only one kind of file has come" with scenarios {
   with_files(() => {
     remove_file(each("drop/batches/monday.csv", "drop/returns/bank.csv"))

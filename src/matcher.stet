@@ -1,6 +1,5 @@
 // Runs the matcher in rounds. Each one collects files, takes them in, saves the books, puts the
 // files away and writes the worklist. A round that's cut short is finished by the next.
-import bytes
 import cores
 import error
 import io
@@ -38,7 +37,13 @@ pub fn load_books(folder: DropFolder) -> Books {
     return Books.new()
   }
 
-  bytes.try_decode<Books>(saved) else fail error.other("the ledger is damaged")
+  books = Books.decode(saved) else fail error.other("the ledger is damaged")
+  if not intake.has_checksum(saved) {
+    io.save(folder.ledger(), books.encode())
+    logging.warn("added a checksum to a ledger that had none", [])
+  }
+
+  books
 }
 
 // Runs a round whenever the folder changes. There's nothing to do at a signal, since it's safe to
