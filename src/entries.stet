@@ -30,6 +30,7 @@ pub type Entry {
 }
   claim if @original is some(original) { original.trace == @trace }
   claim every item in @returns { item.trace == @trace }
+  claim every other in @refused { other.trace == @trace and @original is not none }
 
   // A match has the same trace number and the same amount on both sides.
   claim if @matched is some(at) {
@@ -37,6 +38,11 @@ pub type Entry {
       and @original is some(original)
       and @returns[at].trace == original.trace
       and @returns[at].amount == original.amount
+  }
+
+  // Of the returns for that amount, it's the first that's matched.
+  claim if @matched is some(at) and at < @returns.size {
+    every before in 0..at { @returns[before].amount != @returns[at].amount }
   }
 
   // No return is left waiting once an original that it could match is here.
@@ -48,13 +54,18 @@ pub Entry is Bytes
 
 pub fn Entry.new(trace: Trace) -> Entry { Entry { trace } }
 
-// Whether this has every return that `earlier` had, and the same original and match, if it had
-// them.
+// Whether this has every return and every refused original that `earlier` had, and the same
+// original and match, if it had them.
 pub spec fn Entry.keeps(self, earlier: Entry) -> Bool {
-  earlier.returns.size <= @returns.size
-    and @returns[..earlier.returns.size] == earlier.returns
+  earlier.returns.is_prefix_of(@returns)
+    and earlier.refused.is_prefix_of(@refused)
     and (earlier.original is none or @original == earlier.original)
     and (earlier.matched is none or @matched == earlier.matched)
+}
+
+// Every original that has used this number, in the order that they came.
+pub spec fn Entry.originals(self) -> [Original] {
+  if @original is some(original) { [original] + @refused } else { [] }
 }
 
 // Returns false if the number already has an original, which then stands.
@@ -62,6 +73,7 @@ pub fn Entry.add_original(edit self, take original: Original) -> Bool {
   proved require original.trace == @trace
   claim result == (old @original is none)
   claim if result { @original == old original } else { @refused == old @refused + [old original] }
+  claim @originals() == (old self).originals() + [old original]
   claim @returns == old @returns and @keeps(old self)
 
   if @original is not none {
@@ -77,6 +89,8 @@ pub fn Entry.add_original(edit self, take original: Original) -> Bool {
 pub fn Entry.add_return(edit self, take item: Return) -> Standing {
   proved require item.trace == @trace
   claim @returns == old @returns + [old item] and @keeps(old self)
+  claim @original == old @original and @refused == old @refused
+  claim result == @standing(@returns.size - 1)
 
   at = @returns.size
   if @matched is none and @original?.amount == item.amount { @matched = at }
@@ -89,6 +103,8 @@ pub fn Entry.standing(self, at: Size) -> Standing {
   require at < @returns.size
   claim (result is :matched) == (@matched == at)
   claim (result is :held) == (@original is none)
+  claim (result is :wrong_amount)
+    == (@original is some(original) and original.amount != @returns[at].amount)
 
   original = @original else return :held
   if @matched == at {
