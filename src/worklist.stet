@@ -2,7 +2,8 @@
 import csv
 import ./entries { Amount, Entry, Original, PaymentId, Return }
 import ./ledger { Ledger }
-import ./reasons { Code, History }
+import ./payments { Returned, returned_payments }
+import ./reasons { History }
 
 // The worklist has these in this order.
 pub type Status = rejected_file | re_present | unmatched | refused | final_failure | presented_again
@@ -21,9 +22,6 @@ pub data Row {
 
 Row is csv.Csv
 
-// A payment that has come back at least once. `latest` is its match with the highest trace number.
-type Returned { latest: Return, codes: List<Code> = [], matches: Size = 0, presentations: Size = 0 }
-
 pub fn rows(ledger: Ledger) -> List<Row> {
   var all = List<Row>()
   for payment, returned in returned_payments(ledger) { all.push(payment_row(payment, returned)) }
@@ -36,48 +34,6 @@ pub fn rows(ledger: Ledger) -> List<Row> {
   }
 
   all.sorted_by(row => (Int(row.status), row.trace[..]))
-}
-
-fn returned_payments(ledger: Ledger) -> Map<PaymentId, Returned> {
-  var payments = Map<PaymentId, Returned>()
-  for _, entry in ledger.entries {
-    at = entry.matched else continue
-    original = entry.original else panic("a match has an original")
-    edit returned = payments.get_or_insert(original.payment, Returned { latest: entry.returns[at] })
-    returned.add(entry, at)
-  }
-
-  for _, entry in ledger.entries {
-    original = entry.original else continue
-    count_presentation(edit payments, original)
-
-    // Refusing an original doesn't stop the bank from trying it. So it counts against its payment,
-    // unless it's only the same row sent again.
-    for other in entry.refused {
-      if other.payment != original.payment or other.amount != original.amount {
-        count_presentation(edit payments, other)
-      }
-    }
-  }
-
-  payments
-}
-
-fn count_presentation(edit payments: Map<PaymentId, Returned>, original: Original) {
-  if edit payments.get(original.payment) is some(returned) { returned.presentations += 1 }
-}
-
-fn Returned.add(edit self, entry: Entry, matched: Size) {
-  @matches += 1
-  if (entry.trace.size, entry.trace[..]) > (@latest.trace.size, @latest.trace[..]) {
-    @latest = entry.returns[matched]
-  }
-
-  // A second return isn't matched, but its code counts. If it says that the account is closed, the
-  // payment mustn't be tried again just because another return got here first.
-  for at, item in entry.returns {
-    if entry.standing(at) is :matched | :already_returned { @codes.push(item.code) }
-  }
 }
 
 fn payment_row(payment: PaymentId, returned: Returned) -> Row {

@@ -1,4 +1,5 @@
 import ./entries { Trace }
+import ./reasons { Code }
 import ./samples { returned, sent }
 
 fn ledger_of(originals: [Original], returns: [Return]) -> Ledger {

@@ -1,0 +1,196 @@
+// Gathers each payment's history, which the ledger has under the trace numbers that it went out
+// with.
+import ./entries { Entry, Original, PaymentId, Return }
+import ./ledger { Ledger }
+import ./reasons { Code }
+
+// What the rules count. Each of these is about some of the ledger's entries.
+
+pub spec fn times_presented(entries: [Entry], payment: Str) -> Int {
+  entries.sum(entry => presentations_in(entry, payment))
+}
+
+pub spec fn times_returned(entries: [Entry], payment: Str) -> Int {
+  entries.count(entry => is_returned(entry, payment))
+}
+
+pub spec fn codes_of(entries: [Entry], payment: Str) -> [Code] {
+  entries.flat_map(entry => codes_in(entry, payment))
+}
+
+pub spec fn is_match_of(entries: [Entry], payment: Str, item: Return) -> Bool {
+  any entry in entries {
+    is_returned(entry, payment) and matched_return(entry) == item
+  }
+}
+
+spec fn matched_return(entry: Entry) -> Return? { entry.returns.get(try entry.matched) }
+
+spec fn presentations_in(entry: Entry, payment: Str) -> Int {
+  first = entry.original else return 0
+  Int(first.payment == payment)
+    + entry.refused.count(other => other.payment == payment and not repeats(other, first))
+}
+
+spec fn repeats(other: Original, first: Original) -> Bool {
+  other.payment == first.payment and other.amount == first.amount
+}
+
+spec fn is_returned(entry: Entry, payment: Str) -> Bool {
+  entry.matched is not none and entry.original is some(first) and first.payment == payment
+}
+
+spec fn codes_in(entry: Entry, payment: Str) -> List<Code> {
+  first = entry.original else return []
+  if first.payment != payment { return [] }
+  entry.returns.filter(item => item.amount == first.amount).map(item => item.code)
+}
+
+// A payment that has come back at least once. `latest` is its match with the highest trace number.
+pub data Returned {
+  latest: Return,
+  codes: List<Code> = [],
+  matches: Size = 0,
+  presentations: Size = 0,
+}
+
+pub fn returned_payments(ledger: Ledger) -> Map<PaymentId, Returned> {
+  spec entries = ledger.entries.values()
+  claim every payment: PaymentId {
+    result.has(payment) == (times_returned(entries, payment) > 0)
+  }
+
+  claim every payment, returned in result {
+    returned.presentations == times_presented(entries, payment)
+      and returned.matches == times_returned(entries, payment)
+      and returned.codes == codes_of(entries, payment)
+      and is_match_of(entries, payment, returned.latest)
+  }
+
+  var payments = Map<PaymentId, Returned>()
+  for at in 0..ledger.entries.size {
+    invariant every payment: PaymentId {
+      if payments.get(payment) is some(returned) {
+        returned.presentations == 0
+          and returned.matches == times_returned(entries[..at], payment)
+          and returned.matches > 0
+          and returned.codes == codes_of(entries[..at], payment)
+          and is_match_of(entries, payment, returned.latest)
+      } else {
+        times_returned(entries[..at], payment) == 0 and codes_of(entries[..at], payment) == []
+      }
+    }
+
+    add_match(edit payments, ledger.entries.value_at(at))
+  }
+
+  spec matched = payments
+  for at in 0..ledger.entries.size {
+    invariant every payment: PaymentId {
+      has_counted(
+        matched.get(payment),
+        payments.get(payment),
+        times_presented(entries[..at], payment),
+      )
+    }
+
+    count_presentations(edit payments, ledger.entries.value_at(at))
+  }
+
+  payments
+}
+
+fn add_match(edit payments: Map<PaymentId, Returned>, entry: Entry) {
+  claim every payment: PaymentId {
+    if is_returned(entry, payment) {
+      payments.get(payment) is some(now)
+        and now.matches == ((old payments).get(payment)?.matches else 0) + 1
+        and now.presentations == ((old payments).get(payment)?.presentations else 0)
+        and now.codes == ((old payments).get(payment)?.codes else []) + codes_in(entry, payment)
+        and (matched_return(entry) == now.latest
+          or (old payments).get(payment)?.latest == now.latest)
+    } else {
+      payments.get(payment) == (old payments).get(payment) and codes_in(entry, payment) == []
+    }
+  }
+
+  at = entry.matched else return
+  original = entry.original else panic("a match has an original")
+  edit returned = payments.get_or_insert(original.payment, Returned { latest: entry.returns[at] })
+  returned.add(entry, at)
+}
+
+fn Returned.add(edit self, entry: Entry, matched: Size) {
+  proved require entry.matched == matched
+  claim @matches == old @matches + 1 and @presentations == old @presentations
+  claim entry.original is some(first) and @codes == old @codes + codes_in(entry, first.payment)
+  claim @latest == old @latest or @latest == entry.returns[matched]
+
+  @matches += 1
+  if (entry.trace.size, entry.trace[..]) > (@latest.trace.size, @latest.trace[..]) {
+    @latest = entry.returns[matched]
+  }
+
+  // A second return isn't matched, but its code counts. If it says that the account is closed, the
+  // payment mustn't be tried again just because another return got here first.
+  for at, item in entry.returns {
+    invariant @codes
+      == old @codes
+        + entry.returns[..at]
+          .filter(each => each.amount == entry.returns[matched].amount)
+          .map(each => each.code)
+
+    if entry.standing(at) is :matched | :already_returned { @codes.push(item.code) }
+  }
+}
+
+// Whether `now` is `was` with this many more presentations.
+spec fn has_counted(was: Returned?, now: Returned?, more: Int) -> Bool {
+  before = was else return now is none
+  now is some(after)
+    and after.presentations == before.presentations + more
+    and (after.latest, after.codes, after.matches) == (before.latest, before.codes, before.matches)
+}
+
+fn count_presentations(edit payments: Map<PaymentId, Returned>, entry: Entry) {
+  claim every payment: PaymentId {
+    has_counted(
+      (old payments).get(payment),
+      payments.get(payment),
+      presentations_in(entry, payment),
+    )
+  }
+
+  original = entry.original else return
+  count_presentation(edit payments, original)
+
+  // Refusing an original doesn't stop the bank from trying it. So it counts against its payment,
+  // unless it's only the same row sent again.
+  for at, other in entry.refused {
+    invariant every payment: PaymentId {
+      has_counted(
+        (old payments).get(payment),
+        payments.get(payment),
+        Int(original.payment == payment) + entry.refused[..at].count(
+          each => each.payment == payment and not repeats(each, original)
+        ),
+      )
+    }
+
+    if other.payment != original.payment or other.amount != original.amount {
+      count_presentation(edit payments, other)
+    }
+  }
+}
+
+fn count_presentation(edit payments: Map<PaymentId, Returned>, original: Original) {
+  claim every payment: PaymentId {
+    has_counted(
+      (old payments).get(payment),
+      payments.get(payment),
+      Int(original.payment == payment),
+    )
+  }
+
+  if edit payments.get(original.payment) is some(returned) { returned.presentations += 1 }
+}
