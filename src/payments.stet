@@ -46,6 +46,34 @@ spec fn codes_in(entry: Entry, payment: Str) -> List<Code> {
   entry.returns.filter(item => item.amount == first.amount).map(item => item.code)
 }
 
+// What the three counts say of each entry, in terms of its own fields.
+pub proof fn history_is_whole(entries: [Entry], payment: Str) {
+  claim entries.count(entry => entry.original?.payment == payment)
+    <= times_presented(entries, payment)
+  claim times_returned(entries, payment) <= times_presented(entries, payment)
+  claim if times_returned(entries, payment) == times_presented(entries, payment) {
+    every entry in entries {
+      every original in entry.originals() {
+        if original.payment == payment {
+          entry.matched is not none
+            and entry.original?.payment == payment
+            and entry.original?.amount == original.amount
+        }
+      }
+    }
+  }
+
+  claim every entry in entries {
+    every item in entry.returns {
+      if entry.original?.payment == payment and entry.original?.amount == item.amount {
+        codes_of(entries, payment).has(item.code)
+      }
+    }
+  }
+
+  if entries.size > 0 { history_is_whole(entries[..entries.size - 1], payment) }
+}
+
 // A payment that has come back at least once. `latest` is its match with the highest trace number.
 pub data Returned {
   latest: Return,

@@ -48,6 +48,11 @@ pub fn decide(history: History) -> Decision {
     result.allowance == max(retry_limit(result.code) - (history.presentations - 1), 0)
   }
 
+  // A payment is only given up on when its code is final, or all its tries have come back.
+  claim (result.verdict is :final_code) == (retry_limit(result.code) == 0)
+  claim (result.verdict is :outstanding)
+    == (retry_limit(result.code) > 0 and history.outstanding > 0)
+
   // The customer's side, in words that don't depend on the table. Their account is only tried
   // again for lack of funds, never while an earlier try may still be paid, and three times at most.
   claim if result.allowance > 0 {
