@@ -68,6 +68,8 @@ pub spec fn Entry.originals(self) -> [Original] {
   if @original is some(original) { [original] + @refused } else { [] }
 }
 
+pub spec fn Entry.matched_return(self) -> Return? { @returns.get(try @matched) }
+
 // Returns false if the number already has an original, which then stands.
 pub fn Entry.add_original(edit self, take original: Original) -> Bool {
   proved require original.trace == @trace

@@ -20,11 +20,9 @@ pub spec fn codes_of(entries: [Entry], payment: Str) -> [Code] {
 
 pub spec fn is_match_of(entries: [Entry], payment: Str, item: Return) -> Bool {
   any entry in entries {
-    is_returned(entry, payment) and matched_return(entry) == item
+    is_returned(entry, payment) and entry.matched_return() == item
   }
 }
-
-spec fn matched_return(entry: Entry) -> Return? { entry.returns.get(try entry.matched) }
 
 spec fn presentations_in(entry: Entry, payment: Str) -> Int {
   first = entry.original else return 0
@@ -135,7 +133,7 @@ fn add_match(edit payments: Map<PaymentId, Returned>, entry: Entry) {
         and now.matches == ((old payments).get(payment)?.matches else 0) + 1
         and now.presentations == ((old payments).get(payment)?.presentations else 0)
         and now.codes == ((old payments).get(payment)?.codes else []) + codes_in(entry, payment)
-        and (matched_return(entry) == now.latest
+        and (entry.matched_return() == now.latest
           or (old payments).get(payment)?.latest == now.latest)
     } else {
       payments.get(payment) == (old payments).get(payment) and codes_in(entry, payment) == []

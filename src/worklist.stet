@@ -1,8 +1,12 @@
 // The clerk's worklist, which accounts for every return in the ledger.
+part proofs/worklist
+
 import csv
 import ./entries { Amount, Entry, Original, PaymentId, Return }
 import ./ledger { Ledger }
-import ./payments { Returned, codes_of, returned_payments, times_presented, times_returned }
+import ./payments {
+  Returned, codes_of, is_match_of, returned_payments, times_presented, times_returned,
+}
 import ./reasons { History, retry_limit }
 
 // The worklist has these in this order.
@@ -31,6 +35,32 @@ pub fn rows(ledger: Ledger) -> List<Row> {
     result.count(row => shows_payment(row, payment)) == Int(times_returned(entries, payment) > 0)
   }
 
+  // That line has the trace number and amount of one of the payment's own matches.
+  claim every row in result { row.retries_left is none or shows_a_match(row, entries) }
+
+  // A return has a line for each time that it came, apart from once if it was matched.
+  claim every item: Return {
+    result.count(row => shows_unmatched(row, item))
+      == entries.sum(entry => times_unmatched(entry, item))
+  }
+
+  // A refused original has a line for each time that it was refused.
+  claim every original: Original {
+    result.count(row => shows_refused(row, original))
+      == entries.sum(entry => entry.refused.count_of(original))
+  }
+
+  // The clerk's side: no return is missing. A matched one is on its payment's line.
+  claim every entry in entries {
+    every at, item in entry.returns {
+      if entry.matched == at {
+        entry.original is some(original) and result.any(row => shows_payment(row, original.payment))
+      } else {
+        result.any(row => shows_unmatched(row, item))
+      }
+    }
+  }
+
   // The customer's side, in words that don't depend on the table or on how a history is gathered.
   claim every row in result {
     if row.status is :re_present {
@@ -40,12 +70,39 @@ pub fn rows(ledger: Ledger) -> List<Row> {
     retry_is_fair(row, entries)
   }
 
+  proof each_return_is_counted(entries)
   all = payment_rows(ledger) + other_rows(ledger)
   all.sorted_by(row => (Int(row.status), row.trace[..]))
 }
 
 spec fn shows_payment(row: Row, payment: Str) -> Bool {
   row.payment == payment and row.retries_left is not none
+}
+
+spec fn shows_a_match(row: Row, entries: [Entry]) -> Bool {
+  any item: Return {
+    is_match_of(entries, row.payment, item) and is_about(row, item)
+  }
+}
+
+spec fn shows_unmatched(row: Row, item: Return) -> Bool {
+  row.status is :unmatched and row.reason == item.code and is_about(row, item)
+}
+
+spec fn is_about(row: Row, item: Return) -> Bool {
+  row.trace == item.trace and row.amount == item.amount and row.file == item.file
+}
+
+spec fn shows_refused(row: Row, original: Original) -> Bool {
+  row.status is :refused
+    and row.payment == original.payment
+    and row.trace == original.trace
+    and row.amount == original.amount
+    and row.file == original.file
+}
+
+spec fn times_unmatched(entry: Entry, item: Return) -> Int {
+  entry.returns.count_of(item) - Int(entry.matched_return() == item)
 }
 
 // Only a payment's line has an allowance, which is what the payment's whole history leaves.
@@ -86,18 +143,12 @@ spec fn is_fair_to_retry(entries: [Entry], payment: Str, more: Int) -> Bool {
     }
 }
 
-proof fn retry_is_fair(row: Row, entries: [Entry]) {
-  claim if has_right_allowance(row, entries) and row.status is :re_present {
-    row.retries_left is some(left) and is_fair_to_retry(entries, row.payment, left)
-  }
-
-  payments.history_is_whole(entries, row.payment)
-}
-
 fn payment_rows(ledger: Ledger) -> List<Row> {
   spec entries = ledger.entries.values()
   claim every row in result {
-    row.retries_left is not none and has_right_allowance(row, entries)
+    row.retries_left is not none
+      and has_right_allowance(row, entries)
+      and shows_a_match(row, entries)
   }
 
   claim every payment: PaymentId {
@@ -110,7 +161,7 @@ fn payment_rows(ledger: Ledger) -> List<Row> {
 }
 
 fn payment_row(payment: PaymentId, returned: Returned) -> Row {
-  claim result.payment == payment
+  claim result.payment == payment and is_about(result, returned.latest)
   claim result.retries_left is some(left)
     and (result.status is :re_present) == (left > 0)
     and every code in returned.codes { left <= retry_limit(code) }
@@ -142,17 +193,50 @@ fn payment_row(payment: PaymentId, returned: Returned) -> Row {
 
 // The lines for returns that weren't matched, and for originals that were refused.
 fn other_rows(ledger: Ledger) -> List<Row> {
-  claim every row in result {
+  spec entries = ledger.entries.values()
+  claim lists_the_rest(result, entries)
+
+  var all = List<Row>()
+  for at in 0..ledger.entries.size {
+    invariant lists_the_rest(all, entries[..at])
+
+    entry = ledger.entries.value_at(at)
+    all.append(unmatched_rows(entry))
+    all.append(refused_rows(entry))
+  }
+
+  all
+}
+
+spec fn lists_the_rest(all: [Row], entries: [Entry]) -> Bool {
+  every row in all {
     row.retries_left is none and row.status is :unmatched | :refused
+  }
+    and every item: Return {
+      all.count(row => shows_unmatched(row, item))
+        == entries.sum(entry => times_unmatched(entry, item))
+    }
+    and every original: Original {
+      all.count(row => shows_refused(row, original))
+        == entries.sum(entry => entry.refused.count_of(original))
+    }
+}
+
+fn unmatched_rows(entry: Entry) -> List<Row> {
+  claim every row in result { row.retries_left is none and row.status is :unmatched }
+  claim every item: Return {
+    result.count(row => shows_unmatched(row, item)) == times_unmatched(entry, item)
   }
 
   var all = List<Row>()
-  for _, entry in ledger.entries {
-    for at in 0..entry.returns.size {
-      if unmatched_row(entry, at) is some(row) { all.push(row) }
+  for at in 0..entry.returns.size {
+    invariant every item: Return {
+      all.count(row => shows_unmatched(row, item))
+        == entry.returns[..at].count_of(item)
+          - Int(entry.matched is some(matched) and matched < at and entry.returns[matched] == item)
     }
 
-    for original in entry.refused { all.push(refused_row(original)) }
+    if unmatched_row(entry, at) is some(row) { all.push(row) }
   }
 
   all
@@ -161,6 +245,9 @@ fn other_rows(ledger: Ledger) -> List<Row> {
 fn unmatched_row(entry: Entry, at: Size) -> Row? {
   require at < entry.returns.size
   claim (result is none) == (entry.matched == at)
+  claim if result is some(row) {
+    row.retries_left is none and shows_unmatched(row, entry.returns[at])
+  }
 
   note = match entry.standing(at) {
     :matched => return none
@@ -172,6 +259,15 @@ fn unmatched_row(entry: Entry, at: Size) -> Row? {
   Return { trace, amount, code, file } = entry.returns[at]
   payment = entry.original?.payment else ""
   Row { status: :unmatched, payment, trace, amount, reason: code, note, file }
+}
+
+fn refused_rows(entry: Entry) -> List<Row> {
+  claim every row in result { row.retries_left is none and row.status is :refused }
+  claim every original: Original {
+    result.count(row => shows_refused(row, original)) == entry.refused.count_of(original)
+  }
+
+  entry.refused.map(refused_row)
 }
 
 fn refused_row(original: Original) -> Row {

@@ -1,0 +1,33 @@
+// Lemmas that lead from the worklist's counts to the claims about harm.
+part of worklist
+
+proof fn retry_is_fair(row: Row, entries: [Entry]) {
+  claim if has_right_allowance(row, entries) and row.status is :re_present {
+    row.retries_left is some(left) and is_fair_to_retry(entries, row.payment, left)
+  }
+
+  payments.history_is_whole(entries, row.payment)
+}
+
+proof fn each_return_is_counted(entries: [Entry]) {
+  claim every item: Return { entries.sum(entry => times_unmatched(entry, item)) >= 0 }
+  claim every entry in entries {
+    every at, item in entry.returns {
+      if entry.matched == at {
+        entry.original is some(original) and times_returned(entries, original.payment) > 0
+      } else {
+        entries.sum(each => times_unmatched(each, item)) > 0
+      }
+    }
+  }
+
+  if entries.size > 0 {
+    each_return_is_counted(entries[..entries.size - 1])
+    counts_in_entry(entries[entries.size - 1])
+  }
+}
+
+proof fn counts_in_entry(entry: Entry) {
+  claim every item: Return { times_unmatched(entry, item) >= 0 }
+  claim every at, item in entry.returns { entry.matched == at or times_unmatched(entry, item) > 0 }
+}
