@@ -9,6 +9,9 @@ import ./worklist { Row }
 
 // `files` has the fingerprint of each file whose rows are in the ledger.
 pub type Books { ledger: Ledger, files: Set<Text> }
+  claim every method {
+    @ledger.keeps((old self).ledger) and @files.has_all(old @files)
+  }
 
 pub Books is Bytes { is_saved = true }
 
@@ -39,10 +42,25 @@ pub fn Books.decode(saved: [u8]) -> Books? {
 pub locked port Desk = Books { add_file, add_original, add_return, encode, rows }
 
 // Returns false if it has been added before.
-fn Books.add_file(edit self, fingerprint: Str) -> Bool { @files.add(fingerprint) }
+fn Books.add_file(edit self, fingerprint: Str) -> Bool {
+  claim result == not (old @files).has(fingerprint) and @files.has(fingerprint)
+  claim identical(@ledger, old @ledger)
 
-fn Books.add_original(edit self, original: Original) -> Admission { @ledger.add_original(original) }
-fn Books.add_return(edit self, item: Return) -> Standing { @ledger.add_return(item) }
+  @files.add(fingerprint)
+}
+
+fn Books.add_original(edit self, original: Original) -> Admission {
+  claim @ledger.adds_original(old @ledger, original)
+
+  @ledger.add_original(original)
+}
+
+fn Books.add_return(edit self, item: Return) -> Standing {
+  claim @ledger.adds_return(old @ledger, item)
+
+  @ledger.add_return(item)
+}
+
 fn Books.rows(self) -> List<Row> { worklist.rows(@ledger) }
 
 // What happened to each row of a file.
@@ -51,6 +69,15 @@ pub type Receipt = repeat | originals(List<Admission>) | returns(List<Standing>)
 // A file's rows, and the matches that they make, go in as one step. So the other stream sees all of
 // a file or none of it, and the log has each return's hold before its match.
 pub fn ingest(delivery: Delivery) -> Receipt {
+  claim Desk.add_file.calls.map(call => call.args.fingerprint) == [delivery.fingerprint]
+  claim (result is :repeat) == (Desk.add_file returned false)
+
+  // Each row of a new file goes in once, in order, and no row of a repeated file does.
+  claim Desk.add_original.calls.map(call => call.args.original)
+    == if result is not :repeat and delivery.items is :originals(all) { all } else { [] }
+  claim Desk.add_return.calls.map(call => call.args.item)
+    == if result is not :repeat and delivery.items is :returns(all) { all } else { [] }
+
   atomic Desk {
     if not Desk.add_file(delivery.fingerprint) {
       logging.warn("skipped a file that was already taken in", [("file", "{delivery.file}")])

@@ -6,23 +6,39 @@ pub type Ledger { pub readonly entries: Map<Trace, Entry> = Map() }
   claim every trace, entry in @entries { entry.trace == trace }
 
   // Whatever comes, and in whatever order, no return or original is lost, and no match is changed.
-  claim every method {
-    every trace, earlier in old @entries { @entries.get(trace) is some(now) and now.keeps(earlier) }
-  }
+  claim every method { @keeps(old self) }
 
 pub Ledger is Bytes
 
 pub fn Ledger.new() -> Ledger { Ledger {} }
 
-pub spec fn Ledger.originals(self, trace: Trace) -> [Original] {
+pub spec fn Ledger.keeps(self, earlier: Ledger) -> Bool {
+  every trace, entry in earlier.entries { @entries.get(trace) is some(now) and now.keeps(entry) }
+}
+
+spec fn Ledger.originals(self, trace: Trace) -> [Original] {
   if @entries.get(trace) is some(entry) { entry.originals() } else { [] }
 }
 
-pub spec fn Ledger.returns(self, trace: Trace) -> [Return] {
+spec fn Ledger.returns(self, trace: Trace) -> [Return] {
   if @entries.get(trace) is some(entry) { entry.returns } else { [] }
 }
 
-pub spec fn Ledger.differs_only_at(self, earlier: Ledger, trace: Trace) -> Bool {
+// Whether this is `earlier` with one more original, standing or refused, and nothing else.
+pub spec fn Ledger.adds_original(self, earlier: Ledger, original: Original) -> Bool {
+  @originals(original.trace) == earlier.originals(original.trace) + [original]
+    and @returns(original.trace) == earlier.returns(original.trace)
+    and @differs_only_at(earlier, original.trace)
+}
+
+// The same for a return, even one that's just like the one before.
+pub spec fn Ledger.adds_return(self, earlier: Ledger, item: Return) -> Bool {
+  @returns(item.trace) == earlier.returns(item.trace) + [item]
+    and @originals(item.trace) == earlier.originals(item.trace)
+    and @differs_only_at(earlier, item.trace)
+}
+
+spec fn Ledger.differs_only_at(self, earlier: Ledger, trace: Trace) -> Bool {
   every other: Trace {
     other == trace or @entries.get(other) == earlier.entries.get(other)
   }
@@ -34,11 +50,7 @@ pub type Admission = accepted(List<Standing>) | trace_taken
 pub fn Ledger.add_original(edit self, original: Original) -> Admission {
   claim (result is :accepted(_)) == ((old @entries).get(original.trace)?.original is none)
   claim if result is :accepted(_) { @entries.get(original.trace)?.original == original }
-
-  // It's recorded once, even if it's refused, and nothing else is.
-  claim @originals(original.trace) == (old self).originals(original.trace) + [original]
-  claim @returns(original.trace) == (old self).returns(original.trace)
-  claim @differs_only_at(old self, original.trace)
+  claim @adds_original(old self, original)
 
   edit entry = @entries.get_or_insert_by(original.trace, () => Entry.new(original.trace))
   if not entry.add_original(original) { return :trace_taken }
@@ -46,10 +58,7 @@ pub fn Ledger.add_original(edit self, original: Original) -> Admission {
 }
 
 pub fn Ledger.add_return(edit self, item: Return) -> Standing {
-  // It's added even if it's just like the one before, and nothing else is.
-  claim @returns(item.trace) == (old self).returns(item.trace) + [item]
-  claim @originals(item.trace) == (old self).originals(item.trace)
-  claim @differs_only_at(old self, item.trace)
+  claim @adds_return(old self, item)
 
   edit entry = @entries.get_or_insert_by(item.trace, () => Entry.new(item.trace))
   entry.add_return(item)
