@@ -61,7 +61,11 @@ fn Books.add_return(edit self, item: Return) -> Standing {
   @ledger.add_return(item)
 }
 
-fn Books.rows(self) -> List<Row> { worklist.rows(@ledger) }
+fn Books.rows(self) -> List<Row> {
+  claim result == worklist.rows(@ledger)
+
+  worklist.rows(@ledger)
+}
 
 // What happened to each row of a file.
 pub type Receipt = repeat | originals(List<Admission>) | returns(List<Standing>)

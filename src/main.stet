@@ -6,6 +6,19 @@ import ./folder { DropFolder }
 import ./intake { Desk }
 import ./matcher { Matcher }
 
+// The claims on these functions say what's saved and when a file is put away, so nothing else may
+// do either.
+claim never uses files except [
+  files.read,
+  io.lock,
+  DropFolder.create,
+  DropFolder.make_subfolders,
+  DropFolder.collect,
+  matcher.load_books,
+  Matcher.commit,
+  Matcher.write_worklist,
+]
+
 // Matches the files in FOLDER/returns to those in FOLDER/batches, and writes FOLDER/worklist.csv.
 data Options {
   folder: cli.File,     // the drop folder, which is made if it's missing

@@ -63,14 +63,23 @@ pub fn Matcher.watch(edit self) {
 }
 
 pub fn Matcher.run_round(edit self) {
+  // No file is taken in between saving the books and putting the files away.
+  claim before take_in(_, _, _) { not Matcher.commit called }
+
+  // Whatever is taken in is saved, and then listed.
+  claim if succeeds {
+    after take_in(_, _, _) returned _ { Matcher.commit returned _ }
+  }
+
+  claim if succeeds {
+    after Matcher.commit(_, _) returned _ { Matcher.write_worklist returned _ }
+  }
+
   @folder.make_subfolders()  // The clerk may have cleared one away.
   @collect()
 
   // Each stream takes its own files in order, so the outcome doesn't depend on which is faster.
-  streams = cores.map(Kind.all, kind => {
-    @folder.list(:working, kind).map(name => take_in(@folder, kind, name))
-  })
-
+  streams = cores.map(Kind.all, kind => take_in_stream(@folder, kind))
   handled = streams.flat_map(files => files)
   if not handled.is_empty() { @commit(handled) }
 
@@ -94,7 +103,30 @@ fn Matcher.collect(edit self) {
   @waiting = waiting
 }
 
+fn take_in_stream(folder: DropFolder, kind: Kind) -> List<Handled> {
+  claim if succeeds {
+    last DropFolder.list returned names and result.map(file => file.name) == names
+  }
+
+  claim before take_in(_, _, name) {
+    last DropFolder.list returned names and names.get(take_in.calls.size) == name
+  }
+
+  claim if succeeds and result.is_empty() { take_in never called }
+
+  folder.list(:working, kind).map(name => take_in(folder, kind, name))
+}
+
 fn take_in(folder: DropFolder, kind: Kind, name: Str) -> Handled {
+  claim if succeeds { result.kind == kind and result.name == name }
+
+  // A file is only done if its rows were taken in. Any other is set aside whole.
+  claim if succeeds {
+    result.stage == if intake.ingest called { :done } else { :rejected }
+  }
+
+  claim before intake.ingest(delivery) { last formats.parse returned parsed and delivery == parsed }
+
   delivery = formats.parse(kind, name, folder.read(:working, kind, name)) catch Malformed(e) {
     logging.warn("rejected a file", [("file", "{name}"), ("problem", "{e.problem}")])
     return Handled { kind, name, stage: :rejected }
@@ -107,12 +139,22 @@ fn take_in(folder: DropFolder, kind: Kind, name: Str) -> Handled {
 // If this is cut short after the save, the next round knows the files by their fingerprints.
 fn Matcher.commit(self, files: [Handled]) {
   claim before DropFolder.put_away(_, _, _, _) { io.save returned _ }
+  claim before io.save(_, contents, _) { last Desk.encode returned books and contents == books }
 
   io.save(@folder.ledger(), Desk.encode())
   for file in files { @folder.put_away(file.kind, file.name, file.stage) }
 }
 
 fn Matcher.write_worklist(self) {
+  claim if succeeds { io.save returned _ }
+
+  // What's saved has all of the ledger's lines, after those for rejected files.
+  claim before io.save(_, contents, _) {
+    any worklist.to_csv(listed) returned sheet {
+      contents == sheet and last Desk.rows returned rows and listed.ends_with(rows)
+    }
+  }
+
   rejected = Kind.all.flat_map(kind => {
     @folder.list(:rejected, kind).filter_map(name => @rejected_row(kind, name))
   })

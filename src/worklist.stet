@@ -279,6 +279,11 @@ fn refused_row(original: Original) -> Row {
 // The clerk opens this in a spreadsheet, which would round a trace number that wasn't marked as a
 // code, and would misread accents without the byte-order mark.
 pub fn to_csv(all: [Row]) -> Text {
+  claim csv.Writer.write_record.calls.size == all.size
+  claim every row in all {
+    any csv.Writer.write_record<Row>(_, written) returned _ { written == row }
+  }
+
   var sheet = csv.Writer.for_people(',', [:general, :words, :codes], line_ending: :lf)
   sheet.write_header<Row>()
   for row in all {
