@@ -17,9 +17,7 @@ pub type DropFolder { top: Path }
 
 pub fn DropFolder.create(top: Path) -> DropFolder {
   io.make_folders(top)
-  folder = DropFolder { top }
-  folder.make_subfolders()
-  folder
+  DropFolder { top }
 }
 
 pub fn DropFolder.make_subfolders(self) {
@@ -28,6 +26,12 @@ pub fn DropFolder.make_subfolders(self) {
     top.make_folders(kind.name)
     for stage in Stage.all { top.make_folders("{stage.name}/{kind.name}") }
   }
+}
+
+// Whether a folder in done/ or rejected/ has been taken away, though the drop folder hasn't.
+pub fn DropFolder.has_been_cleared(self) -> Bool {
+  io.exists(@top)
+    and Kind.all.any(kind => not (io.exists(@of(:done, kind)) and io.exists(@of(:rejected, kind))))
 }
 
 pub fn DropFolder.watch(self) -> file_watch.TreeWatch {
@@ -51,7 +55,11 @@ fn visible_entries(path: Path) -> List<io.Entry> {
 
 // The names are in the order that the files were collected.
 pub fn DropFolder.list(self, stage: Stage, kind: Kind) -> List<Text> {
-  io.list_names(@of(stage, kind)).filter(name => not name.starts_with("."))
+  names = io.list_names(@of(stage, kind)) catch io.Error { reason: :missing, .. } {
+    return []  // The clerk has cleared it away.
+  }
+
+  names.filter(name => not name.starts_with("."))
 }
 
 // This changes whenever a rejected file is edited or taken away.

@@ -3,12 +3,18 @@ import system { FakeDisk }
 
 with Fs, Disk, FileInfo, FileControl = FakeDisk.new()
 
+fn new_folder() -> DropFolder {
+  folder = DropFolder.create("drop")
+  folder.make_subfolders()
+  folder
+}
+
 fn names(folder: DropFolder, stage: Stage) -> List<Text> {
   folder.list(stage, :returns).map(name => copy (name.cut('-').1 else panic("it has a stamp")))
 }
 
 test "complete files are collected, and ones with temporary names are left alone" {
-  folder = DropFolder.create("drop")
+  folder = new_folder()
   temporary: List<Text> = [".c", "d~", "e.part", "f.tmp", "g.filepart"]
   complete: List<Text> = ["b", "a", "h.tmp.csv", "~counterpart"]
   for name in complete + temporary { io.save("drop/returns/{name}", "text") }
@@ -18,7 +24,7 @@ test "complete files are collected, and ones with temporary names are left alone
 }
 
 test "a file that's still growing waits" {
-  folder = DropFolder.create("drop")
+  folder = new_folder()
   io.save("drop/returns/a", "one\n")
   (waiting, _) = tasks.all(
     () => folder.collect(:returns, 2s),
@@ -32,7 +38,7 @@ test "a file that's still growing waits" {
 }
 
 test "a file that's open for writing waits, however quiet it is" {
-  folder = DropFolder.create("drop")
+  folder = new_folder()
   file = io.open_to_write("drop/returns/a")
   expect folder.collect(:returns, 1s) == ["a"]
   file.add("text")
@@ -41,7 +47,7 @@ test "a file that's open for writing waits, however quiet it is" {
 }
 
 test "no file replaces another, even if their names are alike or very long" {
-  folder = DropFolder.create("drop")
+  folder = new_folder()
   long = "x".repeat(250)
   for name in ["{long}1", "{long}2"] { io.save("drop/returns/{name}", name) }
   expect folder.collect(:returns, 1s) == ["{long}2"]
@@ -53,7 +59,7 @@ test "no file replaces another, even if their names are alike or very long" {
 }
 
 test "a folder or a link is collected, but isn't read" {
-  folder = DropFolder.create("drop")
+  folder = new_folder()
   io.save("secret", "text")
   io.make_folders("drop/returns/folder")
   file_details.make_symlink("../../secret", "drop/returns/link")
@@ -65,14 +71,14 @@ test "a folder or a link is collected, but isn't read" {
 }
 
 test "a move that a power failure left half done is finished" {
-  folder = DropFolder.create("drop")
+  folder = new_folder()
   for stage in ["working", "done"] { io.save("drop/{stage}/returns/1-a", "text") }
   folder.put_away(:returns, "1-a", :done)
   expect names(folder, :working) == [] and names(folder, :done) == ["a"]
 }
 
 test "finishing such a move can't lose the file, even if its new name wasn't on the disk yet" {
-  folder = DropFolder.create("drop")
+  folder = new_folder()
   io.save("drop/working/returns/1-a", "text")
   io.save("drop/rejected/returns/1-a", "text", durable: false)
   folder.put_away(:returns, "1-a", :rejected)
@@ -81,7 +87,7 @@ test "finishing such a move can't lose the file, even if its new name wasn't on 
 }
 
 test "files are listed in the order that they were collected, and by name within a round" {
-  folder = DropFolder.create("drop")
+  folder = new_folder()
   for round in [["z", "y"], ["b", "a"]] {
     for name in round { io.save("drop/returns/{name}", "text") }
     expect folder.collect(:returns, 1s) == []

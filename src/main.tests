@@ -250,6 +250,28 @@ test "the worklist is kept up when the clerk removes it, or the rejected files" 
   })
 }
 
+test "the clerk may clear done/ or rejected/ away at any point in a round" with scenarios {
+  with_files(() => {
+    remove_file("drop/returns/bank.csv")
+    process = start_command("drop --settle 20ms")
+    wait(each(0s, 2s))  // The returns come in its first round, or in a later one.
+    write_file("drop/returns/bank.csv", bounces)
+    write_file("drop/returns/empty.csv", "")
+    delay = each(0..=150) * 4ms
+    wait(delay)
+    if delay == 600ms { expect not work().is_empty() }  // So the delays cover the whole round.
+    stage = each("done", "rejected")
+    scenarios.main_host().run_function(() => io.remove_tree("drop/{stage}") catch _ {})
+    wait(2s)
+
+    // The empty file may have been set aside before rejected/ was cleared, or after.
+    rejected = scenarios.main_host().run_function(() => io.list_names("drop/rejected/returns"))
+    expect work() == rejected.map(_ => copy "rejected_file") + before_retry
+    expect process.exit_code() is none
+    process.signal(:term)
+  })
+}
+
 test "a second matcher refuses to start on the same folder" with scenarios {
   with_files(() => {
     process = start_command("drop")

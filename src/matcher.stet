@@ -18,7 +18,7 @@ pub type Matcher {
   settle: Duration,
   // The files that the last round left, because they were still being written.
   waiting: Set<Text> = Set(),
-  // What rejected/ had when the worklist was last written, or none before the first time.
+  // What rejected/ had when the worklist was last written, or none if it has yet to be.
   rejected: List<io.Entry>? = none,
 }
 
@@ -62,7 +62,20 @@ pub fn Matcher.watch(edit self) {
   }
 }
 
+// The round begins again if the clerk clears a folder away in the middle of it.
 pub fn Matcher.run_round(edit self) {
+  loop {
+    @try_round() catch io.Error(failure) {
+      if not (failure.reason is :missing and @folder.has_been_cleared()) { fail failure }
+      @rejected = none  // The worklist may be behind the ledger, so have it written.
+      continue
+    }
+
+    return
+  }
+}
+
+fn Matcher.try_round(edit self) {
   // No file is taken in between saving the books and putting the files away.
   claim before take_in(_, _, _) { not Matcher.commit called }
 
@@ -75,7 +88,7 @@ pub fn Matcher.run_round(edit self) {
     after Matcher.commit(_, _) returned _ { Matcher.write_worklist returned _ }
   }
 
-  @folder.make_subfolders()  // The clerk may have cleared one away.
+  @folder.make_subfolders()  // They may be new, or the clerk may have cleared one away.
   @collect()
 
   // Each stream takes its own files in order, so the outcome doesn't depend on which is faster.
