@@ -37,6 +37,20 @@ test "a file that's still growing waits" {
   expect folder.collect(:returns, 2s) == []
 }
 
+test "a file waits if it's rewritten at the same size, or lands while others are settling" {
+  folder = new_folder()
+  for name in ["a", "b"] { io.save("drop/returns/{name}", "one\n") }
+  (waiting, _) = tasks.all(
+    () => folder.collect(:returns, 2s),
+    () => {
+      _ = tasks.sleep(1s)
+      io.open_to_write("drop/returns/a").write_at(0, "two\n")
+      io.save("drop/returns/c", "three\n")
+    },
+  )
+  expect waiting == ["a", "c"] and names(folder, :working) == ["b"]
+}
+
 test "a file that's open for writing waits, however quiet it is" {
   folder = new_folder()
   file = io.open_to_write("drop/returns/a")
@@ -51,10 +65,11 @@ test "no file replaces another, even if their names are alike or very long" {
   long = "x".repeat(250)
   for name in ["{long}1", "{long}2"] { io.save("drop/returns/{name}", name) }
   expect folder.collect(:returns, 1s) == ["{long}2"]
-  folder.put_away(:returns, folder.list(:working, :returns)[0], :done)
+  stage = each(Stage.done, :rejected)
+  folder.put_away(:returns, folder.list(:working, :returns)[0], stage)
   expect folder.collect(:returns, 0s) == ["{long}2"]
   expect folder.collect(:returns, 1s) == []
-  expect folder.read(:done, :returns, folder.list(:done, :returns)[0]) == "{long}1"
+  expect folder.read(stage, :returns, folder.list(stage, :returns)[0]) == "{long}1"
   expect folder.read(:working, :returns, folder.list(:working, :returns)[0]) == "{long}2"
 }
 
@@ -94,4 +109,19 @@ test "files are listed in the order that they were collected, and by name within
   }
 
   expect names(folder, :working) == ["y", "z", "a", "b"]
+}
+
+test "an editor's hidden file isn't listed" {
+  folder = new_folder()
+  for name in ["1-a", ".1-a.swp"] { io.save("drop/rejected/returns/{name}", "text") }
+  expect folder.list(:rejected, :returns) == ["1-a"]
+}
+
+test "a change to a rejected file of either kind shows" {
+  folder = new_folder()
+  path: Path = "drop/rejected/{each(Kind.all).name}/1-a"
+  io.save(path, "text")
+  before = folder.rejected_entries()
+  io.append_lines(path, "more\n")
+  expect folder.rejected_entries() != before
 }

@@ -55,3 +55,31 @@ test "a damaged file is read or refused, and never panics" (position: u8, new_by
   if new_byte is some(byte) { contents[at] = byte } else { contents.truncate(at) }
   expect not problem_with(:returns, contents).is_empty()
 }
+
+test "a fingerprint depends on every byte of a long file" {
+  contents = "trace,amount,reason\n" + "1,5,R01\n".repeat(10_000)
+  expect parse(:returns, "a", contents + "1,5,R01").fingerprint
+    != parse(:returns, "a", contents + "1,5,R02").fingerprint
+}
+
+// Rows use a few values of each thing, so that they often repeat.
+type Few = Int where 0 <= it <= 2
+const traces: List<Trace> = ["1", "01", "123456789012345678901234567890"]
+const amounts: List<Amount> = [0, 0.01, 1234.50]
+const ids: List<PaymentId> = ["inv-a", "INV-A", "café, 2"]
+const codes: List<Code> = ["R01", "R02", "R99"]
+
+test "every row is read as it was written, in order, even a repeated one" (
+  picks: List<(Few, Few, Few)>,
+) {
+  var text = "trace,amount,payment,reason\n"
+  var originals = List<Original>(), returns = List<Return>()
+  for (trace, amount, other) in picks {
+    text.add("{traces[trace]},{amounts[amount]},\"{ids[other]}\",{codes[other]}\n")
+    originals.push(sent(traces[trace], amounts[amount], ids[other]))
+    returns.push(returned(traces[trace], amounts[amount], codes[other]))
+  }
+
+  expect parse(:batches, "batch", text).items == :originals(originals)
+  expect parse(:returns, "bank", text).items == :returns(returns)
+}

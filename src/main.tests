@@ -78,7 +78,8 @@ test "files are taken by name, so the first original stands and the first return
 test "a bad file is set aside whole, and listed until it's put right" with scenarios {
   with_files(() => {
     write_file("drop/batches/tuesday.csv", retry + "5,lots,water\n")
-    expect run_once().exit_code == 0
+    result = run_once()
+    expect result.exit_code == 0 and result.stderr.count("rejected a file") == 1
     expect work()[0] == "rejected_file" and work()[1..] == before_retry
 
     cells = sheet()[0]
@@ -115,6 +116,20 @@ test "a damaged or missing ledger stops the matcher, and nothing is overwritten"
     remove_file("drop/ledger")
     result = run_once()
     expect result.exit_code == 1 and result.stderr.contains("the ledger is missing")
+    expect work() == before_retry
+  })
+}
+
+test "a ledger that can't be opened isn't taken for a missing one" with scenarios {
+  with_files(() => {
+    _ = run_once()
+    scenarios.main_host().run_function(() => {
+      io.remove_tree("drop/done")
+      file_details.chmod("drop/ledger", 0)
+    })
+
+    result = run_once()
+    expect result.exit_code == 1 and result.stderr.contains("drop/ledger")
     expect work() == before_retry
   })
 }
@@ -199,6 +214,9 @@ test "a file is taken in within seconds of landing" with scenarios {
     wait(5s)
     deliver("drop/batches/tuesday.csv", retry)
     expect becomes_true(3s, () => work() == after_retry)
+    wait(5s)
+    deliver("drop/returns/bank.csv", "trace,amount,reason\n3,30.00,R02\n")
+    expect becomes_true(3s, () => work().has("final_failure power 3 0"))
     process.signal(:term)
   })
 }
@@ -231,9 +249,20 @@ test "a file that was left waiting is taken in soon after it's complete, even un
       deliver_unreported("drop/batches/tuesday.csv", retry[..size])
     }
 
-    expect work() == before_retry and process.stderr().contains("still being written")
+    expect work() == before_retry and process.stderr().count("still being written") == 1
     expect becomes_true(3s, () => work() == after_retry)
     process.signal(:term)
+  })
+}
+
+test "with --settle, a sender may pause for longer, and --once leaves its file" with scenarios {
+  with_files(() => {
+    write_file("drop/batches/tuesday.csv", retry[..retry.size - 3])
+    process = start_command("drop --once --settle 30s")
+    wait(20s)
+    write_file("drop/batches/tuesday.csv", retry)
+    expect process.wait_for_exit(15s) == 0 and process.stderr().contains("still being written")
+    expect work() == before_retry and read_file("drop/batches/tuesday.csv") == retry
   })
 }
 
@@ -269,6 +298,19 @@ test "the clerk may clear done/ or rejected/ away at any point in a round" with 
     expect work() == rejected.map(_ => copy "rejected_file") + before_retry
     expect process.exit_code() is none
     process.signal(:term)
+  })
+}
+
+test "the matcher stops if its folder is moved, and leaves alone one that takes its place"
+    with scenarios {
+  with_files(() => {
+    process = start_command("drop")
+    wait(5s)
+    scenarios.main_host().run_function(() => io.rename("drop", "moved"))
+    write_file("drop/batches/tuesday.csv", retry)
+    expect process.wait_for_exit(3s) == 1
+    expect process.stderr().ends_with("matcher: the drop folder has been moved or removed\n")
+    expect read_file("drop/batches/tuesday.csv") == retry
   })
 }
 

@@ -57,6 +57,12 @@ test "a final code in a second return stops the retries" {
   expect rows(ledger).map(row => row.status) == [:unmatched, :final_failure]
 }
 
+test "of two codes that are as strict, the one that's shown doesn't depend on their order" {
+  returns = [returned("1", 5, "R03"), returned("1", 5, "R02")]
+  ledger = ledger_of([sent("1", 5)], each(returns[..], returns.reversed()[..]))
+  expect rows(ledger).last()?.reason == "R02"
+}
+
 test "a retry counts even if it was refused for its trace number, but a repeated row doesn't" {
   originals = [sent("1", 5), sent("1", 5), sent("2", 5, "gas"), sent("2", 5)]
   expect rows(ledger_of(originals[..3], [returned("1", 5)])).map(row => row.status)
@@ -119,9 +125,13 @@ fn fits(original: Original, item: Return) -> Bool {
   original.trace == item.trace and original.amount == item.amount
 }
 
-fn summary(row: Row) -> Text {
-  left = row.retries_left else return "{row.status.name} {row.trace}"
-  "{row.status.name} {row.payment} {left}"
+// The lines as the clerk gets them, read back from the sheet.
+fn summaries(ledger: Ledger) -> List<Text> {
+  lines = csv.rows(to_csv(rows(ledger)), ',')
+  lines[1..].map(cells => {
+    [status, payment, trace, _, _, left, _, _] = cells else panic("a line has eight cells")
+    if left == "" { "{status} {trace}" } else { "{status} {payment} {left}" }
+  })
 }
 
 test "however the two streams interleave, the worklist is the model's" (steps: List<Step>) {
@@ -140,7 +150,7 @@ test "however the two streams interleave, the worklist is the model's" (steps: L
       }
     }
 
-    expect rows(ledger).map(summary).sorted() == model(originals, returns)
+    expect summaries(ledger).sorted() == model(originals, returns)
   }
 
   expect rows(ledger) == rows(ledger_of(originals, returns))
