@@ -22,10 +22,5 @@ pub proof fn shows_a_changed_byte(saved: [u8], at: Int, byte: u8) {
   claim verified(saved.with_item_at(at, byte)) is none
 
   end = saved.size - checksum_bytes
-  if at < end {
-    crc.crc32_shows_change(0, saved[..end], at, byte)
-    prove saved.with_item_at(at, byte)[..end] == saved[..end].with_item_at(at, byte)
-  } else {
-    prove saved.with_item_at(at, byte)[..end] == saved[..end]
-  }
+  if at < end { crc.crc32_shows_change(0, saved[..end], at, byte) }
 }

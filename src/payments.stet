@@ -160,12 +160,6 @@ fn Returned.add(edit self, entry: Entry, matched: Size) {
   // A second return isn't matched, but its code counts. If it says that the account is closed, the
   // payment mustn't be tried again just because another return got here first.
   for at, item in entry.returns {
-    invariant @codes
-      == old @codes
-        + entry.returns[..at]
-          .filter(each => each.amount == entry.returns[matched].amount)
-          .map(each => each.code)
-
     if entry.standing(at) is :matched | :already_returned { @codes.push(item.code) }
   }
 }

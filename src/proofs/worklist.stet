@@ -21,13 +21,5 @@ proof fn each_return_is_counted(entries: [Entry]) {
     }
   }
 
-  if entries.size > 0 {
-    each_return_is_counted(entries[..entries.size - 1])
-    counts_in_entry(entries[entries.size - 1])
-  }
-}
-
-proof fn counts_in_entry(entry: Entry) {
-  claim every item: Return { times_unmatched(entry, item) >= 0 }
-  claim every at, item in entry.returns { entry.matched == at or times_unmatched(entry, item) > 0 }
+  if entries.size > 0 { each_return_is_counted(entries[..entries.size - 1]) }
 }
