@@ -6,6 +6,7 @@
 - **Are trace numbers ever reused?** We take it that they aren't. The first original with a number stands, and a later one is refused and shown to the clerk. If the billing system did send a retry under its old number, that would look like a repeated row, and wouldn't use up the allowance.
 - **What's the full table of reason codes?** The spec names two reasons. We use the ACH codes: R01 and R09 allow two retries, and every other code, known or not, is final.
 - **When is a line of the worklist finished with?** The spec gives the clerk no way to tick one off, so final failures and refusals stay on it.
+- **Should the matcher ever start afresh in a folder that has been used?** A missing ledger is only noticed while done/ has files. If the clerk has emptied done/ and the ledger is then lost, the matcher starts with an empty one, and forgets the held returns and the retries.
 
 ## Rules that must always hold
 1. A payment that we sent is never matched to more than one return, however the files interleave, and a match is never changed.

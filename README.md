@@ -44,18 +44,35 @@ A file is read once it has been unchanged for a second and nobody has it open fo
 
 A trace number that a spreadsheet would change has a `'` before it.
 
-The whole ledger is kept in memory, and saved whenever files come. With two million payments in it, starting and taking in one more file took under two seconds and 850 MB.
+The whole ledger is kept in memory, and saved whenever files come. With two million payments in it, starting and taking in one more file took about two seconds and 850 MB.
 
 ## What's proved
-- An original has at most one matched return, and a match is never changed.
-- A match has the same trace number and the same amount on both sides.
-- The ledger keeps every return that it's given, and none is left waiting while an original that it could match is there and free.
-- Given a payment's history, its allowance is within the table's limit for each of its codes, and is zero after a final code. A retry is only offered for R01 or R09, never while another is out, and never past three presentations in all. When all have come back, it's exactly what the strictest code leaves. Gathering that history from the ledger is only tested.
+**Matching**
+- An original has at most one matched return, which is the first to come with its trace number and its amount. A match is never changed.
+- The ledger keeps every return and every original that it's given, even a refused one, and adds nothing else. No return is left waiting while an original that it could match is there and free.
+- Once a file has been read, each of its rows goes into the ledger once, in order. None does if a file with its fingerprint has gone in before. Reading the rows and making the fingerprint are only tested.
+
+**Retries**
+- A payment's allowance on the worklist is worked out from all of its presentations and codes in the ledger. It's exactly what the strictest code leaves, so it's within the table's limit for each of them. It's zero after a final code, and while a try is out.
+- A retry is only offered when every try has come back, each for R01 or R09, and never past three tries in all.
+- These only cover what's in the ledger. A retry that's been sent doesn't count until its batch is taken in, and a held return belongs to no payment yet.
+
+**The worklist**
+- Every return in the ledger is accounted for. A payment that has come back has exactly one line, with the trace number and amount of one of its own matches. Every other return, and every refused original, has a line for each time that it came.
+- Each of those lines is handed to the CSV writer, and the worklist that's saved is the sheet that was made from all of them. The text of that sheet is only tested, as are the order of the lines, their notes, and which match a payment's line shows.
+
+**Saving**
+- A round that takes a file in, and doesn't fail, saves the ledger and then writes the worklist. No file is put away before that save has succeeded. Where things are saved and moved to, and what a crash leaves, are only tested.
+- A saved ledger reads back as it was. If one byte after its heading has changed, it's refused. Other damage is only tested, and a CRC-32 doesn't stop someone who means to forge a ledger.
+
+The proofs say nothing about a run that panics or runs out of memory.
 
 ## What's only tested
-- Reading the files, and writing the worklist. The worklist is compared with a simple model, for generated interleavings of the two streams.
-- That files taken in at the same time act as if they came one after another.
+- Reading the files, and the worklist's text. Its cells are read back and compared with a simple model, for generated interleavings of the two streams.
+- That files of one kind are listed in the order that they were collected, and that files taken in at the same time act as if they came one after another.
 - That a kill, a power failure or a failing disk loses nothing and counts nothing twice.
-- Watching the folder, and the log.
+- That a ledger is refused if it has a changed bit, is cut short or can't be opened, that a missing one is noticed, and that one from before checksums is still read.
+- Telling when a file is complete, watching and polling the folder, listing rejected files, and the log.
 
-A saved ledger is checked as it's loaded, against its checksum, for matches that don't fit and for returns that should have been matched.
+## What's checked as it runs
+A saved ledger is checked as it's loaded: against its checksum, for matches that don't fit, and for returns that should have been matched.
