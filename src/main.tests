@@ -314,6 +314,30 @@ test "the matcher stops if its folder is moved, and leaves alone one that takes 
   })
 }
 
+const stray = "trace,amount,reason\n9,90.00,R01\n"
+
+// Makes a drop folder whose ledger holds one return, and which has a file waiting in it.
+fn make_other_folder(path: Str) {
+  write_file("{path}/returns/stray.csv", stray)
+  expect run_command("{path} --once").exit_code == 0
+  write_file("{path}/batches/tuesday.csv", retry)
+}
+
+test "a folder that takes its place while files are settling keeps its ledger" with scenarios {
+  with_files(() => {
+    make_other_folder("other")
+    process = start_command("drop")
+    wait(500ms)
+    scenarios.main_host().run_function(() => {
+      io.rename("drop", "moved")
+      io.rename("other", "drop")
+    })
+
+    expect process.wait_for_exit(5s) == 1
+    expect run_once().exit_code == 0 and work() == ["unmatched 9"]
+  })
+}
+
 test "a second matcher refuses to start on the same folder" with scenarios {
   with_files(() => {
     process = start_command("drop")
