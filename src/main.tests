@@ -338,6 +338,52 @@ test "a folder that takes its place while files are settling keeps its ledger" w
   })
 }
 
+// The name of everything in a folder, and each file's bytes.
+fn snapshot(path: Path) -> List<(Text, List<u8>)> {
+  scenarios.main_host().run_function(() => {
+    folder = io.Folder.open_to_read(path)
+    folder.walk("", _ => true).map(entry => {
+      (entry.name, if entry.stat.kind is :file { folder.read(entry.name) } else { [] })
+    })
+  })
+}
+
+test "whenever its path comes to lead elsewhere, the matcher stops and changes nothing there"
+    with scenarios {
+  with_files(() => {
+    make_other_folder("other")
+    untouched = snapshot("other")
+    is_link = each(false, true)
+    if is_link {
+      scenarios.main_host().run_function(() => {
+        io.rename("drop", "moved")
+        file_details.make_symlink("moved", "drop")
+      })
+    }
+
+    process = start_command("drop --settle 20ms")
+    delay = each(1..=40) * 15ms
+    wait(delay)
+    if delay == 600ms { expect work() == before_retry }  // So the delays cover the whole round.
+    scenarios.main_host().run_function(() => {
+      if is_link { io.remove("drop") } else { io.rename("drop", "moved") }
+      file_details.make_symlink("other", "drop")
+    })
+
+    expect process.wait_for_exit(35s) == 1
+    expect snapshot("other") == untouched
+    expect process.stderr().ends_with("matcher: the drop folder has been moved or removed\n")
+
+    // Nothing is lost from the folder that it began in, either.
+    scenarios.main_host().run_function(() => {
+      io.remove("drop")
+      io.rename("moved", "drop")
+    })
+
+    expect run_once().exit_code == 0 and work() == before_retry
+  })
+}
+
 test "a second matcher refuses to start on the same folder" with scenarios {
   with_files(() => {
     process = start_command("drop")
