@@ -13,49 +13,79 @@ pub type Stage = working | done | rejected
 // Most disks allow a name 255 bytes, and the time takes some of them.
 const max_name_bytes = 200
 
-pub type DropFolder { top: Path }
+// The files that the matcher writes.
+pub table OwnFile | path: Str {
+  ledger          | "ledger"
+  worklist        | "worklist.csv"
+}
 
-pub fn DropFolder.create(top: Path) -> DropFolder {
-  io.make_folders(top)
-  DropFolder { top }
+// Everything is read and written through `top`, since `path` may come to lead to another folder.
+pub type DropFolder { path: Path, top: io.Folder }
+
+pub fn DropFolder.create(path: Path) -> DropFolder {
+  DropFolder { path, top: io.Folder.open_or_create(path) }
+}
+
+// Whether its path still leads to it.
+pub fn DropFolder.is_in_place(self) -> Bool {
+  io.stat(@path) is some(there) and @top.stat() is some(here) and there.is_same_file(here)
 }
 
 pub fn DropFolder.make_subfolders(self) {
-  top = io.Folder.open_to_edit(@top)
   for kind in Kind.all {
-    top.make_folders(kind.name)
-    for stage in Stage.all { top.make_folders("{stage.name}/{kind.name}") }
+    @top.make_folders(kind.name)
+    for stage in Stage.all { @top.make_folders(place(stage, kind)) }
   }
 }
 
-// Whether a folder in done/ or rejected/ has been taken away, though the drop folder hasn't.
+// Whether a folder in done/ or rejected/ has been taken away.
 pub fn DropFolder.has_been_cleared(self) -> Bool {
-  io.exists(@top)
-    and Kind.all.any(kind => not (io.exists(@of(:done, kind)) and io.exists(@of(:rejected, kind))))
+  Kind.all.any(
+    kind => not (@top.exists(place(:done, kind)) and @top.exists(place(:rejected, kind)))
+  )
 }
 
 pub fn DropFolder.watch(self) -> file_watch.TreeWatch {
-  file_watch.watch_tree(@top, ["/done", "/working"])
+  file_watch.watch_tree(@path, ["/done", "/working"])
 }
 
-pub fn DropFolder.ledger(self) -> Path { "{@top}/ledger" }
-pub fn DropFolder.worklist(self) -> Path { "{@top}/worklist.csv" }
-pub fn DropFolder.lock(self) -> Path { "{@top}/.lock" }
-fn DropFolder.inbox(self, kind: Kind) -> Path { "{@top}/{kind.name}" }
-fn DropFolder.of(self, stage: Stage, kind: Kind) -> Path { "{@top}/{stage.name}/{kind.name}" }
+// Keeps other matchers out until the result is dropped. Fails with :busy if one is here already.
+pub fn DropFolder.lock(self) -> io.File {
+  file = @top.open_to_write(".lock", mode: 0o600, durable: false)
+  file.lock(0s)
+  file
+}
+
+pub fn DropFolder.has(self, file: OwnFile) -> Bool { @top.exists(file.path) }
+
+// Returns none if it's missing.
+pub fn DropFolder.load(self, file: OwnFile) -> List<u8>? {
+  @top.read(file.path) catch io.Error { reason: :missing, .. } { return none }
+}
+
+pub fn DropFolder.save(self, file: OwnFile, contents: [u8]) {
+  claim if succeeds { io.Folder.save returned _ }
+  claim before io.Folder.save(_, path, saved, _, durable) {
+    path == file.path and saved == contents and durable
+  }
+
+  @top.save(file.path, contents)
+}
+
+fn place(stage: Stage, kind: Kind) -> Text { "{stage.name}/{kind.name}" }
 
 // Programs often give a file such a name until it's complete.
 fn is_temporary(name: Str) -> Bool {
   name.starts_with(".") or ["~", ".tmp", ".part", ".filepart"].any(end => name.ends_with(end))
 }
 
-fn visible_entries(path: Path) -> List<io.Entry> {
-  io.list(path).filter(entry => not is_temporary(entry.name))
+fn DropFolder.arrivals(self, kind: Kind) -> List<io.Entry> {
+  @top.list(kind.name).filter(entry => not is_temporary(entry.name))
 }
 
 // The names are in the order that the files were collected.
 pub fn DropFolder.list(self, stage: Stage, kind: Kind) -> List<Text> {
-  names = io.list_names(@of(stage, kind)) catch io.Error { reason: :missing, .. } {
+  names = @top.list_names(place(stage, kind)) catch io.Error { reason: :missing, .. } {
     return []  // The clerk has cleared it away.
   }
 
@@ -64,19 +94,19 @@ pub fn DropFolder.list(self, stage: Stage, kind: Kind) -> List<Text> {
 
 // This changes whenever a rejected file is edited or taken away.
 pub fn DropFolder.rejected_entries(self) -> List<io.Entry> {
-  Kind.all.flat_map(kind => io.list(@of(:rejected, kind)))
+  Kind.all.flat_map(kind => @top.list(place(:rejected, kind)))
 }
 
 // Moves each file that's complete from the inbox to `working`, and returns the names of the rest. A
 // file counts as complete if it hasn't changed for `settle`, and nobody has it open for writing.
 pub fn DropFolder.collect(self, kind: Kind, settle: Duration) -> List<Text> {
-  before = Map.of(visible_entries(@inbox(kind)), entry => (entry.name, entry.stat))
+  before = Map.of(@arrivals(kind), entry => (entry.name, entry.stat))
   if before.is_empty() { return [] }
   _ = tasks.sleep(settle)
 
   stamp = time.format(Clock.now()).first_bytes(19).replace(":", "").replace("-", "") + "Z"
   var waiting = List<Text>()
-  for entry in visible_entries(@inbox(kind)) {
+  for entry in @arrivals(kind) {
     is_settled = before.get(entry.name) == entry.stat
     if not (is_settled and @try_to_collect(kind, entry.name, stamp)) { waiting.push(entry.name) }
   }
@@ -86,15 +116,15 @@ pub fn DropFolder.collect(self, kind: Kind, settle: Duration) -> List<Text> {
 
 // Puts the time before the name, since a sender may use the same name every day.
 fn DropFolder.try_to_collect(self, kind: Kind, name: Str, stamp: Str) -> Bool {
-  inbox = io.Folder.open_to_edit(@inbox(kind))
+  inbox = @top.subfolder(kind.name)
   if inbox.is_open_for_writing(name) == true { return false }
 
   stamped = "{stamp}-{name.first_bytes(max_name_bytes)}"
   for stage in Stage.all {
-    if io.Folder.open_to_read(@of(stage, kind)).exists(stamped) { return false }
+    if @top.subfolder(place(stage, kind)).exists(stamped) { return false }
   }
 
-  working = io.Folder.open_to_edit(@of(:working, kind))
+  working = @top.subfolder(place(:working, kind))
   inbox.rename_new(name, stamped, into: working) catch io.Error { reason: :missing, .. } {
     return false  // Its sender has taken it back.
   }
@@ -104,7 +134,7 @@ fn DropFolder.try_to_collect(self, kind: Kind, name: Str, stamp: Str) -> Bool {
 
 // Fails with Malformed if the fault is the file's, and with io.Error if it's the disk's.
 pub fn DropFolder.read(self, stage: Stage, kind: Kind, name: Str) -> List<u8> {
-  folder = io.Folder.open_to_read(@of(stage, kind))
+  folder = @top.subfolder(place(stage, kind))
   stat = folder.stat(name) else fail folder.error(name, :missing)
   if stat.kind is not :file { fail Malformed { problem: "it isn't a plain file" } }
   folder.read(name) catch io.Error { reason: :denied, .. } {
@@ -116,8 +146,8 @@ pub fn DropFolder.put_away(self, kind: Kind, name: Str, stage: Stage) {
   // A file only loses its old name once the new one is sure to last.
   claim before io.Folder.remove(_, _, _) { io.Folder.sync returned _ }
 
-  target = io.Folder.open_to_edit(@of(stage, kind))
-  working = io.Folder.open_to_edit(@of(:working, kind))
+  target = @top.subfolder(place(stage, kind))
+  working = @top.subfolder(place(:working, kind))
   working.rename_new(name, name, into: target) catch io.Error { reason: :exists, .. } {
     // No two files are collected under one name, so this is a move that a power failure left half
     // done.

@@ -98,7 +98,8 @@ test "finishing such a move can't lose the file, even if its new name wasn't on 
   io.save("drop/rejected/returns/1-a", "text", durable: false)
   folder.put_away(:returns, "1-a", :rejected)
   Disk.restart(each(0..10))
-  expect names(folder, :working) == [] and names(folder, :rejected) == ["a"]
+  reopened = DropFolder.create("drop")
+  expect names(reopened, :working) == [] and names(reopened, :rejected) == ["a"]
 }
 
 test "files are listed in the order that they were collected, and by name within a round" {

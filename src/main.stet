@@ -10,8 +10,8 @@ import ./matcher { Matcher }
 // do either.
 claim never uses files except [
   files.read,
-  io.lock,
   DropFolder.create,
+  DropFolder.lock,
   DropFolder.make_subfolders,
   DropFolder.collect,
   matcher.load_books,
@@ -32,7 +32,7 @@ type Settle = Duration where it > 0s, "must be more than zero"
 
 fn run(options: Options) {
   folder = DropFolder.create(options.folder.path())
-  _lock = io.lock(folder.lock(), 0s) catch io.Error { reason: :busy, .. } {
+  _lock = folder.lock() catch io.Error { reason: :busy, .. } {
     fail error.other("another matcher is using this folder")
   }
 

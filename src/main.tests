@@ -364,7 +364,10 @@ test "whenever its path comes to lead elsewhere, the matcher stops and changes n
     process = start_command("drop --settle 20ms")
     delay = each(1..=40) * 15ms
     wait(delay)
-    if delay == 600ms { expect work() == before_retry }  // So the delays cover the whole round.
+    if delay == 600ms {  // So the delays cover the whole round.
+      expect scenarios.main_host().run_function(() => io.exists("drop/worklist.csv"))
+    }
+
     scenarios.main_host().run_function(() => {
       if is_link { io.remove("drop") } else { io.rename("drop", "moved") }
       file_details.make_symlink("other", "drop")

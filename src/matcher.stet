@@ -13,6 +13,8 @@ import ./worklist { Row }
 // A watch doesn't see what another machine writes to a shared disk, so we also look this often.
 const poll_interval = 30s
 
+const folder_is_gone = "the drop folder has been moved or removed"
+
 pub type Matcher {
   folder: DropFolder,
   settle: Duration,
@@ -25,10 +27,12 @@ pub type Matcher {
 // A file that has been read, and where it's to go.
 data Handled { kind: Kind, name: Text, stage: Stage }
 
-pub fn Matcher.new(folder: DropFolder, settle: Duration) -> Matcher { Matcher { folder, settle } }
+pub fn Matcher.new(take folder: DropFolder, settle: Duration) -> Matcher {
+  Matcher { folder, settle }
+}
 
 pub fn load_books(folder: DropFolder) -> Books {
-  saved = io.read(folder.ledger()) catch io.Error { reason: :missing, .. } {
+  saved = folder.load(:ledger) else {
     // Starting afresh would drop the held returns, and forget the retries that have been made.
     if Kind.all.any(kind => not folder.list(:done, kind).is_empty()) {
       fail error.other("the ledger is missing, but done/ has files that were taken into it")
@@ -39,7 +43,7 @@ pub fn load_books(folder: DropFolder) -> Books {
 
   books = Books.decode(saved) else fail error.other("the ledger is damaged")
   if not intake.has_checksum(saved) {
-    io.save(folder.ledger(), books.encode())
+    folder.save(:ledger, books.encode())
     logging.warn("added a checksum to a ledger that had none", [])
   }
 
@@ -56,15 +60,14 @@ pub fn Matcher.watch(edit self) {
     if not @waiting.is_empty() { continue }  // The next round begins by waiting for them.
 
     changes = tasks.limit_waits(poll_interval, () => watcher.next()) else continue
-    if changes.any(change => change.kind is :watch_ended) {
-      fail error.other("the drop folder has been moved or removed")
-    }
+    if changes.any(change => change.kind is :watch_ended) { fail error.other(folder_is_gone) }
   }
 }
 
 // The round begins again if the clerk clears a folder away in the middle of it.
 pub fn Matcher.run_round(edit self) {
   loop {
+    if not @folder.is_in_place() { fail error.other(folder_is_gone) }
     @try_round() catch io.Error(failure) {
       if not (failure.reason is :missing and @folder.has_been_cleared()) { fail failure }
       @rejected = none  // The worklist may be behind the ledger, so have it written.
@@ -97,7 +100,7 @@ fn Matcher.try_round(edit self) {
   if not handled.is_empty() { @commit(handled) }
 
   rejected = @folder.rejected_entries()
-  if not handled.is_empty() or @rejected != rejected or not io.exists(@folder.worklist()) {
+  if not handled.is_empty() or @rejected != rejected or not @folder.has(:worklist) {
     @write_worklist()
     @rejected = rejected
   }
@@ -151,18 +154,20 @@ fn take_in(folder: DropFolder, kind: Kind, name: Str) -> Handled {
 
 // If this is cut short after the save, the next round knows the files by their fingerprints.
 fn Matcher.commit(self, files: [Handled]) {
-  claim before DropFolder.put_away(_, _, _, _) { io.save returned _ }
-  claim before io.save(_, contents, _) { last Desk.encode returned books and contents == books }
+  claim before DropFolder.put_away(_, _, _, _) { DropFolder.save(file: :ledger) returned _ }
+  claim before DropFolder.save(_, _, contents) {
+    last Desk.encode returned books and contents == books
+  }
 
-  io.save(@folder.ledger(), Desk.encode())
+  @folder.save(:ledger, Desk.encode())
   for file in files { @folder.put_away(file.kind, file.name, file.stage) }
 }
 
 fn Matcher.write_worklist(self) {
-  claim if succeeds { io.save returned _ }
+  claim if succeeds { DropFolder.save(file: :worklist) returned _ }
 
   // What's saved has all of the ledger's lines, after those for rejected files.
-  claim before io.save(_, contents, _) {
+  claim before DropFolder.save(_, _, contents) {
     any worklist.to_csv(listed) returned sheet {
       contents == sheet and last Desk.rows returned rows and listed.ends_with(rows)
     }
@@ -172,7 +177,7 @@ fn Matcher.write_worklist(self) {
     @folder.list(:rejected, kind).filter_map(name => @rejected_row(kind, name))
   })
 
-  io.save(@folder.worklist(), worklist.to_csv(rejected + Desk.rows()))
+  @folder.save(:worklist, worklist.to_csv(rejected + Desk.rows()))
 }
 
 // A rejected file may have returns in it, so it's listed until the clerk takes it away. It's read
