@@ -397,6 +397,16 @@ test "a second matcher refuses to start on the same folder" with scenarios {
   })
 }
 
+test "a second matcher refuses to start even if the lock file has been removed" with scenarios {
+  with_files(() => {
+    process = start_command("drop")
+    wait(5s)
+    remove_file("drop/.lock")
+    expect run_once().stderr == "matcher: another matcher is using this folder\n"
+    process.signal(:term)
+  })
+}
+
 test "a wrong command line exits with 2" with scenarios {
   with_files(() => {
     expect run_command("").exit_code == 2
