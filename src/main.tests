@@ -407,6 +407,28 @@ test "a second matcher refuses to start even if the lock file has been removed" 
   })
 }
 
+test "whatever is removed from its folder, a running matcher keeps a second one out"
+    with scenarios {
+  with_files(() => {
+    process = start_command("drop")
+    wait(5s)
+    names = scenarios.main_host().run_function(() => io.list_names("drop"))
+    name = names[each(0..names.size)]
+    scenarios.main_host().run_function(() => io.remove_tree("drop/{name}"))
+    expect run_once()
+      == CommandResult { exit_code: 1, stderr: "matcher: another matcher is using this folder\n" }
+    process.signal(:term)
+  })
+}
+
+test "a matcher on another machine, which may only see the lock file, keeps this one out"
+    with scenarios {
+  with_files(() => {
+    _lock = scenarios.main_host().run_function(() => io.lock("drop/.lock"))
+    expect run_once().stderr == "matcher: another matcher is using this folder\n"
+  })
+}
+
 test "a wrong command line exits with 2" with scenarios {
   with_files(() => {
     expect run_command("").exit_code == 2
