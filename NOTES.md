@@ -26,7 +26,8 @@
 - A refused original still counts as a presentation of its payment, unless it repeats the standing one's amount and payment.
 - A retry counts once its batch has been taken in. Until then, its payment stays listed as `re_present`.
 - A payment has one line, which shows its returned presentation with the highest trace number. Lines are in order of status, and then of trace number as text.
-- Only one matcher runs on a folder. It won't start if the ledger can't be read, doesn't agree with its checksum, or is missing while done/ has files.
+- Only one matcher runs on a folder. One on another machine is only kept out while .lock is left in place.
+- The matcher won't start if the ledger can't be read, doesn't agree with its checksum, or is missing while done/ has files.
 - A ledger from before there were checksums is read, and saved again at once with one. Damage that it already had may go unnoticed, and the older matcher can't read it afterward.
 - done/ and rejected/ may be cleared away at any moment, even in the middle of a round. They're made again.
 - The matcher only ever changes the folder that it started in. If that's moved, or its path comes to lead to another, it finishes the round there and exits with 1.

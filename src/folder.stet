@@ -50,10 +50,12 @@ pub fn DropFolder.watch(self) -> file_watch.TreeWatch {
 }
 
 // Keeps other matchers out until the result is dropped. Fails with :busy if one is here already.
-pub fn DropFolder.lock(self) -> io.File {
+// It takes two locks, since a file can be removed, and other machines may not see a folder's.
+pub fn DropFolder.lock(self) -> (io.Lock, io.File) {
+  on_folder = @top.lock(0s)
   file = @top.open_to_write(".lock", mode: 0o600, durable: false)
   file.lock(0s)
-  file
+  (on_folder, file)
 }
 
 pub fn DropFolder.has(self, file: OwnFile) -> Bool { @top.exists(file.path) }
