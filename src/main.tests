@@ -174,6 +174,28 @@ test "whatever fails while a ledger is given its checksum, nothing is lost" with
   })
 }
 
+test "a missing ledger is noticed even if the clerk has emptied done/" with scenarios {
+  with_files(() => {
+    _ = run_once()
+    scenarios.main_host().run_function(() => io.remove_tree("drop/done"))
+    remove_file("drop/ledger")
+    result = run_once()
+    expect result.exit_code == 1 and result.stderr.contains("the ledger is missing")
+    expect work() == before_retry
+  })
+}
+
+test "a ledger from an old backup doesn't offer a retry that has been made" with scenarios {
+  with_files(() => {
+    _ = run_once()
+    backup = saved_ledger()
+    write_file("drop/batches/tuesday.csv", retry)
+    _ = run_once()
+    write_file("drop/ledger", backup)
+    expect run_once().exit_code == 1 and work() == after_retry
+  })
+}
+
 test "a missing ledger is noticed even if only one kind of file has come" with scenarios {
   with_files(() => {
     remove_file(each("drop/batches/monday.csv", "drop/returns/bank.csv"))
