@@ -196,6 +196,51 @@ test "a ledger from an old backup doesn't offer a retry that has been made" with
   })
 }
 
+test "whichever earlier ledger is put back, the matcher only starts if no file is missing from it"
+    with scenarios {
+  scenarios.run(main, autostart: false, () => {
+    var backups: List<List<u8>?> = [none]
+    for (kind, contents) in [("batches", monday), ("returns", bounces), ("batches", retry)] {
+      write_file("drop/{kind}/file.csv", contents)
+      expect run_once().exit_code == 0
+      backups.push(saved_ledger())
+    }
+
+    cleared = each("done", "rejected", "worklist.csv", "working")
+    scenarios.main_host().run_function(() => io.remove_tree("drop/{cleared}"))
+    if cleared == "working" { _ = run_once() }  // It's the matcher's own, so let it mend that.
+    backup = backups[each(0..backups.size)]
+    if backup is some(saved) {
+      write_file("drop/ledger", saved)
+    } else {
+      remove_file("drop/ledger")
+    }
+
+    before = snapshot("drop")
+    result = run_once()
+    if backup == backups[3] {
+      expect result.exit_code == 0 and work() == after_retry
+    } else {
+      expect result.exit_code == 1 and snapshot("drop") == before
+    }
+  })
+}
+
+test "whatever fails, an earlier ledger is refused once a later file has been put away"
+    with scenarios {
+  with_files(() => {
+    _ = run_once()
+    backup = saved_ledger()
+    write_file("drop/batches/tuesday.csv", retry)
+    _ = simulate(run_once)
+    done = scenarios.main_host().run_function(() => io.list_names("drop/done/batches"))
+    write_file("drop/ledger", backup)
+    result = run_once()
+    if done.size == 2 { expect result.exit_code == 1 }
+    if result.exit_code == 0 { expect work() == after_retry }
+  })
+}
+
 test "a missing ledger is noticed even if only one kind of file has come" with scenarios {
   with_files(() => {
     remove_file(each("drop/batches/monday.csv", "drop/returns/bank.csv"))
