@@ -6,7 +6,6 @@
 - **Are trace numbers ever reused?** We take it that they aren't. The first original with a number stands, and a later one is refused and shown to the clerk. If the billing system did send a retry under its old number, that would look like a repeated row, and wouldn't use up the allowance.
 - **What's the full table of reason codes?** The spec names two reasons. We use the ACH codes: R01 and R09 allow two retries, and every other code, known or not, is final.
 - **When is a line of the worklist finished with?** The spec gives the clerk no way to tick one off, so final failures and refusals stay on it.
-- **Should the matcher ever start afresh in a folder that has been used?** A missing ledger is only noticed while done/ has files. If the clerk has emptied done/ and the ledger is then lost, the matcher starts with an empty one, and forgets the held returns and the retries.
 
 ## Rules that must always hold
 1. A payment that we sent is never matched to more than one return, however the files interleave, and a match is never changed.
@@ -27,7 +26,7 @@
 - A retry counts once its batch has been taken in. Until then, its payment stays listed as `re_present`.
 - A payment has one line, which shows its returned presentation with the highest trace number. Lines are in order of status, and then of trace number as text.
 - Only one matcher runs on a folder. One on another machine is only kept out while .lock is left in place.
-- The matcher won't start if the ledger can't be read, doesn't agree with its checksum, or is missing while done/ has files.
+- The matcher won't start if the ledger can't be read, doesn't agree with its checksum, or is missing or out of date. It goes by the tally for that, so it can't tell if the tally was put back from the same backup. With no tally, it only notices a missing ledger while done/ has files.
 - A ledger from before there were checksums is read, and saved again at once with one. Damage that it already had may go unnoticed, and the older matcher can't read it afterward.
 - done/ and rejected/ may be cleared away at any moment, even in the middle of a round. They're made again.
 - The matcher only ever changes the folder that it started in. If that's moved, or its path comes to lead to another, it finishes the round there and exits with 1.

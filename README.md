@@ -28,8 +28,8 @@ Both kinds are CSV in UTF-8, with a header. Other columns are ignored.
 | returns/ | Put return files here, with `trace`, `amount` and `reason`. R01 and R09 allow two retries in all. Every other code is final. |
 | worklist.csv | The worklist. It's rewritten as files come, so keep your own notes elsewhere. |
 | rejected/ | Files that couldn't be read. Nothing in them was taken in. |
-| done/ | Files that were taken in, with the time (UTC) before each name. You may remove them. |
-| ledger, working/ | The matcher's own. Back the ledger up. |
+| done/ | Files that were taken in, with the time (UTC) before each name. You may remove them once the ledger has been backed up. |
+| ledger, tally, working/ | The matcher's own. Back the ledger up. |
 
 A file is read once it has been unchanged for a second and nobody has it open for writing. Linux only tells the second of those to a file's owner, on a local disk. So a sender that may pause should write under a name that begins with a dot or ends in `~`, `.tmp`, `.part` or `.filepart`, and then rename the file. If it can't, allow it longer, as with `--settle 30s`.
 
@@ -43,6 +43,8 @@ A file is read once it has been unchanged for a second and nobody has it open fo
 | presented_again | A retry has gone out and hasn't come back. There's nothing to do. |
 
 A trace number that a spreadsheet would change has a `'` before it.
+
+The matcher won't start if its ledger is damaged, missing or out of date. To recover, put back your latest copy of the ledger, move the files in done/batches/ and done/returns/ back to batches/ and returns/, and remove `tally`. Files that the ledger already has are skipped.
 
 The whole ledger is kept in memory, and saved whenever files come. With two million payments in it, starting and taking in one more file took about two seconds and 850 MB.
 
@@ -71,8 +73,8 @@ The proofs say nothing about a run that panics or runs out of memory.
 - Reading the files, and the worklist's text. Its cells are read back and compared with a simple model, for generated interleavings of the two streams.
 - That files of one kind are listed in the order that they were collected, and that files taken in at the same time act as if they came one after another.
 - That a kill, a power failure or a failing disk loses nothing and counts nothing twice.
-- That a ledger is refused if it has a changed bit, is cut short or can't be opened, that a missing one is noticed, and that one from before checksums is still read.
+- That a ledger is refused if it has a changed bit, is cut short or can't be opened, that a missing or out-of-date one is noticed, and that one from before checksums is still read.
 - Telling when a file is complete, watching and polling the folder, listing rejected files, and the log.
 
 ## What's checked as it runs
-A saved ledger is checked as it's loaded: against its checksum, for matches that don't fit, and for returns that should have been matched.
+A saved ledger is checked as it's loaded: against its checksum and the tally of files taken in, for matches that don't fit, and for returns that should have been matched.

@@ -13,9 +13,10 @@ pub type Stage = working | done | rejected
 // Most disks allow a name 255 bytes, and the time takes some of them.
 const max_name_bytes = 200
 
-// The files that the matcher writes.
+// The files that the matcher writes. The tally says how many files the ledger has taken in.
 pub table OwnFile | path: Str {
   ledger          | "ledger"
+  tally           | "tally"
   worklist        | "worklist.csv"
 }
 

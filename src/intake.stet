@@ -39,7 +39,9 @@ pub fn Books.decode(saved: [u8]) -> Books? {
   bytes.try_decode<Books>(try contents.strip_prefix(heading))
 }
 
-pub locked port Desk = Books { add_file, add_original, add_return, encode, rows }
+pub locked port Desk = Books { add_file, add_original, add_return, encode, file_count, rows }
+
+pub fn Books.file_count(self) -> Size { @files.size }
 
 // Returns false if it has been added before.
 fn Books.add_file(edit self, fingerprint: Str) -> Bool {

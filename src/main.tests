@@ -206,9 +206,9 @@ test "whichever earlier ledger is put back, the matcher only starts if no file i
       backups.push(saved_ledger())
     }
 
-    cleared = each("done", "rejected", "worklist.csv", "working")
+    cleared = each("done", "rejected", "worklist.csv", "tally")
     scenarios.main_host().run_function(() => io.remove_tree("drop/{cleared}"))
-    if cleared == "working" { _ = run_once() }  // It's the matcher's own, so let it mend that.
+    if cleared == "tally" { _ = run_once() }  // As in an older folder, one run makes it.
     backup = backups[each(0..backups.size)]
     if backup is some(saved) {
       write_file("drop/ledger", saved)
@@ -223,6 +223,33 @@ test "whichever earlier ledger is put back, the matcher only starts if no file i
     } else {
       expect result.exit_code == 1 and snapshot("drop") == before
     }
+  })
+}
+
+test "an old or missing ledger is brought up to date from done/, as README.md says" with scenarios {
+  with_files(() => {
+    _ = run_once()
+    backup = saved_ledger()
+    write_file("drop/batches/tuesday.csv", retry)
+    _ = run_once()
+    if each(false, true) { write_file("drop/ledger", backup) } else { remove_file("drop/ledger") }
+    scenarios.main_host().run_function(() => {
+      for kind in ["batches", "returns"] {
+        for name in io.list_names("drop/done/{kind}") {
+          io.rename("drop/done/{kind}/{name}", "drop/{kind}/{name}")
+        }
+      }
+    })
+
+    remove_file("drop/tally")
+    expect run_once().exit_code == 0 and work() == after_retry
+  })
+}
+
+test "a damaged tally stops the matcher" with scenarios {
+  with_files(() => {
+    write_file("drop/tally", each("", "-1", "two"))
+    expect run_once() == CommandResult { exit_code: 1, stderr: "matcher: the tally is damaged\n" }
   })
 }
 
@@ -247,6 +274,7 @@ test "a missing ledger is noticed even if only one kind of file has come" with s
     expect run_once().exit_code == 0
     listed = work()
     remove_file("drop/ledger")
+    if each(false, true) { remove_file("drop/tally") }  // An older folder has none.
     result = run_once()
     expect result.exit_code == 1 and result.stderr.contains("the ledger is missing")
     expect work() == listed and read_file_bytes("drop/ledger") is none
