@@ -396,6 +396,18 @@ test "the clerk may clear done/ or rejected/ away at any point in a round" with 
   })
 }
 
+test "an inbox that's removed while its files are settling is made again" with scenarios {
+  with_files(() => {
+    process = start_command("drop")
+    wait(500ms)
+    scenarios.main_host().run_function(() => io.remove_tree("drop/returns"))
+    wait(5s)
+    deliver("drop/returns/bank.csv", bounces)
+    expect becomes_true(3s, () => work() == before_retry)
+    process.signal(:term)
+  })
+}
+
 test "the matcher stops if its folder is moved, and leaves alone one that takes its place"
     with scenarios {
   with_files(() => {
