@@ -396,6 +396,23 @@ test "the clerk may clear done/ or rejected/ away at any point in a round" with 
   })
 }
 
+test "either inbox may be removed at any point in a round" with scenarios {
+  with_files(() => {
+    process = start_command("drop --settle 20ms")
+    delay = each(0..=175) * 4ms
+    wait(delay)
+    if delay == 700ms { expect not work().is_empty() }  // So the delays cover the whole round.
+    inbox = each("batches", "returns")
+    scenarios.main_host().run_function(() => io.remove_tree("drop/{inbox}") catch _ {})
+    wait(2s)
+    expect process.exit_code() is none
+    deliver("drop/batches/monday.csv", monday)
+    deliver("drop/returns/bank.csv", bounces)
+    expect becomes_true(3s, () => work() == before_retry)
+    process.signal(:term)
+  })
+}
+
 test "an inbox that's removed while its files are settling is made again" with scenarios {
   with_files(() => {
     process = start_command("drop")

@@ -5,7 +5,8 @@ set -eu
 
 top=$PWD
 
-# Starts the matcher in the folder $1, on the drop folder $2, with a file $3 that it can't take yet.
+# Starts the matcher in the folder $1, on the drop folder $2, while the file $3 is being written.
+# It keeps waiting for that file, unless the name is one that it ignores.
 check() {
   mkdir -p drop/returns
   exec 3> "drop/returns/$3"
@@ -25,4 +26,9 @@ check() {
   fi
 }
 
-check drop . open.csv
+ln -s drop link
+for file in open.csv ignored.tmp; do
+  check drop . $file
+  check . drop $file
+  check . link $file
+done
