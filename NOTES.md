@@ -28,7 +28,7 @@
 - Only one matcher runs on a folder. One on another machine is only kept out while .lock is left in place.
 - The matcher won't start if the ledger can't be read, doesn't agree with its checksum, or is missing or out of date. It goes by the tally for that, so it can't tell if the tally was put back from the same backup. With no tally, it only notices a missing ledger while done/ has files.
 - A ledger from before there were checksums is read, and saved again at once with one. Damage that it already had may go unnoticed, and the older matcher can't read it afterward.
-- done/ and rejected/ may be cleared away at any moment, even in the middle of a round. They're made again.
+- batches/, returns/, done/ and rejected/ may be cleared away at any moment, even in the middle of a round. They're made again.
 - The matcher only ever changes the folder that it started in. If that's moved, or its path comes to lead to another, it finishes the round there and exits with 1.
 - Nothing inside the drop folder may be a link, though the folder itself may be reached through one.
 - `--once` leaves a file that's still being written, logs that, and exits with 0.

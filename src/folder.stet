@@ -33,17 +33,14 @@ pub fn DropFolder.is_in_place(self) -> Bool {
 }
 
 pub fn DropFolder.make_subfolders(self) {
-  for kind in Kind.all {
-    @top.make_folders(kind.name)
-    for stage in Stage.all { @top.make_folders(place(stage, kind)) }
-  }
+  for kind in Kind.all { @top.make_folders(place(:working, kind)) }
+  for path in clerks_folders() { @top.make_folders(path) }
 }
 
-// Whether a folder in done/ or rejected/ has been taken away.
+// Whether one of the clerk's folders has been taken away. If working/ has gone too, it may be the
+// drop folder itself that was removed, and then nothing can be made in it.
 pub fn DropFolder.has_been_cleared(self) -> Bool {
-  Kind.all.any(
-    kind => not (@top.exists(place(:done, kind)) and @top.exists(place(:rejected, kind)))
-  )
+  @top.exists(Stage.working.name) and clerks_folders().any(path => not @top.exists(path))
 }
 
 pub fn DropFolder.watch(self) -> file_watch.TreeWatch {
@@ -76,6 +73,10 @@ pub fn DropFolder.save(self, file: OwnFile, contents: [u8]) {
 }
 
 fn place(stage: Stage, kind: Kind) -> Text { "{stage.name}/{kind.name}" }
+
+fn clerks_folders() -> List<Text> {
+  Kind.all.flat_map(kind => [copy kind.name, place(:done, kind), place(:rejected, kind)])
+}
 
 // Programs often give a file such a name until it's complete.
 fn is_temporary(name: Str) -> Bool {
