@@ -108,6 +108,16 @@ test "a file that the matcher may not read doesn't hold up the others" with scen
   })
 }
 
+test "a folder that the matcher may not move doesn't hold up the files" with scenarios {
+  with_files(() => {
+    write_file("drop/returns/archive/old.csv", bounces)
+    scenarios.main_host().run_function(() => file_details.chmod("drop/returns/archive", 0o555))
+    expect run_once().exit_code == 0
+    expect work()[0] == "rejected_file" and work()[1..] == before_retry
+    expect sheet()[0][7] == "returns/archive"
+  })
+}
+
 test "a damaged or missing ledger stops the matcher, and nothing is overwritten" with scenarios {
   with_files(() => {
     _ = run_once()
