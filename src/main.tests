@@ -118,6 +118,50 @@ test "a folder that the matcher may not move doesn't hold up the files" with sce
   })
 }
 
+type Oddity = text | folder | pipe | link
+
+test "whatever lands in an inbox, with any permissions, it's listed until it's taken away"
+    with scenarios {
+  with_files(() => {
+    process = start_command("drop")
+    wait(5s)
+    inbox = each("batches", "returns")
+    oddity = each(Oddity.all)
+    mode = each(0, 0o111, 0o444, 0o555, 0o755)
+    scenarios.main_host().run_function(() => {
+      path: Path = "drop/{inbox}/odd"
+      match oddity {
+        :text => io.save(path, "nonsense")
+        :folder => io.make_folders(path)
+        :pipe => file_details.make_pipe(path, mode)
+        :link => file_details.make_symlink("nowhere", path)
+      }
+
+      if oddity is not :link { file_details.chmod(path, mode) }
+    })
+
+    wait(5s)
+    expect work() == ["rejected_file"] + before_retry
+    deliver("drop/batches/tuesday.csv", retry)
+    wait(5s)
+    expect work() == ["rejected_file"] + after_retry
+
+    listed = sheet()[0][7]
+    scenarios.main_host().run_function(() => io.Folder.open_to_edit("drop").remove(listed))
+    expect becomes_true(3s, () => work() == after_retry)
+    expect process.stderr().count("odd") == 1
+    process.signal(:term)
+  })
+}
+
+test "an inbox that the matcher may not change stops it" with scenarios {
+  with_files(() => {
+    scenarios.main_host().run_function(() => file_details.chmod("drop/returns", 0o555))
+    result = run_once()
+    expect result.exit_code == 1 and result.stderr.contains("access is denied")
+  })
+}
+
 test "a damaged or missing ledger stops the matcher, and nothing is overwritten" with scenarios {
   with_files(() => {
     _ = run_once()
