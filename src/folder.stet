@@ -101,39 +101,54 @@ pub fn DropFolder.rejected_entries(self) -> List<io.Entry> {
   Kind.all.flat_map(kind => @top.list(place(:rejected, kind)))
 }
 
-// Moves each file that's complete from the inbox to `working`, and returns the names of the rest. A
-// file counts as complete if it hasn't changed for `settle`, and nobody has it open for writing.
-pub fn DropFolder.collect(self, kind: Kind, settle: Duration) -> List<Text> {
+// The names that are left in an inbox: files that are still being written, and folders that the
+// matcher may not move.
+pub data Leftovers { waiting: List<Text> = [], stuck: List<Text> = [] }
+
+type Attempt = collected | waiting | stuck
+
+// Moves each file that's complete from the inbox to `working`. A file counts as complete if it
+// hasn't changed for `settle`, and nobody has it open for writing.
+pub fn DropFolder.collect(self, kind: Kind, settle: Duration) -> Leftovers {
+  var left = Leftovers {}
   before = Map.of(@arrivals(kind), entry => (entry.name, entry.stat))
-  if before.is_empty() { return [] }
+  if before.is_empty() { return left }
   _ = tasks.sleep(settle)
 
   stamp = time.format(Clock.now()).first_bytes(19).replace(":", "").replace("-", "") + "Z"
-  var waiting = List<Text>()
   for entry in @arrivals(kind) {
     is_settled = before.get(entry.name) == entry.stat
-    if not (is_settled and @try_to_collect(kind, entry.name, stamp)) { waiting.push(entry.name) }
+    attempt: Attempt = if is_settled { @try_to_collect(kind, entry, stamp) } else { :waiting }
+    match attempt {
+      :collected => {}
+      :waiting => left.waiting.push(entry.name)
+      :stuck => left.stuck.push(entry.name)
+    }
   }
 
-  waiting
+  left
 }
 
 // Puts the time before the name, since a sender may use the same name every day.
-fn DropFolder.try_to_collect(self, kind: Kind, name: Str, stamp: Str) -> Bool {
+fn DropFolder.try_to_collect(self, kind: Kind, entry: io.Entry, stamp: Str) -> Attempt {
   inbox = @top.subfolder(kind.name)
-  if inbox.is_open_for_writing(name) == true { return false }
+  if inbox.is_open_for_writing(entry.name) == true { return :waiting }
 
-  stamped = "{stamp}-{name.first_bytes(max_name_bytes)}"
+  stamped = "{stamp}-{entry.name.first_bytes(max_name_bytes)}"
   for stage in Stage.all {
-    if @top.subfolder(place(stage, kind)).exists(stamped) { return false }
+    if @top.subfolder(place(stage, kind)).exists(stamped) { return :waiting }
   }
 
   working = @top.subfolder(place(:working, kind))
-  inbox.rename_new(name, stamped, into: working) catch io.Error { reason: :missing, .. } {
-    return false  // Its sender has taken it back.
+  inbox.rename_new(entry.name, stamped, into: working) catch failure {
+    if failure.reason is :missing { return :waiting }  // Its sender has taken it back.
+
+    // Unlike a file, a folder can only be moved by someone who may write in it.
+    if failure.reason is :denied and entry.stat.kind is :folder { return :stuck }
+    fail failure
   }
 
-  true
+  :collected
 }
 
 // Fails with Malformed if the fault is the file's, and with io.Error if it's the disk's.

@@ -18,7 +18,7 @@ test "complete files are collected, and ones with temporary names are left alone
   temporary: List<Text> = [".c", "d~", "e.part", "f.tmp", "g.filepart"]
   complete: List<Text> = ["b", "a", "h.tmp.csv", "~counterpart"]
   for name in complete + temporary { io.save("drop/returns/{name}", "text") }
-  expect folder.collect(:returns, 1s) == []
+  expect folder.collect(:returns, 1s) == Leftovers {}
   expect names(folder, :working) == complete.sorted()
   expect io.list_names("drop/returns") == temporary
 }
@@ -27,21 +27,21 @@ test "a file that's still growing waits" {
   folder = new_folder()
   io.save("drop/returns/a", "one\n")
   (waiting, _) = tasks.all(
-    () => folder.collect(:returns, 2s),
+    () => folder.collect(:returns, 2s).waiting,
     () => {
       _ = tasks.sleep(1s)
       io.append_lines("drop/returns/a", "two\n")
     },
   )
   expect waiting == ["a"]
-  expect folder.collect(:returns, 2s) == []
+  expect folder.collect(:returns, 2s) == Leftovers {}
 }
 
 test "a file waits if it's rewritten at the same size, or lands while others are settling" {
   folder = new_folder()
   for name in ["a", "b"] { io.save("drop/returns/{name}", "one\n") }
   (waiting, _) = tasks.all(
-    () => folder.collect(:returns, 2s),
+    () => folder.collect(:returns, 2s).waiting,
     () => {
       _ = tasks.sleep(1s)
       io.open_to_write("drop/returns/a").write_at(0, "two\n")
@@ -54,21 +54,21 @@ test "a file waits if it's rewritten at the same size, or lands while others are
 test "a file that's open for writing waits, however quiet it is" {
   folder = new_folder()
   file = io.open_to_write("drop/returns/a")
-  expect folder.collect(:returns, 1s) == ["a"]
+  expect folder.collect(:returns, 1s) == Leftovers { waiting: ["a"] }
   file.add("text")
   _ = take file
-  expect folder.collect(:returns, 1s) == []
+  expect folder.collect(:returns, 1s) == Leftovers {}
 }
 
 test "no file replaces another, even if their names are alike or very long" {
   folder = new_folder()
   long = "x".repeat(250)
   for name in ["{long}1", "{long}2"] { io.save("drop/returns/{name}", name) }
-  expect folder.collect(:returns, 1s) == ["{long}2"]
+  expect folder.collect(:returns, 1s) == Leftovers { waiting: ["{long}2"] }
   stage = each(Stage.done, :rejected)
   folder.put_away(:returns, folder.list(:working, :returns)[0], stage)
-  expect folder.collect(:returns, 0s) == ["{long}2"]
-  expect folder.collect(:returns, 1s) == []
+  expect folder.collect(:returns, 0s) == Leftovers { waiting: ["{long}2"] }
+  expect folder.collect(:returns, 1s) == Leftovers {}
   expect folder.read(stage, :returns, folder.list(stage, :returns)[0]) == "{long}1"
   expect folder.read(:working, :returns, folder.list(:working, :returns)[0]) == "{long}2"
 }
@@ -78,7 +78,7 @@ test "a folder or a link is collected, but isn't read" {
   io.save("secret", "text")
   io.make_folders("drop/returns/folder")
   file_details.make_symlink("../../secret", "drop/returns/link")
-  expect folder.collect(:returns, 1s) == []
+  expect folder.collect(:returns, 1s) == Leftovers {}
   expect names(folder, :working) == ["folder", "link"]
   for name in folder.list(:working, :returns) {
     expect folder.read(:working, :returns, name) fails Malformed { .. }
@@ -106,7 +106,7 @@ test "files are listed in the order that they were collected, and by name within
   folder = new_folder()
   for round in [["z", "y"], ["b", "a"]] {
     for name in round { io.save("drop/returns/{name}", "text") }
-    expect folder.collect(:returns, 1s) == []
+    expect folder.collect(:returns, 1s) == Leftovers {}
   }
 
   expect names(folder, :working) == ["y", "z", "a", "b"]

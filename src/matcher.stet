@@ -20,7 +20,10 @@ pub type Matcher {
   settle: Duration,
   // The files that the last round left, because they were still being written.
   waiting: Set<Text> = Set(),
-  // What rejected/ had when the worklist was last written, or none if it has yet to be.
+  // The folders that it left in an inbox, because it may not move them.
+  stuck: Set<Text> = Set(),
+  // What rejected/ had when the worklist was last written, or none if that has to be written
+  // anyway.
   rejected: List<io.Entry>? = none,
 }
 
@@ -121,16 +124,23 @@ fn Matcher.try_round(edit self) {
 }
 
 fn Matcher.collect(edit self) {
-  left = tasks.map(Kind.all, kind => {
-    @folder.collect(kind, @settle).map(name => "{kind.name}/{name}")
-  })
+  var waiting = Set<Text>(), stuck = Set<Text>()
+  for (kind, left) in tasks.map(Kind.all, kind => (kind, @folder.collect(kind, @settle))) {
+    for name in left.waiting { _ = waiting.add("{kind.name}/{name}") }
+    for name in left.stuck { _ = stuck.add("{kind.name}/{name}") }
+  }
 
-  waiting = Set.of(left.flat_map(names => names))
   for name in waiting.difference(@waiting) {
     logging.info("left a file that's still being written", [("file", "{name}")])
   }
 
+  for name in stuck.difference(@stuck) {
+    logging.warn("left a folder that the matcher may not move", [("file", "{name}")])
+  }
+
+  if stuck != @stuck { @rejected = none }
   @waiting = waiting
+  @stuck = stuck
 }
 
 fn take_in_stream(folder: DropFolder, kind: Kind) -> List<Handled> {
@@ -199,7 +209,9 @@ fn Matcher.write_worklist(self) {
     @folder.list(:rejected, kind).filter_map(name => @rejected_row(kind, name))
   })
 
-  @folder.save(:worklist, worklist.to_csv(rejected + Desk.rows()))
+  note = "it's a folder, and the matcher has no permission to move it"
+  stuck = @stuck.map(file => Row { status: :rejected_file, note, file })
+  @folder.save(:worklist, worklist.to_csv(rejected + stuck + Desk.rows()))
 }
 
 // A rejected file may have returns in it, so it's listed until the clerk takes it away. It's read
