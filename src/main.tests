@@ -415,6 +415,19 @@ test "with --settle, a sender may pause for longer, and --once leaves its file" 
   })
 }
 
+test "--once takes in a complete file, even if another of its name has only just been"
+    with scenarios {
+  with_files(() => {
+    for contents in [monday, "trace,amount,payment\n7,70.00,water\n", retry] {
+      write_file("drop/batches/monday.csv", contents)
+      expect run_command("drop --once --settle 1ms").exit_code == 0
+      expect read_file("drop/batches/monday.csv") is none
+    }
+
+    expect work() == after_retry
+  })
+}
+
 test "the worklist is kept up when the clerk removes it, or the rejected files" with scenarios {
   with_files(() => {
     write_file("drop/returns/empty.csv", "")
