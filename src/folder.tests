@@ -112,6 +112,35 @@ test "files are listed in the order that they were collected, and by name within
   expect names(folder, :working) == ["y", "z", "a", "b"]
 }
 
+// A round's files are a few of the same short and long names. They may then be put away.
+data Round { short: Bool, long: List<Digit>, is_quick: Bool, then: Stage }
+type Digit = Int where 0 <= it <= 9
+
+test "whatever their names, complete files are collected at once, in order, and none is replaced" (
+  rounds: List<Round>,
+) {
+  folder = new_folder()
+  var sent = List<Text>(), taken = List<Text>()
+  for number, round in rounds.first_items(5) {
+    var files = Set.of(round.long.map(digit => "x".repeat(250) + "{digit}")).keys()
+    if round.short { files.push("a") }
+    for name in files.sorted() {
+      io.save("drop/returns/{name}", "{number} {name}")
+      sent.push("{number} {name}")
+    }
+
+    earlier = folder.list(:working, :returns)
+    expect folder.collect(:returns, if round.is_quick { 1ms } else { 1s }) == Leftovers {}
+    for name in folder.list(:working, :returns).filter(name => not earlier.has(name)) {
+      taken.push(folder.read(:working, :returns, name).utf8_lossy())
+      if round.then is not :working { folder.put_away(:returns, name, round.then) }
+    }
+  }
+
+  expect taken == sent
+  expect Stage.all.sum(stage => folder.list(stage, :returns).size) == sent.size
+}
+
 test "an editor's hidden file isn't listed" {
   folder = new_folder()
   for name in ["1-a", ".1-a.swp"] { io.save("drop/rejected/returns/{name}", "text") }
