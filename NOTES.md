@@ -18,6 +18,7 @@
 - Trace numbers are digits, of any length, and are compared as written, so 007 isn't 7.
 - An amount may be zero, but not negative, and has at most two decimal places. A reason code may be in either case.
 - One bad row rejects its whole file. So does being a link, a folder or a pipe, or unreadable. A folder that the matcher may not move is listed as rejected, but stays in its inbox. A file that it may not move stops it.
+- A collected file keeps only the first 200 bytes of its name. If that name was already used in the same second, a serial number follows the time.
 - A file with the same bytes as an earlier one of its kind is skipped, whatever its name.
 - Files of one kind are taken in the order that they're collected, and by name within a round. The first return with the right amount is the one that's matched.
 - A return for the wrong amount doesn't use up the original, and its code has no effect on the payment.

@@ -10,7 +10,7 @@ import ./formats { Kind, Malformed }
 // while it's being taken in.
 pub type Stage = working | done | rejected
 
-// Most disks allow a name 255 bytes, and the time takes some of them.
+// Most disks allow a name 255 bytes, and the stamp takes some of them.
 const max_name_bytes = 200
 
 // The files that the matcher writes. The tally says how many files the ledger has taken in.
@@ -115,10 +115,10 @@ pub fn DropFolder.collect(self, kind: Kind, settle: Duration) -> Leftovers {
   if before.is_empty() { return left }
   _ = tasks.sleep(settle)
 
-  stamp = time.format(Clock.now()).first_bytes(19).replace(":", "").replace("-", "") + "Z"
+  var stamp = Stamp.now()
   for entry in @arrivals(kind) {
     is_settled = before.get(entry.name) == entry.stat
-    attempt: Attempt = if is_settled { @try_to_collect(kind, entry, stamp) } else { :waiting }
+    attempt: Attempt = if is_settled { @try_to_collect(kind, entry, edit stamp) } else { :waiting }
     match attempt {
       :collected => {}
       :waiting => left.waiting.push(entry.name)
@@ -129,16 +129,12 @@ pub fn DropFolder.collect(self, kind: Kind, settle: Duration) -> Leftovers {
   left
 }
 
-// Puts the time before the name, since a sender may use the same name every day.
-fn DropFolder.try_to_collect(self, kind: Kind, entry: io.Entry, stamp: Str) -> Attempt {
+fn DropFolder.try_to_collect(self, kind: Kind, entry: io.Entry, edit stamp: Stamp) -> Attempt {
   inbox = @top.subfolder(kind.name)
   if inbox.is_open_for_writing(entry.name) == true { return :waiting }
 
-  stamped = "{stamp}-{entry.name.first_bytes(max_name_bytes)}"
-  for stage in Stage.all {
-    if @top.subfolder(place(stage, kind)).exists(stamped) { return :waiting }
-  }
-
+  while @is_name_used(kind, stamp.before(entry.name)) { stamp.serial += 1 }
+  stamped = stamp.before(entry.name)
   working = @top.subfolder(place(:working, kind))
   inbox.rename_new(entry.name, stamped, into: working) catch failure {
     if failure.reason is :missing { return :waiting }  // Its sender has taken it back.
@@ -149,6 +145,23 @@ fn DropFolder.try_to_collect(self, kind: Kind, entry: io.Entry, stamp: Str) -> A
   }
 
   :collected
+}
+
+fn DropFolder.is_name_used(self, kind: Kind, name: Str) -> Bool {
+  Stage.all.any(stage => @top.subfolder(place(stage, kind)).exists(name))
+}
+
+// What goes before a file's name, since a sender may use the same name every day. `serial` tells
+// apart those of one second. It only goes up in a round, so the names stay in order.
+data Stamp { second: Text, serial: Int = 0 }
+
+fn Stamp.now() -> Stamp {
+  Stamp { second: time.format(Clock.now()).first_bytes(19).replace(":", "").replace("-", "") + "Z" }
+}
+
+fn Stamp.before(self, name: Str) -> Text {
+  serial = if @serial == 0 { "" } else { @serial.zero_pad(6) }
+  "{@second}{serial}-{name.first_bytes(max_name_bytes)}"
 }
 
 // Fails with Malformed if the fault is the file's, and with io.Error if it's the disk's.

@@ -63,14 +63,15 @@ test "a file that's open for writing waits, however quiet it is" {
 test "no file replaces another, even if their names are alike or very long" {
   folder = new_folder()
   long = "x".repeat(250)
-  for name in ["{long}1", "{long}2"] { io.save("drop/returns/{name}", name) }
-  expect folder.collect(:returns, 1s) == Leftovers { waiting: ["{long}2"] }
+  io.save("drop/returns/{long}1", "first")
+  expect folder.collect(:returns, 1s) == Leftovers {}
   stage = each(Stage.done, :rejected)
   folder.put_away(:returns, folder.list(:working, :returns)[0], stage)
-  expect folder.collect(:returns, 0s) == Leftovers { waiting: ["{long}2"] }
-  expect folder.collect(:returns, 1s) == Leftovers {}
-  expect folder.read(stage, :returns, folder.list(stage, :returns)[0]) == "{long}1"
-  expect folder.read(:working, :returns, folder.list(:working, :returns)[0]) == "{long}2"
+  io.save("drop/returns/{long}2", "second")
+  expect folder.collect(:returns, 0s) == Leftovers {}
+  folder.put_away(:returns, folder.list(:working, :returns)[0], stage)
+  expect folder.list(stage, :returns).map(name => folder.read(stage, :returns, name).utf8_lossy())
+    == ["first", "second"]
 }
 
 test "a folder or a link is collected, but isn't read" {
