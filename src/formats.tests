@@ -10,6 +10,11 @@ test "columns are found by name, and others are ignored" {
   expect parse(:batches, "batch", contents).items == :originals([sent("007", 12.50)])
 }
 
+test "other columns are ignored even if two of them have one name" {
+  contents = "filler,trace,amount,filler,reason\na,1,5,b,R01\n"
+  expect parse(:returns, "bank", contents).items == :returns([returned("1", 5)])
+}
+
 test "a reason code may be in lower case, or unknown" {
   expect parse(:returns, "bank", "trace,amount,reason\n1,0,r01\n2,5,X9").items
     == :returns([returned("1", 0, "R01"), returned("2", 5, "X9")])
