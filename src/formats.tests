@@ -88,3 +88,27 @@ test "every row is read as it was written, in order, even a repeated one" (
   expect parse(:batches, "batch", text).items == :originals(originals)
   expect parse(:returns, "bank", text).items == :returns(returns)
 }
+
+type Heading = Int where 0 <= it <= 6
+const headings: List<Text> = ["trace", " amount", "reason", "memo", " memo", "", "payment"]
+
+test "an extra column changes nothing, unless it repeats one that's needed" (
+  front: List<Heading>,
+  back: List<Heading>,
+) {
+  left = front.map(at => headings[at])
+  right = back.map(at => headings[at])
+  header = (left + ["trace,amount,reason"] + right).join(",")
+  row = (left.map(_ => copy "9") + ["1,5,R01"] + right.map(_ => copy "9")).join(",")
+  contents = "{header}\n{row}\n"
+  if (left + right).any(name => name.trim() is "trace" | "amount" | "reason") {
+    expect parse(:returns, "bank", contents) fails Malformed { .. }
+  } else {
+    expect parse(:returns, "bank", contents).items == :returns([returned("1", 5)])
+  }
+}
+
+test "a cell that's ignored may be very long" {
+  contents = "trace,amount,reason,image\n1,5,R01,{"x".repeat(2_000_000)}\n"
+  expect parse(:returns, "bank", contents).items == :returns([returned("1", 5)])
+}
