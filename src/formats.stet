@@ -2,6 +2,7 @@
 import codec
 import csv
 import sha256
+import system
 import ./entries { Amount, Original, PaymentId, Return, Trace }
 import ./reasons { Code }
 
@@ -30,9 +31,30 @@ pub fn parse(kind: Kind, file: Str, contents: [u8]) -> Delivery {
 }
 
 fn rows<T: csv.Csv + Owned>(text: Str) -> List<T> {
-  csv.decode<T>(text, ',', csv.RecordOptions { trim_cells: true }) catch e {
+  options = csv.Options {
+    header_rules: csv.HeaderRules { duplicate_names: :first },
+    max_row_bytes: system.no_limit,
+  }
+
+  all = csv.decode_with<T>(text, options, records: csv.RecordOptions { trim_cells: true }) catch e {
     fail Malformed { problem: "{e}" }
   }
+
+  // Columns that are ignored may share a name, but we can't choose between two that are needed.
+  headings = header(text)
+  for name in csv.column_names<T>() {
+    if headings.count(heading => heading.trim() == name) > 1 {
+      fail Malformed { problem: "{name}: two columns have this name" }
+    }
+  }
+
+  all
+}
+
+fn header(text: Str) -> List<Text> {
+  var reader = csv.reader(text, ',')
+  _ = reader.next() catch e { fail Malformed { problem: "{e}" } }
+  reader.row
 }
 
 fn BatchRow.original(self, file: Str) -> Original {
