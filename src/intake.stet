@@ -46,19 +46,20 @@ pub fn Books.file_count(self) -> Size { @files.size }
 // Returns false if it has been added before.
 fn Books.add_file(edit self, fingerprint: Str) -> Bool {
   claim result == not (old @files).has(fingerprint) and @files.has(fingerprint)
+  claim every other in @files { other == fingerprint or (old @files).has(other) }
   claim identical(@ledger, old @ledger)
 
   @files.add(fingerprint)
 }
 
 fn Books.add_original(edit self, original: Original) -> Admission {
-  claim @ledger.adds_original(old @ledger, original)
+  claim @ledger.adds_original(old @ledger, original) and @files == old @files
 
   @ledger.add_original(original)
 }
 
 fn Books.add_return(edit self, item: Return) -> Standing {
-  claim @ledger.adds_return(old @ledger, item)
+  claim @ledger.adds_return(old @ledger, item) and @files == old @files
 
   @ledger.add_return(item)
 }
