@@ -3,9 +3,12 @@
 ## Open questions
 - **What do the files look like?** The spec gives no format, so both kinds are CSV. NACHA's fixed-width files aren't read.
 - **How is a re-presentment recognized?** An original can be returned only once, so a re-presentment has to be a new original with a new trace number. We take it that the billing system gives each payment an id, and repeats the id when it presents that payment again.
-- **Are trace numbers ever reused?** We take it that they aren't. The first original with a number stands, and a later one is refused and shown to the clerk. If the billing system did send a retry under its old number, that would look like a repeated row, and wouldn't use up the allowance.
+- **Are trace numbers ever reused?** We take it that they aren't. The first original with a number stands, and a later one is refused and shown to the clerk. If the billing system did send a retry under its old number, that would look like a repeated row, and wouldn't use up the allowance, so the payment would be offered again without end. If it gave one number to two payments of the same amount, a return for the second would be matched to the first, and the clerk told to present one that was paid. Real trace numbers do come round again, and telling them apart would take a date in both files.
 - **What's the full table of reason codes?** The spec names two reasons. We use the ACH codes: R01 and R09 allow two retries, and every other code, known or not, is final.
 - **When is a line of the worklist finished with?** The spec gives the clerk no way to tick one off, so final failures and refusals stay on it.
+- **Should a final code stop the retries if its return can't be matched?** We take it that it doesn't. If R02 comes for the wrong amount, or for a retry whose batch is late or was rejected, it's listed as `unmatched` and the payment stays `re_present`. We could instead withhold the retry in the first case, and warn on every `re_present` line in the second.
+- **Can a file be trusted if its last line has no line ending?** We take it that it can, as CSV allows. But if a transfer stops in the last cell, R01 is read as the unknown code R0, and the payment is final for good, even once the whole file has come. A payment id is cut short in the same way. We could reject such files, if neither sender makes them.
+- **What if the clerk saves an old copy over the worklist?** It stays until the next file comes or the matcher restarts, and may offer a retry that's been made. We could rewrite it at once, which would also undo any sorting or notes at once.
 
 ## Rules that must always hold
 1. A payment that we sent is never matched to more than one return, however the files interleave, and a match is never changed.
@@ -25,12 +28,12 @@
 - A second return for the right amount isn't matched, but its code counts: the strictest code that a payment has had decides.
 - A refused original still counts as a presentation of its payment, unless it repeats the standing one's amount and payment.
 - A retry counts once its batch has been taken in. Until then, its payment stays listed as `re_present`.
-- A payment has one line, which shows its returned presentation with the highest trace number. Lines are in order of status, and then of trace number as text.
+- A payment has one line, which shows its returned presentation with the highest trace number, where a longer one counts as higher. Lines are in order of status, and then of trace number as text.
 - Only one matcher runs on a folder. One on another machine is only kept out while .lock is left in place.
 - The matcher won't start if the ledger can't be read, doesn't agree with its checksum, or is missing or out of date. It goes by the tally for that, so it can't tell if the tally was put back from the same backup. With no tally, it only notices a missing ledger while done/ has files.
 - A ledger from before there were checksums is read, and saved again at once with one. Damage that it already had may go unnoticed, and the older matcher can't read it afterward.
 - batches/, returns/, done/ and rejected/ may be cleared away at any moment, even in the middle of a round. They're made again.
 - The matcher only ever changes the folder that it started in. If that's moved, or its path comes to lead to another, it finishes the round there and exits with 1.
-- Nothing inside the drop folder may be a link, though the folder itself may be reached through one.
+- The drop folder may be reached through a link, but the ledger, the worklist and the folders in it may not be links.
 - `--once` leaves a file that's still being written, logs that, and exits with 0.
 - The log is written before the ledger is saved, so after a crash it may repeat some lines.

@@ -42,7 +42,7 @@ A file is read once it has been unchanged for a second and nobody has it open fo
 | final_failure | The code is final, or the retries are used up. |
 | presented_again | A retry has gone out and hasn't come back. There's nothing to do. |
 
-A trace number that a spreadsheet would change has a `'` before it.
+A trace number that a spreadsheet would change has a `'` before it. So does a payment id that looks like a number or a formula, but not one that looks like a date, such as MAR12.
 
 The matcher won't start if its ledger is damaged, missing or out of date. To recover, put back your latest copy of the ledger, move the files in done/batches/ and done/returns/ back to batches/ and returns/, and remove `tally`. Files that the ledger already has are skipped.
 
@@ -57,14 +57,14 @@ The whole ledger is kept in memory, and saved whenever files come. With two mill
 **Retries**
 - A payment's allowance on the worklist is worked out from all of its presentations and codes in the ledger. It's exactly what the strictest code leaves, so it's within the table's limit for each of them. It's zero after a final code, and while a try is out.
 - A retry is only offered when every try has come back, each for R01 or R09, and never past three tries in all.
-- These only cover what's in the ledger. A retry that's been sent doesn't count until its batch is taken in, and a held return belongs to no payment yet.
+- These only cover what the ledger can tie to a payment. A retry doesn't count until its batch is taken in, and never if it went out under its old trace number and amount. A return's code doesn't count while it's held, or if it's for the wrong amount.
 
 **The worklist**
 - Every return in the ledger is accounted for. A payment that has come back has exactly one line, with the trace number and amount of one of its own matches. Every other return, and every refused original, has a line for each time that it came.
 - Each of those lines is handed to the CSV writer, and the worklist that's saved is the sheet that was made from all of them. The text of that sheet is only tested, as are the order of the lines, their notes, and which match a payment's line shows.
 
 **Saving**
-- A round that takes a file in, and doesn't fail, saves the ledger and then writes the worklist. No file is put away before that save has succeeded. Where things are saved and moved to, and what a crash leaves, are only tested.
+- A round that takes a file in, and doesn't fail, saves the ledger and then writes the worklist. No file is put away before the ledger and then the tally have been saved. The tally's number, where files are moved to, and what a crash leaves, are only tested.
 - A saved ledger reads back as it was. If one byte after its heading has changed, it's refused. Other damage is only tested, and a CRC-32 doesn't stop someone who means to forge a ledger.
 
 The proofs say nothing about a run that panics or runs out of memory.
@@ -73,6 +73,7 @@ The proofs say nothing about a run that panics or runs out of memory.
 - Reading the files, and the worklist's text. Its cells are read back and compared with a simple model, for generated interleavings of the two streams.
 - That files of one kind are listed in the order that they were collected, and that files taken in at the same time act as if they came one after another.
 - That a kill, a power failure or a failing disk loses nothing and counts nothing twice.
+- That a second matcher is kept out, and that nothing is changed in a folder that takes the drop folder's place.
 - That a ledger is refused if it has a changed bit, is cut short or can't be opened, that a missing or out-of-date one is noticed, and that one from before checksums is still read.
 - Telling when a file is complete, watching and polling the folder, listing rejected files, and the log.
 

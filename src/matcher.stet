@@ -81,7 +81,8 @@ pub fn Matcher.watch(edit self) {
   }
 }
 
-// The round begins again if the clerk clears a folder away in the middle of it.
+// The round begins again if the clerk clears a folder away in the middle of it. If the drop folder
+// itself is moved, the round is finished where it now is, and the next one fails.
 pub fn Matcher.run_round(edit self) {
   loop {
     if not @folder.is_in_place() { fail error.other(folder_is_gone) }
