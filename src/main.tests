@@ -75,6 +75,60 @@ test "files are taken by name, so the first original stands and the first return
   })
 }
 
+// Runs the matcher once on files with these rows, and then the scene.
+fn after_taking_in(batches: [Str], returns: [Str], scene: fn(CommandResult)) {
+  scenarios.run(main, autostart: false, () => {
+    for at, rows in batches {
+      write_file("drop/batches/{at}.csv", "trace,amount,payment\n{rows}")
+    }
+
+    for at, rows in returns {
+      write_file("drop/returns/{at}.csv", "trace,amount,reason\n{rows}")
+    }
+
+    result = run_command("drop --once --settle 10ms")
+    expect result.exit_code == 0 and result.stdout == ""
+    scene(result)
+  })
+}
+
+test "a payment that went out again under its old trace number needs review" with scenarios {
+  batches = ["101,25.00,inv-1\n102,10.00,inv-2\n", "101,25.00,inv-1\n"]
+  after_taking_in(batches, ["101,25.00,R01\n102,10.00,R01\n", "101,25.00,R01\n"], result => {
+    expect result.stderr.contains("refused")
+    expect work() == [
+      "re_present inv-2 102 2",
+      "needs_review inv-1 101 0",
+      "unmatched inv-1 101",
+      "refused inv-1 101",
+    ]
+  })
+}
+
+test "a payment that shares its trace number with another needs review" with scenarios {
+  after_taking_in(["101,9.99,inv-1\n", "101,9.99,inv-2\n"], ["101,9.99,R01\n"], result => {
+    expect result.stderr.contains("refused")
+    expect work() == ["needs_review inv-1 101 0", "refused inv-2 101"]
+  })
+}
+
+test "a payment whose retry was refused needs review, and its note names that number"
+    with scenarios {
+  batches = ["101,5.00,inv-1\n102,7.00,inv-2\n", "102,5.00,inv-1\n"]
+  after_taking_in(batches, ["101,5.00,R01\n102,5.00,R02\n"], result => {
+    expect result.stderr.contains("refused")
+    expect work() == ["needs_review inv-1 101 0", "unmatched inv-2 102", "refused inv-1 102"]
+    expect sheet()[0][6] == "trace number 102 is on more than one original"
+  })
+}
+
+test "a final failure stays one, even if its trace number was used twice" with scenarios {
+  after_taking_in(["101,25.00,inv-1\n101,25.00,inv-1\n"], ["101,25.00,R02\n"], result => {
+    expect result.stderr.contains("matched")
+    expect work() == ["refused inv-1 101", "final_failure inv-1 101 0"]
+  })
+}
+
 test "a bad file is set aside whole, and listed until it's put right" with scenarios {
   with_files(() => {
     write_file("drop/batches/tuesday.csv", retry + "5,lots,water\n")
