@@ -125,16 +125,15 @@ spec fn has_right_allowance(row: Row, entries: [Entry]) -> Bool {
       }
 }
 
-// Every try at the payment has come back, and only for lack of funds. With `more` tries, there will
-// have been three at most.
+// Every try at the payment had a trace number to itself, and has come back, only for lack of funds.
+// With `more` tries, there will have been three at most.
 spec fn is_fair_to_retry(entries: [Entry], payment: Str, more: Int) -> Bool {
   entries.count(entry => entry.original?.payment == payment) + more <= 3
     and every entry in entries {
       every original in entry.originals() {
         if original.payment == payment {
-          entry.matched is not none
-            and entry.original?.payment == payment
-            and entry.original?.amount == original.amount
+          entry.originals() == [original]
+            and entry.matched is not none
             and every item in entry.returns {
               item.amount != original.amount or item.code == "R01" or item.code == "R09"
             }

@@ -106,12 +106,12 @@ fn model(originals: [Original], returns: [Return]) -> List<Text> {
     is_out = clashes.any(original => original.payment == payment)
       or not tries.all(original => bounces.any(item => fits(original, item)))
     lines.push(
-      if bounces.any(item => item.code == "R02") {
+      if bounces.any(item => item.code == "R02") or (tries.size >= 3 and not is_out) {
         "final_failure {payment} 0"
+      } else if originals.any(each => each.payment == payment and is_doubtful(each, originals)) {
+        "needs_review {payment} 0"
       } else if is_out {
         "presented_again {payment} 0"
-      } else if tries.size >= 3 {
-        "final_failure {payment} 0"
       } else {
         "re_present {payment} {3 - tries.size}"
       }
@@ -119,6 +119,10 @@ fn model(originals: [Original], returns: [Return]) -> List<Text> {
   }
 
   lines.sorted()
+}
+
+fn is_doubtful(original: Original, originals: [Original]) -> Bool {
+  originals.count(other => other.trace == original.trace) > 1
 }
 
 fn fits(original: Original, item: Return) -> Bool {
