@@ -3,7 +3,6 @@
 ## Open questions
 - **What do the files look like?** The spec gives no format, so both kinds are CSV. NACHA's fixed-width files aren't read.
 - **How is a re-presentment recognized?** An original can be returned only once, so a re-presentment has to be a new original with a new trace number. We take it that the billing system gives each payment an id, and repeats the id when it presents that payment again.
-- **Are trace numbers ever reused?** We take it that they aren't. The first original with a number stands, and a later one is refused and shown to the clerk. If the billing system did send a retry under its old number, that would look like a repeated row, and wouldn't use up the allowance, so the payment would be offered again without end. If it gave one number to two payments of the same amount, a return for the second would be matched to the first, and the clerk told to present one that was paid. Real trace numbers do come round again, and telling them apart would take a date in both files.
 - **What's the full table of reason codes?** The spec names two reasons. We use the ACH codes: R01 and R09 allow two retries, and every other code, known or not, is final.
 - **When is a line of the worklist finished with?** The spec gives the clerk no way to tick one off, so final failures and refusals stay on it.
 - **Should a final code stop the retries if its return can't be matched?** We take it that it doesn't. If R02 comes for the wrong amount, or for a retry whose batch is late or was rejected, it's listed as `unmatched` and the payment stays `re_present`. We could instead withhold the retry in the first case, and warn on every `re_present` line in the second.
@@ -16,6 +15,8 @@
 3. I'm never told to present a payment more often than its reason code allows, and never at all after a final code.
 4. A return is never lost. One that comes early is held, and is matched as soon as its original arrives.
 5. Stopping the matcher at any moment, or sending it the same file twice, loses nothing and counts nothing twice.
+6. I'm never told to present a payment that's in doubt, in whatever order its files came.
+7. A payment that isn't in doubt keeps every retry that its codes and its presentations leave it.
 
 ## Other rules
 - Trace numbers are digits, of any length, and are compared as written, so 007 isn't 7.
@@ -26,6 +27,7 @@
 - Files of one kind are taken in the order that they're collected, and by name within a round. The first return with the right amount is the one that's matched.
 - A return for the wrong amount doesn't use up the original, and its code has no effect on the payment.
 - A second return for the right amount isn't matched, but its code counts: the strictest code that a payment has had decides.
+- If several trace numbers put a payment in doubt, its note names the first of them as text.
 - A refused original still counts as a presentation of its payment, unless it repeats the standing one's amount and payment.
 - A retry counts once its batch has been taken in. Until then, its payment stays listed as `re_present`.
 - A payment has one line, which shows its returned presentation with the highest trace number, where a longer one counts as higher. Lines are in order of status, and then of trace number as text.

@@ -37,10 +37,13 @@ A file is read once it has been unchanged for a second and nobody has it open fo
 |-|-|
 | rejected_file | The note says what's wrong. Correct the file and move it back, or remove it. |
 | re_present | The payment may be presented again, `retries_left` more times. |
+| needs_review | The payment is in doubt, so no retry is offered. The note names a trace number, and says why. |
 | unmatched | A return whose original hasn't come, is for another amount or was already returned. |
 | refused | An original whose trace number was already taken. |
 | final_failure | The code is final, or the retries are used up. |
 | presented_again | A retry has gone out and hasn't come back. There's nothing to do. |
+
+A payment is in doubt if the trace number of any of its originals, refused or not, is on more than one original, even a repeat of the same row. It's then `needs_review` in place of `re_present` or `presented_again`.
 
 A trace number that a spreadsheet would change has a `'` before it. So does a payment id that looks like a number or a formula, but not one that looks like a date, such as MAR12.
 

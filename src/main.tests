@@ -68,7 +68,7 @@ test "files are taken by name, so the first original stands and the first return
     // Each line about trace number 1, with the file that it came from.
     lines = sheet().filter(row => row[2] == "1")
     expect lines.map(row => "{row[0]} {row[1]} {row[4]} {row[7].cut('-').1 else ""}") == [
-      "re_present rent R01 bank.csv",
+      "needs_review rent R01 bank.csv",
       "unmatched rent R09 later.csv",
       "refused water  tuesday.csv",
     ]

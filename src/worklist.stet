@@ -2,6 +2,7 @@
 part proofs/worklist
 
 import csv
+import ./doubts { Doubt, doubtful_payments, is_in_doubt }
 import ./entries { Amount, Entry, Original, PaymentId, Return }
 import ./ledger { Ledger }
 import ./payments {
@@ -10,7 +11,14 @@ import ./payments {
 import ./reasons { History, retry_limit }
 
 // The worklist has these in this order.
-pub type Status = rejected_file | re_present | unmatched | refused | final_failure | presented_again
+pub type Status =
+  | rejected_file
+  | re_present
+  | needs_review
+  | unmatched
+  | refused
+  | final_failure
+  | presented_again
 
 // A cell that doesn't apply is left blank.
 pub data Row {
@@ -105,23 +113,28 @@ spec fn times_unmatched(entry: Entry, item: Return) -> Int {
   entry.returns.count_of(item) - Int(entry.matched_return() == item)
 }
 
-// Only a payment's line has an allowance, which is what the payment's whole history leaves.
+// Only a payment's line has an allowance, which is what the payment's whole history leaves. A
+// doubt takes it away, but doesn't reopen a final failure.
 spec fn has_right_allowance(row: Row, entries: [Entry]) -> Bool {
   left = row.retries_left else return row.status is :unmatched | :refused
   codes = codes_of(entries, row.payment)
   presented = times_presented(entries, row.payment)
   limit = retry_limit(row.reason)
   is_out = times_returned(entries, row.payment) < presented
+  earned = if is_out { 0 } else { max(limit - (presented - 1), 0) }
+  is_final = earned == 0 and not (is_out and limit > 0)
   codes.any(code => code == row.reason)
     and every code in codes { limit <= retry_limit(code) }
-    and left == if is_out { 0 } else { max(limit - (presented - 1), 0) }
+    and left == if is_in_doubt(entries, row.payment) { 0 } else { earned }
     and row.status
-      == if left > 0 {
-        :re_present
-      } else if is_out and limit > 0 {
+      == if is_final {
+        :final_failure
+      } else if is_in_doubt(entries, row.payment) {
+        :needs_review
+      } else if is_out {
         :presented_again
       } else {
-        :final_failure
+        :re_present
       }
 }
 
@@ -154,12 +167,16 @@ fn payment_rows(ledger: Ledger) -> List<Row> {
     result.count(row => shows_payment(row, payment)) == Int(times_returned(entries, payment) > 0)
   }
 
+  doubtful = doubtful_payments(ledger)
   var all = List<Row>()
-  for payment, returned in returned_payments(ledger) { all.push(payment_row(payment, returned)) }
+  for payment, returned in returned_payments(ledger) {
+    all.push(payment_row(payment, returned, doubtful.get(payment)))
+  }
+
   all
 }
 
-fn payment_row(payment: PaymentId, returned: Returned) -> Row {
+fn payment_row(payment: PaymentId, returned: Returned, doubt: Doubt?) -> Row {
   claim result.payment == payment and is_about(result, returned.latest)
   claim result.retries_left is some(left)
     and (result.status is :re_present) == (left > 0)
@@ -178,7 +195,7 @@ fn payment_row(payment: PaymentId, returned: Returned) -> Row {
     :outstanding => :presented_again
   }
 
-  Row {
+  row = Row {
     status,
     payment,
     trace: latest.trace,
@@ -187,6 +204,12 @@ fn payment_row(payment: PaymentId, returned: Returned) -> Row {
     retries_left: decision.allowance,
     note: "{reasons.meaning(decision.code)} ({matches} of {presentations} came back)",
     file: latest.file,
+  }
+
+  if doubt is some(found) and status is :re_present | :presented_again {
+    Row { ..row, status: :needs_review, retries_left: 0, note: found.note() }
+  } else {
+    row
   }
 }
 

@@ -64,11 +64,24 @@ test "of two codes that are as strict, the one that's shown doesn't depend on th
 }
 
 test "a retry counts even if it was refused for its trace number, but a repeated row doesn't" {
-  originals = [sent("1", 5), sent("1", 5), sent("2", 5, "gas"), sent("2", 5)]
-  expect rows(ledger_of(originals[..3], [returned("1", 5)])).map(row => row.status)
-    == [:re_present, :refused]
-  expect rows(ledger_of(originals, [returned("1", 5)])).map(row => row.status)
-    == [:refused, :refused, :presented_again]
+  tries = [sent("1", 5), sent("2", 5), sent("3", 5)]
+  returns = tries.map(original => returned(original.trace, 5))
+  expect rows(ledger_of(tries + [sent("1", 5)], returns)).map(row => row.status)
+    == [:refused, :final_failure]
+
+  // A fourth try is still out, so this payment hasn't failed yet.
+  expect rows(ledger_of(tries + [sent("4", 5, "gas"), sent("4", 5)], returns))
+      .map(row => row.status)
+    == [:needs_review, :refused]
+}
+
+test "a payment in doubt keeps its other cells, and its note doesn't depend on the files' order" {
+  originals = [sent("1", 5), sent("2", 6), sent("3", 7), sent("3", 7), sent("2", 6)]
+  ledger = ledger_of(each(originals[..], [2, 3, 0, 1, 4].map(at => originals[at])[..]), [
+    returned("1", 5, "R09"),
+  ])
+  expect csv.rows(to_csv(rows(ledger)), ',')[1].join(",")
+    == "needs_review,rent,1,5.00,R09,0,trace number 2 is on more than one original,bank"
 }
 
 test "any text and any amount can be written" (payment: PaymentId, code: Code, amount: Amount) {

@@ -1,0 +1,66 @@
+// Finds the payments whose files can't settle whether they may be tried again.
+import ./entries { Entry, PaymentId, Trace }
+import ./ledger { Ledger }
+
+// A payment is in doubt if the trace number of any of its originals is, refused or not.
+pub spec fn is_in_doubt(entries: [Entry], payment: Str) -> Bool {
+  any entry in entries { is_doubtful(entry) and has_original_of(entry, payment) }
+}
+
+spec fn is_doubtful(entry: Entry) -> Bool { entry.originals().size > 1 }
+
+spec fn has_original_of(entry: Entry, payment: Str) -> Bool {
+  any original in entry.originals() { original.payment == payment }
+}
+
+pub table Cause | words: Str {
+  reused        | "is on more than one original"
+}
+
+pub data Doubt { trace: Trace, cause: Cause }
+
+pub fn Doubt.note(self) -> Text { "trace number {@trace} {@cause.words}" }
+
+pub fn doubtful_payments(ledger: Ledger) -> Map<PaymentId, Doubt> {
+  spec entries = ledger.entries.values()
+  claim every payment: PaymentId { result.has(payment) == is_in_doubt(entries, payment) }
+
+  var doubts = Map<PaymentId, Doubt>()
+  for at in 0..ledger.entries.size {
+    invariant every payment: PaymentId {
+      doubts.has(payment) == is_in_doubt(entries[..at], payment)
+    }
+
+    add_doubts(edit doubts, ledger.entries.value_at(at))
+  }
+
+  doubts
+}
+
+fn add_doubts(edit doubts: Map<PaymentId, Doubt>, entry: Entry) {
+  claim every payment: PaymentId {
+    doubts.has(payment)
+      == ((old doubts).has(payment) or (is_doubtful(entry) and has_original_of(entry, payment)))
+  }
+
+  standing = entry.original else return
+  if entry.refused.is_empty() { return }
+  doubt = Doubt { trace: entry.trace, cause: :reused }
+  add_doubt(edit doubts, standing.payment, doubt)
+  for at, other in entry.refused {
+    invariant every payment: PaymentId {
+      doubts.has(payment)
+        == ((old doubts).has(payment)
+          or standing.payment == payment
+          or entry.refused[..at].any(each => each.payment == payment))
+    }
+
+    add_doubt(edit doubts, other.payment, doubt)
+  }
+}
+
+// Of several trace numbers, the first as text is kept, so the order of the files doesn't choose.
+fn add_doubt(edit doubts: Map<PaymentId, Doubt>, payment: PaymentId, doubt: Doubt) {
+  if doubts.get(payment) is some(known) and known.trace < doubt.trace { return }
+  doubts[payment] = doubt
+}
