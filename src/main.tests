@@ -129,6 +129,23 @@ test "a final failure stays one, even if its trace number was used twice" with s
   })
 }
 
+test "a payment that came back closed for another amount needs review" with scenarios {
+  after_taking_in(["101,25.00,inv-1\n"], ["101,25.00,R01\n101,52.00,R02\n"], result => {
+    expect result.stderr.contains("refused")
+    expect work() == ["needs_review inv-1 101 0", "unmatched inv-1 101"]
+    expect sheet()[0][4] == "R01"
+    expect sheet()[0][6] == "trace number 101 has a return with a final code for another amount"
+  })
+}
+
+test "a lack of funds that's reported twice, or for another amount, costs no retry" with scenarios {
+  returns = ["101,52.00,R01\n101,25.00,R01\n", "101,25.00,R01\n"]
+  after_taking_in(["101,25.00,inv-1\n"], returns, result => {
+    expect result.stderr.contains("matched")
+    expect work() == ["re_present inv-1 101 2", "unmatched inv-1 101", "unmatched inv-1 101"]
+  })
+}
+
 test "a bad file is set aside whole, and listed until it's put right" with scenarios {
   with_files(() => {
     write_file("drop/batches/tuesday.csv", retry + "5,lots,water\n")
