@@ -138,8 +138,9 @@ spec fn has_right_allowance(row: Row, entries: [Entry]) -> Bool {
       }
 }
 
-// Every try at the payment had a trace number to itself, and has come back, only for lack of funds.
-// With `more` tries, there will have been three at most.
+// Every try at the payment had a trace number to itself, and has come back. No return with that
+// number, for any amount, gave a reason but lack of funds. With `more` tries, there will have been
+// three at most.
 spec fn is_fair_to_retry(entries: [Entry], payment: Str, more: Int) -> Bool {
   entries.count(entry => entry.original?.payment == payment) + more <= 3
     and every entry in entries {
@@ -147,9 +148,7 @@ spec fn is_fair_to_retry(entries: [Entry], payment: Str, more: Int) -> Bool {
         if original.payment == payment {
           entry.originals() == [original]
             and entry.matched is not none
-            and every item in entry.returns {
-              item.amount != original.amount or item.code == "R01" or item.code == "R09"
-            }
+            and every item in entry.returns { item.code == "R01" or item.code == "R09" }
         }
       }
     }

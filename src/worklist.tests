@@ -113,6 +113,7 @@ fn model(originals: [Original], returns: [Return]) -> List<Text> {
   }
 
   for payment in ["rent", "gas"] {
+    all_sent = originals.filter(original => original.payment == payment)
     tries = standing.filter(original => original.payment == payment)
     bounces = returns.filter(item => tries.any(original => fits(original, item)))
     if bounces.is_empty() { continue }
@@ -121,7 +122,7 @@ fn model(originals: [Original], returns: [Return]) -> List<Text> {
     lines.push(
       if bounces.any(item => item.code == "R02") or (tries.size >= 3 and not is_out) {
         "final_failure {payment} 0"
-      } else if originals.any(each => each.payment == payment and is_doubtful(each, originals)) {
+      } else if all_sent.any(original => is_doubtful(original.trace, originals, returns)) {
         "needs_review {payment} 0"
       } else if is_out {
         "presented_again {payment} 0"
@@ -134,8 +135,9 @@ fn model(originals: [Original], returns: [Return]) -> List<Text> {
   lines.sorted()
 }
 
-fn is_doubtful(original: Original, originals: [Original]) -> Bool {
-  originals.count(other => other.trace == original.trace) > 1
+fn is_doubtful(trace: Trace, originals: [Original], returns: [Return]) -> Bool {
+  [only] = originals.filter(original => original.trace == trace) else return true
+  returns.any(item => item.trace == trace and item.code == "R02" and item.amount != only.amount)
 }
 
 fn fits(original: Original, item: Return) -> Bool {
