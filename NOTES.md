@@ -5,7 +5,6 @@
 - **How is a re-presentment recognized?** An original can be returned only once, so a re-presentment has to be a new original with a new trace number. We take it that the billing system gives each payment an id, and repeats the id when it presents that payment again.
 - **What's the full table of reason codes?** The spec names two reasons. We use the ACH codes: R01 and R09 allow two retries, and every other code, known or not, is final.
 - **When is a line of the worklist finished with?** The spec gives the clerk no way to tick one off, so final failures and refusals stay on it.
-- **Should a final code stop the retries if its return can't be matched?** We take it that it doesn't. If R02 comes for the wrong amount, or for a retry whose batch is late or was rejected, it's listed as `unmatched` and the payment stays `re_present`. We could instead withhold the retry in the first case, and warn on every `re_present` line in the second.
 - **Can a file be trusted if its last line has no line ending?** We take it that it can, as CSV allows. But if a transfer stops in the last cell, R01 is read as the unknown code R0, and the payment is final for good, even once the whole file has come. A payment id is cut short in the same way. We could reject such files, if neither sender makes them.
 - **What if the clerk saves an old copy over the worklist?** It stays until the next file comes or the matcher restarts, and may offer a retry that's been made. We could rewrite it at once, which would also undo any sorting or notes at once.
 
@@ -25,7 +24,7 @@
 - A collected file keeps only the first 200 bytes of its name. If that name was already used in the same second, a serial number follows the time.
 - A file with the same bytes as an earlier one of its kind is skipped, whatever its name.
 - Files of one kind are taken in the order that they're collected, and by name within a round. The first return with the right amount is the one that's matched.
-- A return for the wrong amount doesn't use up the original, and its code has no effect on the payment.
+- A return for the wrong amount doesn't use up the original. Its code has no effect on the payment, unless it's final and so puts the payment in doubt.
 - A second return for the right amount isn't matched, but its code counts: the strictest code that a payment has had decides.
 - If several trace numbers put a payment in doubt, its note names the first of them as text.
 - A refused original still counts as a presentation of its payment, unless it repeats the standing one's amount and payment.

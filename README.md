@@ -43,7 +43,7 @@ A file is read once it has been unchanged for a second and nobody has it open fo
 | final_failure | The code is final, or the retries are used up. |
 | presented_again | A retry has gone out and hasn't come back. There's nothing to do. |
 
-A payment is in doubt if the trace number of any of its originals, refused or not, is on more than one original, even a repeat of the same row. It's then `needs_review` in place of `re_present` or `presented_again`.
+A payment is in doubt if the trace number of any of its originals, refused or not, is on more than one original, even a repeat of the same row, or has a return with a final code for another amount than the standing original's. It's then `needs_review` in place of `re_present` or `presented_again`.
 
 A trace number that a spreadsheet would change has a `'` before it. So does a payment id that looks like a number or a formula, but not one that looks like a date, such as MAR12.
 

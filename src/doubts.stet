@@ -1,13 +1,18 @@
 // Finds the payments whose files can't settle whether they may be tried again.
-import ./entries { Entry, PaymentId, Trace }
+import ./entries { Entry, Original, PaymentId, Trace }
 import ./ledger { Ledger }
+import ./reasons { retry_limit }
 
 // A payment is in doubt if the trace number of any of its originals is, refused or not.
 pub spec fn is_in_doubt(entries: [Entry], payment: Str) -> Bool {
   any entry in entries { is_doubtful(entry) and has_original_of(entry, payment) }
 }
 
-spec fn is_doubtful(entry: Entry) -> Bool { entry.originals().size > 1 }
+spec fn is_doubtful(entry: Entry) -> Bool {
+  entry.originals().size > 1 or any item in entry.returns {
+    retry_limit(item.code) == 0 and item.amount != entry.original?.amount
+  }
+}
 
 spec fn has_original_of(entry: Entry, payment: Str) -> Bool {
   any original in entry.originals() { original.payment == payment }
@@ -15,6 +20,7 @@ spec fn has_original_of(entry: Entry, payment: Str) -> Bool {
 
 pub table Cause | words: Str {
   reused        | "is on more than one original"
+  final_code    | "has a return with a final code for another amount"
 }
 
 pub data Doubt { trace: Trace, cause: Cause }
@@ -44,8 +50,8 @@ fn add_doubts(edit doubts: Map<PaymentId, Doubt>, entry: Entry) {
   }
 
   standing = entry.original else return
-  if entry.refused.is_empty() { return }
-  doubt = Doubt { trace: entry.trace, cause: :reused }
+  cause = cause_of_doubt(entry, standing) else return
+  doubt = Doubt { trace: entry.trace, cause }
   add_doubt(edit doubts, standing.payment, doubt)
   for at, other in entry.refused {
     invariant every payment: PaymentId {
@@ -57,6 +63,15 @@ fn add_doubts(edit doubts: Map<PaymentId, Doubt>, entry: Entry) {
 
     add_doubt(edit doubts, other.payment, doubt)
   }
+}
+
+fn cause_of_doubt(entry: Entry, standing: Original) -> Cause? {
+  if not entry.refused.is_empty() { return :reused }
+  for item in entry.returns {
+    if item.amount != standing.amount and retry_limit(item.code) == 0 { return :final_code }
+  }
+
+  none
 }
 
 // Of several trace numbers, the first as text is kept, so the order of the files doesn't choose.
