@@ -169,6 +169,17 @@ test "a bad file is set aside whole, and listed until it's put right" with scena
   })
 }
 
+test "a file that stops in its last reason is rejected, and the whole one is then taken in"
+    with scenarios {
+  after_taking_in(["101,25.00,inv-1\n"], ["101,25.00,R0"], result => {
+    expect work() == ["rejected_file"] and result.stderr.contains("rejected")
+    write_file("drop/returns/whole.csv", "trace,amount,reason\n101,25.00,R01")
+    next = run_once()
+    expect next.exit_code == 0 and next.stdout == "" and next.stderr.contains("matched")
+    expect work() == ["rejected_file", "re_present inv-1 101 2"]
+  })
+}
+
 test "a file that the matcher may not read doesn't hold up the others" with scenarios {
   with_files(() => {
     write_file("drop/returns/private.csv", bounces)
@@ -288,6 +299,18 @@ test "a ledger that was saved earlier is read, and has a checksum from then on" 
     write_file("drop/ledger", each(ledger_without_checksum, ledger_with_checksum))
     expect run_once().exit_code == 0 and work() == before_retry
     expect_changed_code_is_refused()
+  })
+}
+
+// What the matcher saved for inv-1 and a return with the code R0, when it still took such codes.
+const ledger_with_short_code: [u8] = embed "golden/ledger-with-short-code"
+
+test "a short code that's already in the ledger is still final" with scenarios {
+  scenarios.run(main, autostart: false, () => {
+    write_file("drop/ledger", ledger_with_short_code)
+    write_file("drop/returns/whole.csv", "trace,amount,reason\n101,25.00,R01")
+    expect run_once().exit_code == 0
+    expect work() == ["unmatched inv-1 101", "final_failure inv-1 101 0"] and sheet()[1][4] == "R0"
   })
 }
 
