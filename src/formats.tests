@@ -61,6 +61,30 @@ test "a damaged file is read or refused, and never panics" (position: u8, new_by
   expect not problem_with(:returns, contents).is_empty()
 }
 
+test "wherever a file that ends in a reason is cut short, no return is changed by it" {
+  whole = [returned("101", 25), returned("102", 7.50, "R29")]
+  text = each(
+    "trace,amount,reason\n101,25.00,R01\n102,7.50,R29\n",
+    "amount, trace, reason\r\n25.00, 101, r01\r\n7.50, 102, r29\r\n",
+    "trace,amount,reason\n\"101\",\"25.00\",\"R01\"\n\"102\",\"7.50\",\"R29\"\n",
+  )
+  size = each(0..=text.size)
+  delivery = parse(:returns, "bank", text[..size]) catch _ {
+    expect size < text.trim_end().size
+    return
+  }
+
+  expect any count in 0..=whole.size { delivery.items == :returns(copy whole[..count]) }
+}
+
+test "a reason needs three characters, however many bytes they take" {
+  size = each(1..=4)
+  padding = each("", "  ")
+  reason = padding + each("R", "é", "€").repeat(size) + padding
+  expect problem_with(:returns, "trace,amount,reason\n1,5,{reason}\n2,5,R01\n")
+    == if size < 3 { "reason: must have at least three characters, on line 2" } else { "none" }
+}
+
 test "a fingerprint depends on every byte of a long file" {
   contents = "trace,amount,reason\n" + "1,5,R01\n".repeat(10_000)
   expect parse(:returns, "a", contents + "1,5,R01").fingerprint
