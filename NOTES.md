@@ -5,7 +5,6 @@
 - **How is a re-presentment recognized?** An original can be returned only once, so a re-presentment has to be a new original with a new trace number. We take it that the billing system gives each payment an id, and repeats the id when it presents that payment again.
 - **What's the full table of reason codes?** The spec names two reasons. We use the ACH codes: R01 and R09 allow two retries, and every other code, known or not, is final.
 - **When is a line of the worklist finished with?** The spec gives the clerk no way to tick one off, so final failures and refusals stay on it.
-- **Can a file be trusted if its last line has no line ending?** We take it that it can, as CSV allows. But if a transfer stops in the last cell, R01 is read as the unknown code R0, and the payment is final for good, even once the whole file has come. A payment id is cut short in the same way. We could reject such files, if neither sender makes them.
 - **What if the clerk saves an old copy over the worklist?** It stays until the next file comes or the matcher restarts, and may offer a retry that's been made. We could rewrite it at once, which would also undo any sorting or notes at once.
 
 ## Rules that must always hold
@@ -20,6 +19,7 @@
 ## Other rules
 - Trace numbers are digits, of any length, and are compared as written, so 007 isn't 7.
 - An amount may be zero, but not negative, and has at most two decimal places. A reason code may be in either case.
+- A code of fewer than three characters that's already in the ledger is final, like any unknown one. The file that it came in is rejected if it's sent again, though its rows stay in the ledger.
 - One bad row rejects its whole file. So does being a link, a folder or a pipe, or unreadable. A folder that the matcher may not move is listed as rejected, but stays in its inbox. A file that it may not move stops it.
 - A collected file keeps only the first 200 bytes of its name. If that name was already used in the same second, a serial number follows the time.
 - A file with the same bytes as an earlier one of its kind is skipped, whatever its name.

@@ -20,12 +20,12 @@ prints
 Without `--once` it keeps watching, and can be stopped at any moment. Each match, hold and refusal is logged to standard error with its trace number. It exits with 1 if it can't use the folder or the ledger, and with 2 for a wrong command line.
 
 ## The files
-Both kinds are CSV in UTF-8, with a header. Other columns are ignored.
+Both kinds are CSV in UTF-8, with a header. Other columns are ignored, and the last line needs no line ending.
 
 | In the drop folder | What it has |
 |-|-|
 | batches/ | Put batches here, with `trace`, `amount` and `payment`. `payment` is the id of one payment, not of a customer. A retry has the same `payment` and a new `trace`. |
-| returns/ | Put return files here, with `trace`, `amount` and `reason`. R01 and R09 allow two retries in all. Every other code is final. |
+| returns/ | Put return files here, with `trace`, `amount` and `reason`. R01 and R09 allow two retries in all. Every other code is final. A reason of fewer than three characters rejects its file. |
 | worklist.csv | The worklist. It's rewritten as files come, so keep your own notes elsewhere. |
 | rejected/ | Files that couldn't be read. Nothing in them was taken in. |
 | done/ | Files that were taken in, with the time (UTC) before each name. You may remove them once the ledger has been backed up. |

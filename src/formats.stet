@@ -14,8 +14,12 @@ pub type Items = originals(List<Original>) | returns(List<Return>)
 
 pub data Malformed { problem: Text }
 
+// A shorter code is a sign that its file was cut short. The rule isn't Code's own, since an older
+// ledger may have such codes.
+type Reason = Code where it.char_count() >= 3, "must have at least three characters"
+
 data BatchRow { trace: Trace, amount: Amount, payment: PaymentId }
-data ReturnRow { trace: Trace, amount: Amount, reason: Code }
+data ReturnRow { trace: Trace, amount: Amount, reason: Reason }
 
 BatchRow is csv.Csv
 ReturnRow is csv.Csv

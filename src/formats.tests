@@ -16,8 +16,8 @@ test "other columns are ignored even if two of them have one name" {
 }
 
 test "a reason code may be in lower case, or unknown" {
-  expect parse(:returns, "bank", "trace,amount,reason\n1,0,r01\n2,5,X9").items
-    == :returns([returned("1", 0, "R01"), returned("2", 5, "X9")])
+  expect parse(:returns, "bank", "trace,amount,reason\n1,0,r01\n2,5,X99").items
+    == :returns([returned("1", 0, "R01"), returned("2", 5, "X99")])
 }
 
 test "a file may have no rows" {
@@ -70,7 +70,7 @@ test "wherever a file that ends in a reason is cut short, no return is changed b
   )
   size = each(0..=text.size)
   delivery = parse(:returns, "bank", text[..size]) catch _ {
-    expect size < text.trim_end().size
+    expect size != text.size and size != text.trim_end().size  // A last line needs no ending.
     return
   }
 

@@ -1,6 +1,6 @@
 // The bank's reason codes, and how many more times a returned payment may be presented.
 
-// Any code is accepted, so that one that's new to us doesn't hold up the rest of its file.
+// A code needn't be in the table, so one that's new to us doesn't hold up the rest of its file.
 pub type Code = Text where not it.is_empty(), "can't be blank"
 
 // How many times a payment may be presented again, in all, after its first presentation.
