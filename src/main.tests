@@ -535,6 +535,26 @@ test "the worklist is kept up when the clerk removes it, or the rejected files" 
   })
 }
 
+const rewrite_notice = "someone else changed the worklist"
+
+fn saved_worklist() -> Text {
+  read_file("drop/worklist.csv") else panic("it has been written")
+}
+
+test "an old copy that's saved over the worklist is replaced, and that's logged" with scenarios {
+  with_files(() => {
+    process = start_command("drop")
+    wait(5s)
+    old_copy = saved_worklist()
+    deliver("drop/batches/tuesday.csv", retry)
+    wait(5s)
+    deliver("drop/worklist.csv", old_copy)
+    expect becomes_true(5s, () => work() == after_retry)
+    expect process.stderr().count(rewrite_notice) == 1
+    process.signal(:term)
+  })
+}
+
 test "the clerk may clear done/ or rejected/ away at any point in a round" with scenarios {
   with_files(() => {
     remove_file("drop/returns/bank.csv")
