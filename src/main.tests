@@ -555,6 +555,105 @@ test "an old copy that's saved over the worklist is replaced, and that's logged"
   })
 }
 
+type Tampering =
+  | replaced
+  | emptied
+  | same_size_and_time
+  | unreported
+  | removed
+  | read_only
+  | unreadable
+  | link
+  | pipe
+
+fn tamper_with_worklist(how: Tampering) {
+  path: Path = "drop/worklist.csv"
+  wrong = saved_worklist().replace("R02,0", "R01,2")
+  if how is :unreported { return deliver_unreported("drop/worklist.csv", wrong) }
+  scenarios.main_host().run_function(() => {
+    written = (io.stat(path) else panic("it has been written")).modified
+    if how is :removed | :link | :pipe { io.remove(path) }
+    match how {
+      :unreported | :removed => {}
+      :replaced => io.save(path, wrong)
+      :emptied => io.open_to_write(path).resize(0)
+      :same_size_and_time => {
+        io.open_to_write(path).write_at(0, wrong)
+        file_details.set_times(path, written, written)
+      }
+      :read_only | :unreadable => {
+        io.save(path, wrong)
+        file_details.chmod(path, if how is :read_only { 0o444 } else { 0o200 })
+      }
+      :link => file_details.make_symlink("ledger", path)
+      :pipe => file_details.make_pipe(path, 0o644)
+    }
+  })
+}
+
+// Whether the program neither writes to the disk nor logs anything for this long.
+fn is_quiet_for(process: scenarios.HostProcess, time: Duration) -> Bool {
+  before = (scenarios.count_writes_containing(""), process.stderr())
+  wait(time)
+  (scenarios.count_writes_containing(""), process.stderr()) == before
+}
+
+type Activity = idle | settling | settling_at_start
+
+test "however and whenever the worklist is changed, it's right again within five seconds"
+    with scenarios {
+  with_files(() => {
+    _ = run_once()
+    (right, ledger) = (saved_worklist(), saved_ledger())
+    activity = each(Activity.all)
+    if activity is :settling_at_start { deliver("drop/batches/tuesday.csv", retry) }
+    process = start_command("drop --settle 60s")
+    wait(2s)
+    if activity is :settling { deliver("drop/batches/tuesday.csv", retry) }
+
+    how = each(Tampering.all)
+    for times in 1..=2 {
+      tamper_with_worklist(how)
+      wait(5s)
+      expect saved_worklist() == right and saved_ledger() == ledger
+      expect process.stderr().count(rewrite_notice) == times
+    }
+
+    // The file that's settling is taken in neither sooner nor later for all that.
+    expect is_quiet_for(process, 45s)
+    wait(7s)
+    expect work() == if activity is :idle { before_retry } else { after_retry }
+    expect process.stderr().count(rewrite_notice) == 2
+    process.signal(:term)
+  })
+}
+
+test "a change to the worklist at any point in a round doesn't last" with scenarios {
+  with_files(() => {
+    process = start_command("drop --settle 20ms")
+    wait(2s)
+    old_copy = saved_worklist()
+    deliver("drop/batches/tuesday.csv", retry)
+    delay = each(0..=100) * 4ms
+    wait(delay)
+    if delay == 400ms { expect work() == after_retry }  // So the delays cover the whole round.
+    deliver("drop/worklist.csv", old_copy)
+    wait(5s)
+    expect work() == after_retry and process.exit_code() is none
+    process.signal(:term)
+  })
+}
+
+test "left alone, an idle matcher writes nothing" with scenarios {
+  with_files(() => {
+    process = start_command("drop")
+    wait(5s)
+    expect work() == before_retry and scenarios.count_writes_containing("") > 0
+    expect is_quiet_for(process, 5m) and not process.stderr().contains(rewrite_notice)
+    process.signal(:term)
+  })
+}
+
 test "the clerk may clear done/ or rejected/ away at any point in a round" with scenarios {
   with_files(() => {
     remove_file("drop/returns/bank.csv")
