@@ -5,7 +5,6 @@
 - **How is a re-presentment recognized?** An original can be returned only once, so a re-presentment has to be a new original with a new trace number. We take it that the billing system gives each payment an id, and repeats the id when it presents that payment again.
 - **What's the full table of reason codes?** The spec names two reasons. We use the ACH codes: R01 and R09 allow two retries, and every other code, known or not, is final.
 - **When is a line of the worklist finished with?** The spec gives the clerk no way to tick one off, so final failures and refusals stay on it.
-- **What if the clerk saves an old copy over the worklist?** It stays until the next file comes or the matcher restarts, and may offer a retry that's been made. We could rewrite it at once, which would also undo any sorting or notes at once.
 
 ## Rules that must always hold
 1. A payment that we sent is never matched to more than one return, however the files interleave, and a match is never changed.
@@ -36,5 +35,6 @@
 - batches/, returns/, done/ and rejected/ may be cleared away at any moment, even in the middle of a round. They're made again.
 - The matcher only ever changes the folder that it started in. If that's moved, or its path comes to lead to another, it finishes the round there and exits with 1.
 - The drop folder may be reached through a link, but the ledger, the worklist and the folders in it may not be links.
+- The watching matcher goes by the worklist's bytes, so touching it isn't a change, and removing it is. A link, a pipe or a file that it may not read or save over is removed, and the new worklist has the usual permissions. A folder there that has anything in it stops the matcher.
 - `--once` leaves a file that's still being written, logs that, and exits with 0.
 - The log is written before the ledger is saved, so after a crash it may repeat some lines.

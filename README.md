@@ -26,7 +26,7 @@ Both kinds are CSV in UTF-8, with a header. Other columns are ignored, and the l
 |-|-|
 | batches/ | Put batches here, with `trace`, `amount` and `payment`. `payment` is the id of one payment, not of a customer. A retry has the same `payment` and a new `trace`. |
 | returns/ | Put return files here, with `trace`, `amount` and `reason`. R01 and R09 allow two retries in all. Every other code is final. A reason of fewer than three characters rejects its file. |
-| worklist.csv | The worklist. It's rewritten as files come, so keep your own notes elsewhere. |
+| worklist.csv | The worklist. It's rewritten as files come. If anyone else changes it, the watching matcher writes it afresh within five seconds, and logs that. So sort it and keep your notes in a copy elsewhere. |
 | rejected/ | Files that couldn't be read. Nothing in them was taken in. |
 | done/ | Files that were taken in, with the time (UTC) before each name. You may remove them once the ledger has been backed up. |
 | ledger, tally, working/ | The matcher's own. Back the ledger up. |

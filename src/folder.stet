@@ -1,8 +1,8 @@
 // The drop folder, and the places that a file moves through. A power failure can leave a file in
 // two of them, but never in none.
+import crc
 import file_watch
 import io
-import tasks
 import time
 import ./formats { Kind, Malformed }
 
@@ -56,7 +56,23 @@ pub fn DropFolder.lock(self) -> (io.Lock, io.File) {
   (on_folder, file)
 }
 
-pub fn DropFolder.has(self, file: OwnFile) -> Bool { @top.exists(file.path) }
+// The CRC-32 of the worklist's bytes, since a change may keep its size and its time. Returns none
+// if there's no file there that the matcher can read.
+pub fn DropFolder.worklist_checksum(self) -> u32? {
+  file = @top.open(OwnFile.worklist.path) catch failure {
+    if failure.reason is :missing | :denied | :link | :not_file | :is_folder { return none }
+    fail failure
+  }
+
+  var sum: u32 = 0
+  file.read_with(chunk => { sum = crc.crc32(sum, chunk) }) catch io.Error { reason: :busy, .. } {
+    // It's being cut short, which the sum so far will show.
+  }
+
+  sum
+}
+
+pub fn DropFolder.remove_worklist(self) { @top.remove(OwnFile.worklist.path) }
 
 // Returns none if it's missing.
 pub fn DropFolder.load(self, file: OwnFile) -> List<u8>? {
@@ -83,7 +99,7 @@ fn is_temporary(name: Str) -> Bool {
   name.starts_with(".") or ["~", ".tmp", ".part", ".filepart"].any(end => name.ends_with(end))
 }
 
-fn DropFolder.arrivals(self, kind: Kind) -> List<io.Entry> {
+pub fn DropFolder.arrivals(self, kind: Kind) -> List<io.Entry> {
   @top.list(kind.name).filter(entry => not is_temporary(entry.name))
 }
 
@@ -108,12 +124,11 @@ pub data Leftovers { waiting: List<Text> = [], stuck: List<Text> = [] }
 type Attempt = collected | waiting | stuck
 
 // Moves each file that's complete from the inbox to `working`. A file counts as complete if it
-// hasn't changed for `settle`, and nobody has it open for writing.
-pub fn DropFolder.collect(self, kind: Kind, settle: Duration) -> Leftovers {
+// hasn't changed since `earlier` was listed, and nobody has it open for writing.
+pub fn DropFolder.collect_unchanged(self, kind: Kind, earlier: [io.Entry]) -> Leftovers {
   var left = Leftovers {}
-  before = Map.of(@arrivals(kind), entry => (entry.name, entry.stat))
-  if before.is_empty() { return left }
-  _ = tasks.sleep(settle)
+  if earlier.is_empty() { return left }
+  before = Map.of(earlier, entry => (entry.name, entry.stat))
 
   var stamp = Stamp.now()
   for entry in @arrivals(kind) {

@@ -1,5 +1,6 @@
 import file_details
 import system { FakeDisk }
+import tasks
 
 with Fs, Disk, FileInfo, FileControl = FakeDisk.new()
 
@@ -7,6 +8,13 @@ fn new_folder() -> DropFolder {
   folder = DropFolder.create("drop")
   folder.make_subfolders()
   folder
+}
+
+// Gives the files time to settle, as the matcher does.
+fn DropFolder.collect(self, kind: Kind, settle: Duration) -> Leftovers {
+  earlier = @arrivals(kind)
+  _ = tasks.sleep(settle)
+  @collect_unchanged(kind, earlier)
 }
 
 fn names(folder: DropFolder, stage: Stage) -> List<Text> {

@@ -13,7 +13,8 @@ claim never uses files except [
   DropFolder.create,
   DropFolder.lock,
   DropFolder.make_subfolders,
-  DropFolder.collect,
+  DropFolder.collect_unchanged,
+  DropFolder.remove_worklist,
   matcher.load_books,
   Matcher.commit,
   Matcher.write_worklist,

@@ -1,6 +1,7 @@
 // Runs the matcher in rounds. Each one collects files, takes them in, saves the books, puts the
 // files away and writes the worklist. A round that's cut short is finished by the next.
 import cores
+import crc
 import error
 import io
 import logging
@@ -12,6 +13,9 @@ import ./worklist { Row }
 
 // A watch doesn't see what another machine writes to a shared disk, so we also look this often.
 const poll_interval = 30s
+
+// The worklist has to be put right within five seconds of a change, so it's checked this often.
+const check_interval = 1s
 
 const folder_is_gone = "the drop folder has been moved or removed"
 
@@ -25,6 +29,9 @@ pub type Matcher {
   // What rejected/ had when the worklist was last written, or none if that has to be written
   // anyway.
   rejected: List<io.Entry>? = none,
+  is_watching: Bool = false,
+  // The worklist's checksum when it was last written, or before that, when the watch began.
+  worklist_checksum: u32? = none,
 }
 
 // A file that has been read, and where it's to go.
@@ -72,12 +79,26 @@ fn load_tally(folder: DropFolder) -> Int {
 pub fn Matcher.watch(edit self) {
   // The watch begins before the first round, so that no file can arrive unseen between the two.
   var watcher = @folder.watch()
+  @is_watching = true
+  @worklist_checksum = @folder.worklist_checksum()
   while not tasks.is_canceled() {
     @run_round()
     if not @waiting.is_empty() { continue }  // The next round begins by waiting for them.
 
-    changes = tasks.limit_waits(poll_interval, () => watcher.next()) else continue
-    if changes.any(change => change.kind is :watch_ended) { fail error.other(folder_is_gone) }
+    @wait_up_to(poll_interval, time => {
+      changes = tasks.limit_waits(time, () => watcher.next()) else return false
+      if changes.any(change => change.kind is :watch_ended) { fail error.other(folder_is_gone) }
+      true
+    })
+  }
+}
+
+// Every wait goes through here, so that the worklist is checked during it. `is_over` waits for the
+// time that it's given, and returns true to end the wait early.
+fn Matcher.wait_up_to<E>(edit self, time: Duration, is_over: fn(Duration) -> Bool fails E) {
+  end = Clock.monotonic() + time
+  while not is_over(min(end - Clock.monotonic(), check_interval)) and Clock.monotonic() < end {
+    @check_worklist()
   }
 }
 
@@ -117,16 +138,23 @@ fn Matcher.try_round(edit self) {
   handled = streams.flat_map(files => files)
   if not handled.is_empty() { @commit(handled) }
 
+  @check_worklist()
   rejected = @folder.rejected_entries()
-  if not handled.is_empty() or @rejected != rejected or not @folder.has(:worklist) {
+  if not handled.is_empty() or @rejected != rejected {
     @write_worklist()
     @rejected = rejected
   }
 }
 
 fn Matcher.collect(edit self) {
+  inboxes = Kind.all.map(kind => (kind, @folder.arrivals(kind)))
+  if inboxes.any(((_, files)) => not files.is_empty()) {
+    @wait_up_to(@settle, time => tasks.sleep(time) is not :woke)
+  }
+
   var waiting = Set<Text>(), stuck = Set<Text>()
-  for (kind, left) in tasks.map(Kind.all, kind => (kind, @folder.collect(kind, @settle))) {
+  leftovers = tasks.map(inboxes, ((kind, files)) => (kind, @folder.collect_unchanged(kind, files)))
+  for (kind, left) in leftovers {
     for name in left.waiting { _ = waiting.add("{kind.name}/{name}") }
     for name in left.stuck { _ = stuck.add("{kind.name}/{name}") }
   }
@@ -196,7 +224,23 @@ fn Matcher.commit(self, files: [Handled]) {
   for file in files { @folder.put_away(file.kind, file.name, file.stage) }
 }
 
-fn Matcher.write_worklist(self) {
+// Writes the worklist afresh if someone else has changed it.
+fn Matcher.check_worklist(edit self) {
+  if not @is_watching { return }
+  found = @folder.worklist_checksum()
+  if found == @worklist_checksum { return }
+
+  // A save keeps a file's permissions, so we only remove one that we can't read or can't save over.
+  if found is none { @folder.remove_worklist() }
+  @write_worklist() catch io.Error { reason: :denied, .. } {
+    @folder.remove_worklist()
+    @write_worklist()
+  }
+
+  logging.warn("someone else changed the worklist, so it was written afresh", [])
+}
+
+fn Matcher.write_worklist(edit self) {
   claim if succeeds { DropFolder.save(file: :worklist) returned _ }
 
   // What's saved has all of the ledger's lines, after those for rejected files.
@@ -212,7 +256,9 @@ fn Matcher.write_worklist(self) {
 
   note = "it's a folder, and the matcher has no permission to move it"
   stuck = @stuck.map(file => Row { status: :rejected_file, note, file })
-  @folder.save(:worklist, worklist.to_csv(rejected + stuck + Desk.rows()))
+  text = worklist.to_csv(rejected + stuck + Desk.rows())
+  @folder.save(:worklist, text)
+  @worklist_checksum = crc.crc32(0, text)
 }
 
 // A rejected file may have returns in it, so it's listed until the clerk takes it away. It's read

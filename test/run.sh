@@ -31,6 +31,7 @@ wait_for listed 'unmatched.*091000010000001'
 kill -KILL $matcher
 wait $matcher || true
 start
+cp drop/worklist.csv old.csv
 
 # A file that's still open is left alone, and doesn't hold up the other stream.
 exec 3> drop/batches/monday.csv
@@ -43,6 +44,12 @@ exec 3>&-
 wait_for listed 're_present.*rent'
 listed 'final_failure.*gas'
 grep -q 'matched a return trace="091000010000001"' log
+
+# An old copy of the worklist is replaced, even if it's written in place.
+cp drop/worklist.csv new.csv
+cat old.csv > drop/worklist.csv
+wait_for cmp -s new.csv drop/worklist.csv
+wait_for grep -q 'someone else changed the worklist' log
 
 # Neither a named pipe nor a name that isn't UTF-8 stops it.
 mkfifo drop/returns/pipe
