@@ -1,10 +1,8 @@
 # Notes
 
 ## Open questions
-- **What do the files look like?** The spec gives no format, so both kinds are CSV. NACHA's fixed-width files aren't read.
-- **How is a re-presentment recognized?** An original can be returned only once, so a re-presentment has to be a new original with a new trace number. We take it that the billing system gives each payment an id, and repeats the id when it presents that payment again.
-- **What's the full table of reason codes?** The spec names two reasons. We use the ACH codes: R01 and R09 allow two retries, and every other code, known or not, is final.
-- **When is a line of the worklist finished with?** The spec gives the clerk no way to tick one off, so final failures and refusals stay on it.
+- **When is a line of the worklist finished with?** The spec gives the clerk no way to tick one off, so final failures and refusals stay on it. Nor is there a way to clear a doubt, so `needs_review` stays until the payment becomes a final failure.
+- **Should a short code that's already in the ledger put a payment in doubt?** We take it that it should, if it's for another amount than its original's. It's a final code, as it always was, and any final code now does that.
 
 ## Rules that must always hold
 1. A payment that we sent is never matched to more than one return, however the files interleave, and a match is never changed.
@@ -18,7 +16,7 @@
 ## Other rules
 - Trace numbers are digits, of any length, and are compared as written, so 007 isn't 7.
 - An amount may be zero, but not negative, and has at most two decimal places. A reason code may be in either case.
-- A code of fewer than three characters that's already in the ledger is final, like any unknown one. The file that it came in is rejected if it's sent again, though its rows stay in the ledger.
+- A code of fewer than three characters that's already in the ledger is final, like any unknown one. If the file that it came in is sent again, it's rejected and not skipped, though its rows stay in the ledger.
 - One bad row rejects its whole file. So does being a link, a folder or a pipe, or unreadable. A folder that the matcher may not move is listed as rejected, but stays in its inbox. A file that it may not move stops it.
 - A collected file keeps only the first 200 bytes of its name. If that name was already used in the same second, a serial number follows the time.
 - A file with the same bytes as an earlier one of its kind is skipped, whatever its name.
@@ -26,7 +24,7 @@
 - A return for the wrong amount doesn't use up the original. Its code has no effect on the payment, unless it's final and so puts the payment in doubt.
 - A second return for the right amount isn't matched, but its code counts: the strictest code that a payment has had decides.
 - If several trace numbers put a payment in doubt, its note names the first of them as text.
-- A refused original still counts as a presentation of its payment, unless it repeats the standing one's amount and payment.
+- The first original with a trace number stands, and a later one is refused. That still counts as a presentation of its payment, unless it repeats the standing one's amount and payment.
 - A retry counts once its batch has been taken in. Until then, its payment stays listed as `re_present`.
 - A payment has one line, which shows its returned presentation with the highest trace number, where a longer one counts as higher. Lines are in order of status, and then of trace number as text.
 - Only one matcher runs on a folder. One on another machine is only kept out while .lock is left in place.

@@ -43,13 +43,19 @@ A file is read once it has been unchanged for a second and nobody has it open fo
 | final_failure | The code is final, or the retries are used up. |
 | presented_again | A retry has gone out and hasn't come back. There's nothing to do. |
 
-A payment is in doubt if the trace number of any of its originals, refused or not, is on more than one original, even a repeat of the same row, or has a return with a final code for another amount than the standing original's. It's then `needs_review` in place of `re_present` or `presented_again`.
+A payment is in doubt if the trace number of any of its originals, refused or not, is on more than one original, even a repeat of the same row, or has a return with a final code for another amount than the standing original's. It's then `needs_review` in place of `re_present` or `presented_again`. A final failure stays one, and a payment with no match has no line of its own.
 
 A trace number that a spreadsheet would change has a `'` before it. So does a payment id that looks like a number or a formula, but not one that looks like a date, such as MAR12.
 
-The matcher won't start if its ledger is damaged, missing or out of date. To recover, put back your latest copy of the ledger, move the files in done/batches/ and done/returns/ back to batches/ and returns/, and remove `tally`. Files that the ledger already has are skipped.
+The matcher won't start if its ledger is damaged, missing or out of date. To recover, put back your latest copy of the ledger, move the files in done/batches/ and done/returns/ back to batches/ and returns/, and remove `tally`. Files that the ledger already has are skipped. An old file with a reason of fewer than three characters is rejected, and only needs correcting if the ledger doesn't have it.
 
 The whole ledger is kept in memory, and saved whenever files come. With two million payments in it, starting and taking in one more file took about two seconds and 850 MB.
+
+## Limits
+- A held return can't stop a retry, even if its code is final. Until its original arrives, nothing says which payment it's for.
+- A retry in a file with the same bytes as an earlier one isn't seen, since that file is skipped.
+- An id or an amount that's cut short isn't seen either. If a transfer stops in such a cell at the end of a row, what came is taken for the whole.
+- The worklist isn't checked while files are being taken in and saved, only before and after. So if that takes over five seconds, a changed worklist stays until it's done. Two million payments at once took about three.
 
 ## What's proved
 **Matching**
@@ -58,9 +64,10 @@ The whole ledger is kept in memory, and saved whenever files come. With two mill
 - Once a file has been read, each of its rows goes into the ledger once, in order. None does if a file with its fingerprint has gone in before. Reading the rows and making the fingerprint are only tested.
 
 **Retries**
-- A payment's allowance on the worklist is worked out from all of its presentations and codes in the ledger. It's exactly what the strictest code leaves, so it's within the table's limit for each of them. It's zero after a final code, and while a try is out.
-- A retry is only offered when every try has come back, each for R01 or R09, and never past three tries in all.
-- These only cover what the ledger can tie to a payment. A retry doesn't count until its batch is taken in, and never if it went out under its old trace number and amount. A return's code doesn't count while it's held, or if it's for the wrong amount.
+- A payment's allowance on the worklist is worked out from all of its presentations and codes in the ledger. Unless the payment is in doubt, it's exactly what the strictest code leaves, so it's within the table's limit for each of them. It's zero after a final code, and while a try is out.
+- A payment in doubt is never offered a retry, in whatever order its files came. It's `needs_review` unless it's a final failure, and no other payment is. Its note is only tested.
+- A retry is only offered when every try had a trace number to itself and has come back, when every return with those numbers is for R01 or R09, and never past three tries in all.
+- These only cover what the ledger can tie to a payment. A retry doesn't count until its batch is taken in, and a return's code doesn't count while it's held.
 
 **The worklist**
 - Every return in the ledger is accounted for. A payment that has come back has exactly one line, with the trace number and amount of one of its own matches. Every other return, and every refused original, has a line for each time that it came.
@@ -73,11 +80,13 @@ The whole ledger is kept in memory, and saved whenever files come. With two mill
 The proofs say nothing about a run that panics or runs out of memory.
 
 ## What's only tested
-- Reading the files, and the worklist's text. Its cells are read back and compared with a simple model, for generated interleavings of the two streams.
+- Reading the files, including that a reason which is cut short rejects its file.
+- The worklist's text. Its cells are read back and compared with a simple model, for generated interleavings of the two streams.
 - That files of one kind are listed in the order that they were collected, and that files taken in at the same time act as if they came one after another.
 - That a kill, a power failure or a failing disk loses nothing and counts nothing twice.
 - That a second matcher is kept out, and that nothing is changed in a folder that takes the drop folder's place.
 - That a ledger is refused if it has a changed bit, is cut short or can't be opened, that a missing or out-of-date one is noticed, and that one from before checksums is still read.
+- That a changed worklist is written afresh, and that an idle matcher writes nothing.
 - Telling when a file is complete, watching and polling the folder, listing rejected files, and the log.
 
 ## What's checked as it runs
