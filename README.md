@@ -65,7 +65,7 @@ The whole ledger is kept in memory, and saved whenever files come. With two mill
 
 **Retries**
 - A payment's allowance on the worklist is worked out from all of its presentations and codes in the ledger. Unless the payment is in doubt, it's exactly what the strictest code leaves, so it's within the table's limit for each of them. It's zero after a final code, and while a try is out.
-- A payment in doubt is never offered a retry, in whatever order its files came. It's `needs_review` unless it's a final failure, and no other payment is. Its note is only tested.
+- A payment in doubt is never offered a retry, in whatever order its files came. If it has a line, that's `needs_review` or `final_failure`, and no other payment's is `needs_review`. Which trace number the note names is only tested.
 - A retry is only offered when every try had a trace number to itself and has come back, when every return with those numbers is for R01 or R09, and never past three tries in all.
 - These only cover what the ledger can tie to a payment. A retry doesn't count until its batch is taken in, and a return's code doesn't count while it's held.
 
