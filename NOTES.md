@@ -1,22 +1,25 @@
 # Notes
 
 ## Open questions
-- **When is a line of the worklist finished with?** The spec gives the clerk no way to tick one off, so final failures and refusals stay on it. Nor is there a way to clear a doubt, so `needs_review` stays until the payment becomes a final failure.
-- **Should a short code that's already in the ledger put a payment in doubt?** We take it that it should, if it's for another amount than its original's. It's a final code, as it always was, and any final code now does that.
+- **May a void refused original leave a retry, when a final code came back for its amount?** We take it that it may. "The right amount" is the standing original's, and the void one was sent in error.
+- **Does a `no_retry` row close a line that an earlier row of its file took?** We take it that it doesn't. The payment gives up its retries, and its line stays unless the earlier row closed it.
+- **Should a decision be undone, or made twice with the same file?** Nothing undoes one. A file with the same bytes as an earlier one is skipped, so closing a line that has come back needs a file that differs, as by a comment.
 
 ## Rules that must always hold
-1. A payment that we sent is never matched to more than one return, however the files interleave, and a match is never changed.
+1. A payment that we sent is never matched to more than one return, however the files interleave, and a match is never changed, even by a decision.
 2. A return is only matched to an original with the same trace number and the same amount.
-3. I'm never told to present a payment more often than its reason code allows, and never at all after a final code.
+3. I'm never told to present a payment more often than its reason code allows, and never at all after a final code for the right amount, whatever I decide.
 4. A return is never lost. One that comes early is held, and is matched as soon as its original arrives.
 5. Stopping the matcher at any moment, or sending it the same file twice, loses nothing and counts nothing twice.
 6. I'm never told to present a payment that's in doubt, in whatever order its files came.
-7. A payment that isn't in doubt keeps every retry that its codes and its presentations leave it.
+7. A payment that isn't in doubt keeps every retry that its codes and its presentations leave it, unless I've marked it `no_retry`. Then it's never offered again.
+8. A return only leaves the worklist by my decision, and no decision hides one that comes after it.
+9. A retry that I've recorded counts exactly once.
 
 ## Other rules
 - Trace numbers are digits, of any length, and are compared as written, so 007 isn't 7.
 - An amount may be zero, but not negative, and has at most two decimal places. A reason code may be in either case.
-- A code of fewer than three characters that's already in the ledger is final, like any unknown one. If the file that it came in is sent again, it's rejected and not skipped, though its rows stay in the ledger.
+- A code of fewer than three characters that's already in the ledger is final, like any unknown one, so for another amount it causes a doubt. If the file that it came in is sent again, it's rejected and not skipped, though its rows stay in the ledger.
 - One bad row rejects its whole file. So does being a link, a folder or a pipe, or unreadable. A folder that the matcher may not move is listed as rejected, but stays in its inbox. A file that it may not move stops it.
 - A collected file keeps only the first 200 bytes of its name. If that name was already used in the same second, a serial number follows the time.
 - A file with the same bytes as an earlier one of its kind is skipped, whatever its name.
@@ -24,8 +27,13 @@
 - A return for the wrong amount doesn't use up the original. Its code has no effect on the payment, unless it's final and so puts the payment in doubt.
 - A second return for the right amount isn't matched, but its code counts: the strictest code that a payment has had decides.
 - If several trace numbers put a payment in doubt, its note names the first of them as text.
-- The first original with a trace number stands, and a later one is refused. That still counts as a presentation of its payment, unless it repeats the standing one's amount and payment.
-- A retry counts once its batch has been taken in. Until then, its payment stays listed as `re_present`.
+- The first original with a trace number stands, and a later one is refused. That still counts as a presentation of its payment, unless it repeats the standing one's amount and payment, or is void.
+- A retry counts once it's recorded as `retried` or its batch has been taken in, whichever comes first. If the presentation that stood for a recorded retry is made void, the retry still counts, and the next one stands for it.
+- In a decisions file, only an unknown decision makes a row bad. A cell that can't be on the worklist, such as an amount that isn't a number, just names no line.
+- A `no_retry` row takes no line but its payment's own, so another row may still take an `unmatched` or `refused` line that it names.
+- A `void` row names a closed line once the like lines that were open have been taken. A void line can't be named again.
+- If a payment id or a reason could be read with or without its `'`, the reading that names a line is used, then one whose payment has an original. If both do, the `'` is taken for the worklist's.
+- decided.csv has amounts, reasons and `'` marks as the worklist writes them, and decisions in lower case. Changing it has no effect, and lasts until the worklist is next written. One that can't be saved over is removed first.
 - A payment has one line, which shows its returned presentation with the highest trace number, where a longer one counts as higher. Lines are in order of status, and then of trace number as text.
 - Only one matcher runs on a folder. One on another machine is only kept out while .lock is left in place.
 - The matcher won't start if the ledger can't be read, doesn't agree with its checksum, or is missing or out of date. It goes by the tally for that, so it can't tell if the tally was put back from the same backup. With no tally, it only notices a missing ledger while done/ has files.
