@@ -766,7 +766,7 @@ test "whenever its path comes to lead elsewhere, the matcher stops and changes n
     }
 
     process = start_command("drop --settle 20ms")
-    delay = each(1..=40) * 15ms
+    delay = if each(true, false) { each(8..15) * 1ms } else { each(1..=40) * 15ms }
     wait(delay)
     if delay == 600ms {  // So the delays cover the whole round.
       expect scenarios.main_host().run_function(() => io.exists("drop/worklist.csv"))

@@ -78,7 +78,10 @@ fn load_tally(folder: DropFolder) -> Int {
 // stop at any point.
 pub fn Matcher.watch(edit self) {
   // The watch begins before the first round, so that no file can arrive unseen between the two.
-  var watcher = @folder.watch()
+  var watcher = @folder.watch() catch io.Error { reason: :missing, .. } {
+    fail error.other(folder_is_gone)
+  }
+
   @is_watching = true
   @worklist_checksum = @folder.worklist_checksum()
   while not tasks.is_canceled() {
