@@ -68,6 +68,11 @@ pub spec fn Entry.originals(self) -> [Original] {
   if @original is some(original) { [original] + @refused } else { [] }
 }
 
+pub fn Entry.each_original(self, visit: fn(Original)) {
+  if @original is some(original) { visit(original) }
+  for other in @refused { visit(other) }
+}
+
 pub spec fn Entry.matched_return(self) -> Return? { @returns.get(try @matched) }
 
 // Returns false if the number already has an original, which then stands.

@@ -136,3 +136,39 @@ test "a cell that's ignored may be very long" {
   contents = "trace,amount,reason,image\n1,5,R01,{"x".repeat(2_000_000)}\n"
   expect parse(:returns, "bank", contents).items == :returns([returned("1", 5)])
 }
+
+const named = "status,payment,trace,amount,reason,retries_left"
+
+fn requests_in(contents: Str) -> List<Request> {
+  :decisions(all) = parse(:decisions, "clerk", contents).items else panic("they're decisions")
+  all
+}
+
+test "a decision may be in either case, its amount is a number, and a comment is optional" {
+  comment = each("", "paid, by card")
+  (heading, cell) = if comment == "" { ("note", "other") } else { ("comment", comment) }
+  amount = each("25", "25.00", "25.000", "'25.0")
+  row = "re_present,rent,{each("007", "'007")},{amount},r01,2, No_Retry ,\"{cell}\""
+  name = Name {
+    status: "re_present",
+    payment: "rent",
+    trace: "007",
+    amount: "25.00",
+    reason: "R01",
+    retries_left: "2",
+  }
+
+  expect requests_in("{named},decision,{heading}\n{row}\n")
+    == [Request { name, choice: :no_retry, comment, file: "clerk" }]
+}
+
+test "a row with a blank decision is passed over, and odd cells don't refuse the file" {
+  rows = "rejected_file,,,,,,\n,,,,,, \ndone,rent,9.1E+13,lots,R,-1,no_retry\n"
+  expect requests_in("{named},decision\n{rows}").map(request => request.name.amount) == ["lots"]
+}
+
+test "an unknown decision or a missing column refuses the file" {
+  problem = problem_with(:decisions, "{named},decision\n,a,,,,,no_retry\n,a,,,,,no_retr\n")
+  expect problem.starts_with("decision: must be ") and problem.ends_with("on line 3")
+  expect problem_with(:decisions, "{named}\n").starts_with("decision: there's no column")
+}

@@ -2,8 +2,10 @@
 import bytes { Bytes }
 import logging
 import ./checksum
+import ./decisions { Decided, Outcome, Request }
 import ./entries { Original, Return, Standing, Trace }
 import ./formats { Delivery }
+import ./judging
 import ./ledger { Admission, Ledger }
 import ./worklist { Row }
 
@@ -39,7 +41,15 @@ pub fn Books.decode(saved: [u8]) -> Books? {
   bytes.try_decode<Books>(try contents.strip_prefix(heading))
 }
 
-pub locked port Desk = Books { add_file, add_original, add_return, encode, file_count, rows }
+pub locked port Desk = Books {
+  add_decisions,
+  add_file,
+  add_original,
+  add_return,
+  encode,
+  file_count,
+  rows,
+}
 
 pub fn Books.file_count(self) -> Size { @files.size }
 
@@ -64,6 +74,12 @@ fn Books.add_return(edit self, item: Return) -> Standing {
   @ledger.add_return(item)
 }
 
+fn Books.add_decisions(edit self, requests: [Request]) -> List<Decided> {
+  claim @files == old @files
+
+  judging.carry_out(edit @ledger, requests)
+}
+
 fn Books.rows(self) -> List<Row> {
   claim result == worklist.rows(@ledger)
 
@@ -71,7 +87,11 @@ fn Books.rows(self) -> List<Row> {
 }
 
 // What happened to each row of a file.
-pub type Receipt = repeat | originals(List<Admission>) | returns(List<Standing>)
+pub type Receipt =
+  | repeat
+  | originals(List<Admission>)
+  | returns(List<Standing>)
+  | decisions(List<Outcome>)
 
 // A file's rows, and the matches that they make, go in as one step. So the other stream sees all of
 // a file or none of it, and the log has each return's hold before its match.
@@ -84,6 +104,8 @@ pub fn ingest(delivery: Delivery) -> Receipt {
     == if result is not :repeat and delivery.items is :originals(all) { all } else { [] }
   claim Desk.add_return.calls.map(call => call.args.item)
     == if result is not :repeat and delivery.items is :returns(all) { all } else { [] }
+  claim Desk.add_decisions.calls.map(call => call.args.requests)
+    == if result is not :repeat and delivery.items is :decisions(all) { [all] } else { [] }
 
   atomic Desk {
     if not Desk.add_file(delivery.fingerprint) {
@@ -94,6 +116,7 @@ pub fn ingest(delivery: Delivery) -> Receipt {
     match delivery.items {
       :originals(originals) => :originals(originals.map(ingest_original))
       :returns(returns) => :returns(returns.map(ingest_return))
+      :decisions(requests) => :decisions(ingest_decisions(requests))
     }
   }
 }
@@ -115,6 +138,25 @@ fn ingest_return(item: Return) -> Standing {
   standing = Desk.add_return(item)
   log_return(item.trace, standing, item.file)
   standing
+}
+
+fn ingest_decisions(requests: [Request]) -> List<Outcome> {
+  judged = Desk.add_decisions(requests)
+  for decided in judged {
+    fields: List<(LogLine, LogLine)> = [
+      ("trace", "{decided.name.trace}"),
+      ("payment", "{decided.name.payment}"),
+      ("decision", "{decided.choice}"),
+      ("file", "{decided.file}"),
+    ]
+
+    match decided.outcome {
+      :applied => logging.info("applied a decision", fields)
+      :ignored => logging.warn("ignored a decision", fields)
+    }
+  }
+
+  judged.map(decided => decided.outcome)
 }
 
 // `file` is the one being taken in, which is a batch if the return was being held.

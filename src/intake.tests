@@ -1,7 +1,7 @@
 import concurrency_check { Call, Timing }
 import cores
 import system { FakeLog }
-import ./samples { returned, sent }
+import ./samples { requested, returned, sent }
 
 with Log = FakeLog.new(), Desk = Books.new()
 
@@ -26,6 +26,19 @@ test "each match, hold and refusal is logged with its trace number" {
     `warn: refused a return whose amount isn't its original's trace="2" file="bank"`,
     `info: matched a return trace="2" file="bank"`,
     `warn: skipped a file that was already taken in file="early"`,
+  ]
+}
+
+test "each decision is logged with its trace number and its outcome" {
+  _ = ingest(batch("monday", [sent("1", 5)]))
+  items: formats.Items = :decisions(requested([",rent,1,,,,no_retry", ",gas,2,,,,no_retry"]))
+  delivery = Delivery { file: "clerk", fingerprint: "clerk", items }
+  expect ingest(delivery) == :decisions([:applied, :ignored])
+  expect ingest(delivery) == :repeat
+  expect Log.lines == [
+    `info: applied a decision trace="1" payment="rent" decision=no_retry file="clerk"`,
+    `warn: ignored a decision trace="2" payment="gas" decision=no_retry file="clerk"`,
+    `warn: skipped a file that was already taken in file="clerk"`,
   ]
 }
 
@@ -70,6 +83,7 @@ fn Model.ingest(edit self, delivery: Delivery) -> Receipt {
       @returns.push(item)
       @standing(@returns.size - 1)
     }))
+    :decisions(_) => panic("decisions wait for the two streams")
   }
 }
 

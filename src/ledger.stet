@@ -1,11 +1,17 @@
-// Every original and every return that has been taken in, by trace number.
+// Every original and every return that has been taken in, by trace number, and what the clerk has
+// decided about them.
 import bytes { Bytes }
-import ./entries { Entry, Original, Return, Standing, Trace }
+import ./entries { Entry, Original, PaymentId, Return, Standing, Trace }
 
-pub type Ledger { pub readonly entries: Map<Trace, Entry> = Map() }
+pub type Ledger {
+  pub readonly entries: Map<Trace, Entry> = Map(),
+  // The payments that have been marked `no_retry`.
+  pub readonly given_up: Set<PaymentId> = Set(),
+}
   claim every trace, entry in @entries { entry.trace == trace }
 
-  // Whatever comes, and in whatever order, no return or original is lost, and no match is changed.
+  // Whatever comes, and in whatever order, no return or original is lost, no match is changed, and
+  // no payment gets back the retries that it gave up.
   claim every method { @keeps(old self) }
 
 pub Ledger is Bytes
@@ -14,6 +20,7 @@ pub fn Ledger.new() -> Ledger { Ledger {} }
 
 pub spec fn Ledger.keeps(self, earlier: Ledger) -> Bool {
   every trace, entry in earlier.entries { @entries.get(trace) is some(now) and now.keeps(entry) }
+    and @given_up.has_all(earlier.given_up)
 }
 
 spec fn Ledger.originals(self, trace: Trace) -> [Original] {
@@ -41,7 +48,7 @@ pub spec fn Ledger.adds_return(self, earlier: Ledger, item: Return) -> Bool {
 spec fn Ledger.differs_only_at(self, earlier: Ledger, trace: Trace) -> Bool {
   every other: Trace {
     other == trace or @entries.get(other) == earlier.entries.get(other)
-  }
+  } and @given_up == earlier.given_up
 }
 
 // `accepted` has the standing of each return that was being held for this original.
@@ -62,4 +69,10 @@ pub fn Ledger.add_return(edit self, item: Return) -> Standing {
 
   edit entry = @entries.get_or_insert_by(item.trace, () => Entry.new(item.trace))
   entry.add_return(item)
+}
+
+pub fn Ledger.give_up(edit self, payment: PaymentId) {
+  claim @given_up.has(payment)
+
+  _ = @given_up.add(payment)
 }

@@ -146,6 +146,30 @@ test "a lack of funds that's reported twice, or for another amount, costs no ret
   })
 }
 
+const named = "status,payment,trace,amount,reason,retries_left"
+
+// Puts a file with these rows in decisions/.
+fn decide(name: Str, rows: Str) {
+  write_file("drop/decisions/{name}", "{named},decision\n{rows}")
+}
+
+fn count_files(path: Path) -> Int {
+  scenarios.main_host().run_function(() => io.list_names(path)).size
+}
+
+test "decisions go in after their round's other files, and are put away or skipped like them"
+    with scenarios {
+  with_files(() => {
+    decide("a.csv", ",rent,,,,,no_retry\n")
+    decide("b.csv", ",rent,,,,,no_retry\n")
+    result = run_once()
+    expect result.stderr.count("applied") == 1 and result.stderr.count("skipped a file") == 1
+    expect count_files("drop/decisions") == 0 and count_files("drop/done/decisions") == 2
+    expect run_once().exit_code == 0
+    expect work() == ["unmatched 4", "final_failure rent 1 0", "final_failure gas 2 0"]
+  })
+}
+
 test "a bad file is set aside whole, and listed until it's put right" with scenarios {
   with_files(() => {
     write_file("drop/batches/tuesday.csv", retry + "5,lots,water\n")
@@ -207,7 +231,7 @@ test "whatever lands in an inbox, with any permissions, it's listed until it's t
   with_files(() => {
     process = start_command("drop")
     wait(5s)
-    inbox = each("batches", "returns")
+    inbox = each("batches", "returns", "decisions")
     oddity = each(Oddity.all)
     mode = each(0, 0o111, 0o444, 0o555, 0o755)
     scenarios.main_host().run_function(() => {
@@ -676,13 +700,13 @@ test "the clerk may clear done/ or rejected/ away at any point in a round" with 
   })
 }
 
-test "either inbox may be removed at any point in a round" with scenarios {
+test "any inbox may be removed at any point in a round" with scenarios {
   with_files(() => {
     process = start_command("drop --settle 20ms")
     delay = each(0..=175) * 4ms
     wait(delay)
     if delay == 700ms { expect not work().is_empty() }  // So the delays cover the whole round.
-    inbox = each("batches", "returns")
+    inbox = each("batches", "returns", "decisions")
     scenarios.main_host().run_function(() => io.remove_tree("drop/{inbox}") catch _ {})
     wait(2s)
     expect process.exit_code() is none

@@ -137,8 +137,10 @@ fn Matcher.try_round(edit self) {
   @collect()
 
   // Each stream takes its own files in order, so the outcome doesn't depend on which is faster.
-  streams = cores.map(Kind.all, kind => take_in_stream(@folder, kind))
-  handled = streams.flat_map(files => files)
+  streams = cores.map([Kind.batches, :returns], kind => take_in_stream(@folder, kind))
+
+  // Decisions come last, so they're judged against all that has arrived.
+  handled = streams.flat_map(files => files) + take_in_stream(@folder, :decisions)
   if not handled.is_empty() { @commit(handled) }
 
   @check_worklist()

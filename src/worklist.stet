@@ -36,7 +36,7 @@ Row is csv.Csv
 
 pub fn rows(ledger: Ledger) -> List<Row> {
   spec entries = ledger.entries.values()
-  claim every row in result { has_right_allowance(row, entries) }
+  claim every row in result { has_right_allowance(row, ledger) }
 
   // A payment that has come back has one line, and any other has none.
   claim every payment: PaymentId {
@@ -75,7 +75,12 @@ pub fn rows(ledger: Ledger) -> List<Row> {
       row.retries_left is some(left) and is_fair_to_retry(entries, row.payment, left)
     }
   } by {
-    retry_is_fair(row, entries)
+    retry_is_fair(row, ledger)
+  }
+
+  // A payment that the clerk has given up on is never offered again.
+  claim every row in result {
+    row.status is not :re_present or not ledger.given_up.has(row.payment)
   }
 
   proof each_return_is_counted(entries)
@@ -115,14 +120,16 @@ spec fn times_unmatched(entry: Entry, item: Return) -> Int {
 
 // Only a payment's line has an allowance, which is what the payment's whole history leaves. A
 // doubt takes it away, but doesn't reopen a final failure.
-spec fn has_right_allowance(row: Row, entries: [Entry]) -> Bool {
+spec fn has_right_allowance(row: Row, ledger: Ledger) -> Bool {
   left = row.retries_left else return row.status is :unmatched | :refused
+  entries = ledger.entries.values()
+  is_given_up = ledger.given_up.has(row.payment)
   codes = codes_of(entries, row.payment)
   presented = times_presented(entries, row.payment)
   limit = retry_limit(row.reason)
   is_out = times_returned(entries, row.payment) < presented
-  earned = if is_out { 0 } else { max(limit - (presented - 1), 0) }
-  is_final = earned == 0 and not (is_out and limit > 0)
+  earned = if is_out or is_given_up { 0 } else { max(limit - (presented - 1), 0) }
+  is_final = is_given_up or (earned == 0 and not (is_out and limit > 0))
   codes.any(code => code == row.reason)
     and every code in codes { limit <= retry_limit(code) }
     and left == if is_in_doubt(entries, row.payment) { 0 } else { earned }
@@ -158,7 +165,7 @@ fn payment_rows(ledger: Ledger) -> List<Row> {
   spec entries = ledger.entries.values()
   claim every row in result {
     row.retries_left is not none
-      and has_right_allowance(row, entries)
+      and has_right_allowance(row, ledger)
       and shows_a_match(row, entries)
   }
 
@@ -169,13 +176,13 @@ fn payment_rows(ledger: Ledger) -> List<Row> {
   doubtful = doubtful_payments(ledger)
   var all = List<Row>()
   for payment, returned in returned_payments(ledger) {
-    all.push(payment_row(payment, returned, doubtful.get(payment)))
+    all.push(payment_row(ledger, payment, returned, doubtful.get(payment)))
   }
 
   all
 }
 
-fn payment_row(payment: PaymentId, returned: Returned, doubt: Doubt?) -> Row {
+fn payment_row(ledger: Ledger, payment: PaymentId, returned: Returned, doubt: Doubt?) -> Row {
   claim result.payment == payment and is_about(result, returned.latest)
   claim result.retries_left is some(left)
     and (result.status is :re_present) == (left > 0)
@@ -205,7 +212,9 @@ fn payment_row(payment: PaymentId, returned: Returned, doubt: Doubt?) -> Row {
     file: latest.file,
   }
 
-  if doubt is some(found) and status is :re_present | :presented_again {
+  if ledger.given_up.has(payment) {
+    Row { ..row, status: :final_failure, retries_left: 0, note: "marked no_retry: {row.note}" }
+  } else if doubt is some(found) and status is :re_present | :presented_again {
     Row { ..row, status: :needs_review, retries_left: 0, note: found.note() }
   } else {
     row

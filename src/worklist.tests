@@ -1,13 +1,6 @@
 import ./entries { Trace }
 import ./reasons { Code }
-import ./samples { returned, sent }
-
-fn ledger_of(originals: [Original], returns: [Return]) -> Ledger {
-  var ledger = Ledger.new()
-  for original in originals { _ = ledger.add_original(original) }
-  for item in returns { _ = ledger.add_return(item) }
-  ledger
-}
+import ./samples { ledger_of, returned, sent }
 
 test "the worklist has a line for each thing that the clerk should know" {
   ledger = ledger_of(

@@ -1,8 +1,9 @@
 // Lemmas that lead from the worklist's counts to the claims about harm.
 part of worklist
 
-proof fn retry_is_fair(row: Row, entries: [Entry]) {
-  claim if has_right_allowance(row, entries) and row.status is :re_present {
+proof fn retry_is_fair(row: Row, ledger: Ledger) {
+  spec entries = ledger.entries.values()
+  claim if has_right_allowance(row, ledger) and row.status is :re_present {
     row.retries_left is some(left) and is_fair_to_retry(entries, row.payment, left)
   }
 

@@ -1,0 +1,38 @@
+import ./samples { ledger_of, requested, returned, sent }
+import ./worklist
+
+// Carries out a file with these rows, and returns their outcomes.
+fn decide(edit ledger: Ledger, rows: [Str]) -> Text {
+  carry_out(edit ledger, requested(rows)).map(decided => decided.outcome.name).join(" ")
+}
+
+// The six cells of each line of the worklist.
+fn listed(ledger: Ledger) -> List<Text> {
+  sheet = csv.rows(worklist.to_csv(worklist.rows(ledger)), ',') catch e { panic("{e}") }
+  sheet[1..].map(cells => cells[..6].join(","))
+}
+
+test "no_retry goes by the payment alone, and lasts whatever comes later" {
+  var ledger = ledger_of([sent("1", 5)], [returned("1", 5)])
+  expect decide(edit ledger, [",rent,,,,,no_retry", "re_present,gas,1,5,R01,2,no_retry"])
+    == "applied ignored"
+  expect listed(ledger) == ["final_failure,rent,1,5.00,R01,0"]
+  expect worklist.rows(ledger)[0].note == "marked no_retry: insufficient funds (1 of 1 came back)"
+
+  _ = ledger.add_original(sent(each("1", "2"), 5))
+  expect listed(ledger).last() == "final_failure,rent,1,5.00,R01,0"
+}
+
+test "no_retry applies to a payment that has no line yet, or only a refused original" {
+  var ledger = ledger_of([sent("1", 5), sent("2", 5, "water"), sent("2", 5, "gas")], [])
+  expect decide(edit ledger, [",rent,,,,,no_retry", ",gas,,,,,no_retry"]) == "applied applied"
+  _ = ledger.add_return(returned("1", 5))
+  expect listed(ledger) == ["refused,gas,2,5.00,,", "final_failure,rent,1,5.00,R01,0"]
+}
+
+test "a payment is found with or without the worklist's mark, even if its id begins with one" {
+  (id, marked) = each(("007", "'007"), ("=x", "'=x"), ("'007", "''007"), ("'tis", "'tis"))
+  var ledger = ledger_of([sent("1", 5, id)], [])
+  expect decide(edit ledger, [",{each(id, marked)},,,,,no_retry"]) == "applied"
+  expect ledger.given_up.keys() == [id]
+}
