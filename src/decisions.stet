@@ -1,4 +1,5 @@
 // What the clerk has decided about the worklist's lines.
+import csv
 
 pub type Choice = no_retry
 
@@ -20,3 +21,34 @@ pub type Outcome = applied | ignored
 
 // A decision that has been judged.
 pub data Decided { name: Name, choice: Choice, comment: Text, outcome: Outcome, file: Text }
+
+// The text of decided.csv, which is marked for a spreadsheet as the worklist is.
+pub fn to_csv(all: [Decided]) -> Text {
+  var sheet = csv.Writer.for_people(
+    ',',
+    [:general, :words, :codes, :general, :words, :general, :general, :words, :general, :words],
+    line_ending: :lf,
+  )
+
+  sheet.write_row([
+    "status", "payment", "trace", "amount", "reason", "retries_left", "decision", "comment",
+    "outcome", "file",
+  ])
+  for decided in all {
+    Name { status, payment, trace, amount, reason, retries_left } = decided.name
+    sheet.write_row([
+      status,
+      payment,
+      trace,
+      amount,
+      reason,
+      retries_left,
+      decided.choice.name,
+      decided.comment,
+      decided.outcome.name,
+      decided.file,
+    ])
+  }
+
+  "\u{feff}" + sheet.take_text()
+}

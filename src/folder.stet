@@ -18,6 +18,7 @@ pub table OwnFile | path: Str {
   ledger          | "ledger"
   tally           | "tally"
   worklist        | "worklist.csv"
+  decided         | "decided.csv"
 }
 
 // Everything is read and written through `top`, since `path` may come to lead to another folder.
@@ -73,6 +74,8 @@ pub fn DropFolder.worklist_checksum(self) -> u32? {
 }
 
 pub fn DropFolder.remove_worklist(self) { @top.remove(OwnFile.worklist.path) }
+
+pub fn DropFolder.remove_decided(self) { @top.remove(OwnFile.decided.path) }
 
 // Returns none if it's missing.
 pub fn DropFolder.load(self, file: OwnFile) -> List<u8>? {

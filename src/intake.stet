@@ -9,10 +9,13 @@ import ./judging
 import ./ledger { Admission, Ledger }
 import ./worklist { Row }
 
-// `files` has the fingerprint of each file whose rows are in the ledger.
-pub type Books { ledger: Ledger, files: Set<Text> }
+// `files` has the fingerprint of each file whose rows are in the ledger. `decided` has every
+// decision, oldest first, even those that were ignored.
+pub type Books { ledger: Ledger, files: Set<Text>, decided: List<Decided> = [] }
   claim every method {
-    @ledger.keeps((old self).ledger) and @files.has_all(old @files)
+    @ledger.keeps((old self).ledger)
+      and @files.has_all(old @files)
+      and (old @decided).is_prefix_of(@decided)
   }
 
 pub Books is Bytes { is_saved = true }
@@ -46,6 +49,7 @@ pub locked port Desk = Books {
   add_file,
   add_original,
   add_return,
+  decided_sheet,
   encode,
   file_count,
   rows,
@@ -75,10 +79,14 @@ fn Books.add_return(edit self, item: Return) -> Standing {
 }
 
 fn Books.add_decisions(edit self, requests: [Request]) -> List<Decided> {
-  claim @files == old @files
+  claim @decided == old @decided + result and @files == old @files
 
-  judging.carry_out(edit @ledger, requests)
+  judged = judging.carry_out(edit @ledger, requests)
+  @decided.extend(judged)
+  judged
 }
+
+fn Books.decided_sheet(self) -> Text { decisions.to_csv(@decided) }
 
 fn Books.rows(self) -> List<Row> {
   claim result == worklist.rows(@ledger)

@@ -27,9 +27,11 @@ fn with_files(scene: fn()) {
 fn run_once() -> CommandResult { run_command("drop --once") }
 
 // The worklist's cells, without its header.
-fn sheet() -> List<List<Text>> {
-  text = read_file("drop/worklist.csv") else return []
-  rows = csv.rows(text, ',') catch e { panic("the worklist isn't CSV: {e}") }
+fn sheet() -> List<List<Text>> { cells_of("drop/worklist.csv") }
+
+fn cells_of(path: Str) -> List<List<Text>> {
+  text = read_file(path) else return []
+  rows = csv.rows(text, ',') catch e { panic("{path} isn't CSV: {e}") }
   copy rows[1..]
 }
 
@@ -170,6 +172,42 @@ test "decisions go in after their round's other files, and are put away or skipp
   })
 }
 
+fn outcomes() -> List<Text> { cells_of("drop/decided.csv").map(cells => cells[8]) }
+
+test "decided.csv lists every decision, oldest first, in later runs too" with scenarios {
+  with_files(() => {
+    _ = run_once()
+    expect read_file("drop/decided.csv") == "\u{feff}{named},decision,comment,outcome,file\n"
+    decide("z.csv", "re_present,rent,1,10,r01,2,NO_RETRY\n")
+    _ = run_once()
+    write_file("drop/decisions/a.csv", "{named},decision,comment\n,'=x,'007,,,,no_retry,=why\n")
+    _ = run_once()
+    remove_file("drop/decided.csv")
+    expect run_once().exit_code == 0
+
+    lines = cells_of("drop/decided.csv")
+    expect lines.map(cells => "{cells[..9].join(",")} {cells[9].cut('-').1 else ""}") == [
+      "re_present,rent,1,10.00,R01,2,no_retry,,applied z.csv",
+      ",'=x,'007,,,,no_retry,'=why,ignored a.csv",
+    ]
+  })
+}
+
+test "whatever has taken the place of decided.csv, it's written with the worklist" with scenarios {
+  with_files(() => {
+    _ = run_once()
+    oddity = each(Oddity.all)
+    mode = each(0, 0o444, 0o755)
+    scenarios.main_host().run_function(() => {
+      io.remove("drop/decided.csv")
+      make_oddity("drop/decided.csv", oddity, mode)
+    })
+
+    decide("a.csv", ",rent,,,,,no_retry\n")
+    expect run_once().exit_code == 0 and outcomes() == ["applied"]
+  })
+}
+
 test "a bad file is set aside whole, and listed until it's put right" with scenarios {
   with_files(() => {
     write_file("drop/batches/tuesday.csv", retry + "5,lots,water\n")
@@ -226,6 +264,17 @@ test "a folder that the matcher may not move doesn't hold up the files" with sce
 
 type Oddity = text | folder | pipe | link
 
+fn make_oddity(path: Path, oddity: Oddity, mode: Int) {
+  match oddity {
+    :text => io.save(path, "nonsense")
+    :folder => io.make_folders(path)
+    :pipe => file_details.make_pipe(path, mode)
+    :link => file_details.make_symlink("nowhere", path)
+  }
+
+  if oddity is not :link { file_details.chmod(path, mode) }
+}
+
 test "whatever lands in an inbox, with any permissions, it's listed until it's taken away"
     with scenarios {
   with_files(() => {
@@ -234,18 +283,7 @@ test "whatever lands in an inbox, with any permissions, it's listed until it's t
     inbox = each("batches", "returns", "decisions")
     oddity = each(Oddity.all)
     mode = each(0, 0o111, 0o444, 0o555, 0o755)
-    scenarios.main_host().run_function(() => {
-      path: Path = "drop/{inbox}/odd"
-      match oddity {
-        :text => io.save(path, "nonsense")
-        :folder => io.make_folders(path)
-        :pipe => file_details.make_pipe(path, mode)
-        :link => file_details.make_symlink("nowhere", path)
-      }
-
-      if oddity is not :link { file_details.chmod(path, mode) }
-    })
-
+    scenarios.main_host().run_function(() => make_oddity("drop/{inbox}/odd", oddity, mode))
     wait(5s)
     expect work() == ["rejected_file"] + before_retry
     deliver("drop/batches/tuesday.csv", retry)

@@ -246,12 +246,18 @@ fn Matcher.check_worklist(edit self) {
 }
 
 fn Matcher.write_worklist(edit self) {
-  claim if succeeds { DropFolder.save(file: :worklist) returned _ }
+  claim if succeeds {
+    DropFolder.save(file: :worklist) returned _ and DropFolder.save(file: :decided) returned _
+  }
 
   // What's saved has all of the ledger's lines, after those for rejected files.
-  claim before DropFolder.save(_, _, contents) {
-    any worklist.to_csv(listed) returned sheet {
-      contents == sheet and last Desk.rows returned rows and listed.ends_with(rows)
+  claim before DropFolder.save(_, file, contents) {
+    if file is :decided {
+      last Desk.decided_sheet returned sheet and contents == sheet
+    } else {
+      any worklist.to_csv(listed) returned sheet {
+        contents == sheet and last Desk.rows returned rows and listed.ends_with(rows)
+      }
     }
   }
 
@@ -264,6 +270,14 @@ fn Matcher.write_worklist(edit self) {
   text = worklist.to_csv(rejected + stuck + Desk.rows())
   @folder.save(:worklist, text)
   @worklist_checksum = crc.crc32(0, text)
+
+  // Whatever has been done to this sheet, it mustn't hold up the matching.
+  decided = Desk.decided_sheet()
+  @folder.save(:decided, decided) catch failure {
+    if failure.reason is not (:denied | :link | :not_file | :is_folder) { fail failure }
+    @folder.remove_decided()
+    @folder.save(:decided, decided)
+  }
 }
 
 // A rejected file may have returns in it, so it's listed until the clerk takes it away. It's read
