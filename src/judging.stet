@@ -1,36 +1,101 @@
-// Judges a file of decisions, and carries out those that apply.
+// Judges a file of decisions against the worklist as it stood before the file, and carries out
+// those that apply.
 import csv
-import ./decisions { Decided, Name, Request }
+import ./decisions { Choice, Decided, Name, Outcome, Request }
 import ./entries { PaymentId }
 import ./ledger { Ledger }
+import ./payments { returned_payments, times_presented }
+import ./worklist { Row, Status }
+
+// What a line of the worklist is about. Its name has the payment's id and the trace number.
+type Line = payment(Status)
+
+table suits(choice: Choice, line: Line) -> Bool {
+  :retried  | :payment(:re_present) => true
+  :no_retry | :payment(_)           => true
+  _         | _                     => false
+}
+
+// The lines with one name that no row has taken, earliest first.
+data LikeLines { open: Deque<Line> = Deque() }
+
+// `payments` has the ids that a file may mean and that an original has.
+data Listing { lines: Map<Name, LikeLines>, payments: Set<PaymentId> }
 
 pub fn carry_out(edit ledger: Ledger, requests: [Request]) -> List<Decided> {
-  known = known_payments(ledger, requests)
-  var all = List<Decided>()
+  var listing = Listing.of(ledger, requests)
+  var all = List<Decided>(), retried = Set<PaymentId>()
   for request in requests {
     Request { choice, comment, file, .. } = request
-    name = reading(request.name, known)
-    is_applied = known.has(name.payment)
-    if is_applied { ledger.give_up(name.payment) }
-    outcome: decisions.Outcome = if is_applied { :applied } else { :ignored }
+    name = listing.reading(request.name)
+    line = listing.take_line(name, choice)
+    is_applied = line is not none or (choice is :no_retry and listing.payments.has(name.payment))
+    if is_applied {
+      match choice {
+        :retried => _ = retried.add(name.payment)
+        :no_retry => ledger.give_up(name.payment)
+      }
+    }
+
+    outcome: Outcome = if is_applied { :applied } else { :ignored }
     all.push(Decided { name, choice, comment, outcome, file })
   }
 
+  record_retries(edit ledger, retried)
   all
 }
 
-// A ' may be the worklist's or part of the id, so we go by which of the two there is.
-fn reading(name: Name, known: Set<PaymentId>) -> Name {
+fn record_retries(edit ledger: Ledger, retried: Set<PaymentId>) {
+  if retried.is_empty() { return }
+  histories = returned_payments(ledger)
+  for payment in retried {
+    ledger.record_retry(payment, histories[payment].presentations + 1)
+  }
+}
+
+fn Listing.of(ledger: Ledger, requests: [Request]) -> Listing {
+  var listing = Listing { lines: Map(), payments: known_payments(ledger, requests) }
+  traces = Set.of(requests.map(request => copy request.name.trace))
+  for row in worklist.payment_rows(ledger) {
+    if traces.has(row.trace) { listing.add(row, :payment(row.status)) }
+  }
+
+  listing
+}
+
+fn Listing.add(edit self, row: Row, line: Line) {
+  @lines.get_or_insert(name_of(row), LikeLines {}).open.push_back(line)
+}
+
+fn name_of(row: Row) -> Name {
+  Name {
+    status: row.status.name,
+    payment: row.payment,
+    trace: row.trace,
+    amount: if row.amount is some(amount) { "{amount}" } else { "" },
+    reason: row.reason,
+    retries_left: if row.retries_left is some(left) { "{left}" } else { "" },
+  }
+}
+
+// Returns none, and takes nothing, if there's no such line left or the choice doesn't suit it.
+fn Listing.take_line(edit self, name: Name, choice: Choice) -> Line? {
+  edit like = @lines.get(name) else return none
+  if suits(choice, try like.open.first()) { like.open.pop_front() } else { none }
+}
+
+// A ' may be the worklist's or part of the cell, so we go by which of the two there is.
+fn Listing.reading(self, name: Name) -> Name {
   unmarked = Name {
     ..name,
     payment: csv.unescape_formula(name.payment),
     reason: csv.unescape_formula(name.reason),
   }
 
-  if not known.has(unmarked.payment) and known.has(name.payment) { name } else { unmarked }
+  fit = (@lines.has(name), @payments.has(name.payment))
+  if fit > (@lines.has(unmarked), @payments.has(unmarked.payment)) { name } else { unmarked }
 }
 
-// Of the ids that these rows may mean, those that an original has.
 fn known_payments(ledger: Ledger, requests: [Request]) -> Set<PaymentId> {
   var named = Set<Text>(), known = Set<PaymentId>()
   for request in requests {

@@ -36,3 +36,46 @@ test "a payment is found with or without the worklist's mark, even if its id beg
   expect decide(edit ledger, [",{each(id, marked)},,,,,no_retry"]) == "applied"
   expect ledger.given_up.keys() == [id]
 }
+
+test "a recorded retry counts at once, and not again when its batch comes" {
+  var ledger = ledger_of([sent("1", 5)], [returned("1", 5)])
+  for number in 1..=2 {
+    expect decide(edit ledger, ["re_present,rent,{number},5,R01,{3 - number},retried"]) == "applied"
+    expect listed(ledger) == ["presented_again,rent,{number},5.00,R01,0"]
+    before = worklist.rows(ledger)
+    expect before[0].note == "insufficient funds ({number} of {number + 1} came back)"
+
+    _ = ledger.add_original(sent("{number + 1}", 5))
+    expect worklist.rows(ledger) == before
+    _ = ledger.add_return(returned("{number + 1}", 5))
+  }
+
+  expect listed(ledger) == ["final_failure,rent,3,5.00,R01,0"]
+}
+
+test "a row that's wrong in any one cell names no line" {
+  var ledger = ledger_of([sent("1", 5), sent("2", 5, "gas")], [returned("1", 5), returned("2", 5)])
+  var cells: List<Text> = ["re_present", "rent", "1", "5", "R01", "2", "retried"]
+  wrong = ["presented_again", "gas", "01", "5.01", "R09", "1"]
+  at = each(0..6)
+  cells[at] = each(wrong[at], "")
+  before = listed(ledger)
+  expect decide(edit ledger, [cells.join(",")]) == "ignored" and listed(ledger) == before
+}
+
+test "a line is taken once, by the first row that suits it, as it stood before the file" {
+  var ledger = ledger_of([sent("1", 5)], [returned("1", 5)])
+  line = "re_present,rent,1,5,R01,2"
+  expect decide(edit ledger, [",rent,,,,,no_retry", "{line},retried", "{line},retried"])
+    == "applied applied ignored"
+  expect ledger.retried["rent"] == 2
+  expect decide(edit ledger, ["final_failure,rent,1,5,R01,0,retried"]) == "ignored"
+}
+
+test "of two ids that differ only by a mark, a row means the one whose line it names" {
+  var ledger =
+    ledger_of([sent("1", 5, "007"), sent("2", 5, "'007")], [returned("1", 5), returned("2", 5)])
+  (trace, id) = each(("1", "007"), ("2", "'007"))
+  expect decide(edit ledger, ["re_present,'007,{trace},5,R01,2,retried"]) == "applied"
+  expect ledger.retried.keys() == [id]
+}

@@ -7,6 +7,9 @@ pub type Ledger {
   pub readonly entries: Map<Trace, Entry> = Map(),
   // The payments that have been marked `no_retry`.
   pub readonly given_up: Set<PaymentId> = Set(),
+  // Which of its presentations a payment's latest recorded retry is. So the retry counts at once,
+  // and no more when the batches come to have that many.
+  pub readonly retried: Map<PaymentId, Size> = Map(),
 }
   claim every trace, entry in @entries { entry.trace == trace }
 
@@ -48,7 +51,9 @@ pub spec fn Ledger.adds_return(self, earlier: Ledger, item: Return) -> Bool {
 spec fn Ledger.differs_only_at(self, earlier: Ledger, trace: Trace) -> Bool {
   every other: Trace {
     other == trace or @entries.get(other) == earlier.entries.get(other)
-  } and @given_up == earlier.given_up
+  }
+    and @given_up == earlier.given_up
+    and @retried == earlier.retried
 }
 
 // `accepted` has the standing of each return that was being held for this original.
@@ -75,4 +80,8 @@ pub fn Ledger.give_up(edit self, payment: PaymentId) {
   claim @given_up.has(payment)
 
   _ = @given_up.add(payment)
+}
+
+pub fn Ledger.record_retry(edit self, payment: PaymentId, presentation: Size) {
+  @retried[payment] = presentation
 }

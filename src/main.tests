@@ -172,6 +172,21 @@ test "decisions go in after their round's other files, and are put away or skipp
   })
 }
 
+test "a retry whose batch comes in the same round as its decision counts once" with scenarios {
+  with_files(() => {
+    _ = run_once()
+    decide("a.csv", "re_present,rent,1,10.00,R01,2,retried\n")
+    is_together = each(false, true)
+    if not is_together {
+      expect run_once().exit_code == 0 and work().has("presented_again rent 1 0")
+    }
+
+    write_file("drop/batches/tuesday.csv", retry)
+    expect run_once().exit_code == 0 and work() == after_retry
+    expect outcomes() == [if is_together { "ignored" } else { "applied" }]
+  })
+}
+
 fn outcomes() -> List<Text> { cells_of("drop/decided.csv").map(cells => cells[8]) }
 
 test "decided.csv lists every decision, oldest first, in later runs too" with scenarios {

@@ -125,7 +125,7 @@ spec fn has_right_allowance(row: Row, ledger: Ledger) -> Bool {
   entries = ledger.entries.values()
   is_given_up = ledger.given_up.has(row.payment)
   codes = codes_of(entries, row.payment)
-  presented = times_presented(entries, row.payment)
+  presented = max(times_presented(entries, row.payment), ledger.retried.get(row.payment) else 0)
   limit = retry_limit(row.reason)
   is_out = times_returned(entries, row.payment) < presented
   earned = if is_out or is_given_up { 0 } else { max(limit - (presented - 1), 0) }
@@ -161,7 +161,7 @@ spec fn is_fair_to_retry(entries: [Entry], payment: Str, more: Int) -> Bool {
     }
 }
 
-fn payment_rows(ledger: Ledger) -> List<Row> {
+pub fn payment_rows(ledger: Ledger) -> List<Row> {
   spec entries = ledger.entries.values()
   claim every row in result {
     row.retries_left is not none
@@ -188,7 +188,8 @@ fn payment_row(ledger: Ledger, payment: PaymentId, returned: Returned, doubt: Do
     and (result.status is :re_present) == (left > 0)
     and every code in returned.codes { left <= retry_limit(code) }
 
-  Returned { latest, codes, matches, presentations } = returned
+  Returned { latest, codes, matches, .. } = returned
+  presentations = max(returned.presentations, ledger.retried.get(payment) else 0)
   decision = reasons.decide(History {
     presentations,
     outstanding: presentations - matches,
