@@ -18,6 +18,17 @@ pub data Return { trace: Trace, amount: Amount, code: Code, file: Text }
 
 pub type Standing = matched | held | wrong_amount | already_returned
 
+// What the clerk has made of an unmatched return or a refused original.
+pub type Mark = open | closed
+
+// The lists go by position in the entry's own, and what's past their ends is open. A payment's line
+// is closed while every entry that has one of its originals has it in `closed_payments`.
+data Marks {
+  returns: List<Mark> = [],
+  refused: List<Mark> = [],
+  closed_payments: Set<PaymentId> = Set(),
+}
+
 // `returns` has every return that has come, and `matched` is the position of the one that was
 // paired with the original. So there's no way to record a second match, or to mark an original
 // returned without one. `refused` has the later originals that tried to use this number.
@@ -27,6 +38,7 @@ pub type Entry {
   pub readonly returns: List<Return> = [],
   pub readonly matched: Size? = none,
   pub readonly refused: List<Original> = [],
+  marks: Box<Marks>? = none,  // Few entries have any, and there are millions of entries.
 }
   claim if @original is some(original) { original.trace == @trace }
   claim every item in @returns { item.trace == @trace }
@@ -48,6 +60,11 @@ pub type Entry {
   // No return is left waiting once an original that it could match is here.
   claim if @matched is none and @original is some(original) {
     every item in @returns { item.amount != original.amount }
+  }
+
+  // Nothing is marked before it has come.
+  claim if @marks is some(marks) {
+    marks.returns.size <= @returns.size and marks.refused.size <= @refused.size
   }
 
 pub Entry is Bytes
@@ -85,9 +102,11 @@ pub fn Entry.add_original(edit self, take original: Original) -> Bool {
 
   if @original is not none {
     @refused.push(original)
+    @reopen_payments()
     return false
   }
 
+  @marks = none  // The returns that were closed while they were held come back.
   @matched = @returns.find_where(item => item.amount == original.amount)
   @original = original
   true
@@ -102,6 +121,7 @@ pub fn Entry.add_return(edit self, take item: Return) -> Standing {
   at = @returns.size
   if @matched is none and @original?.amount == item.amount { @matched = at }
   @returns.push(item)
+  @reopen_payments()
   @standing(at)
 }
 
@@ -121,4 +141,48 @@ pub fn Entry.standing(self, at: Size) -> Standing {
   } else {
     :wrong_amount
   }
+}
+
+pub fn Entry.return_mark(self, at: Size) -> Mark { @marks?.returns.get(at) else :open }
+pub fn Entry.refusal_mark(self, at: Size) -> Mark { @marks?.refused.get(at) else :open }
+
+pub fn Entry.has_closed(self, payment: Str) -> Bool {
+  @marks is some(marks) and marks.closed_payments.has(payment)
+}
+
+pub fn Entry.mark_return(edit self, at: Size, mark: Mark) {
+  require at < @returns.size
+
+  set_mark(edit made(edit @marks).returns, at, mark)
+}
+
+pub fn Entry.mark_refusal(edit self, at: Size, mark: Mark) {
+  require at < @refused.size
+
+  set_mark(edit made(edit @marks).refused, at, mark)
+}
+
+fn made(edit marks: Box<Marks>?) -> edit Marks {
+  if marks is none { marks = Box.of(Marks {}) }
+  edit present = marks else panic("they've just been made")
+  present.value
+}
+
+fn set_mark(edit marks: List<Mark>, at: Size, mark: Mark) {
+  marks.grow_to(at + 1, :open)
+  marks[at] = mark
+}
+
+// Does this entry's part in closing the lines of these payments.
+pub fn Entry.close_payments(edit self, payments: Set<PaymentId>) {
+  var own = List<PaymentId>()
+  @each_original(original => {
+    if payments.has(original.payment) { own.push(original.payment) }
+  })
+
+  if not own.is_empty() { made(edit @marks).closed_payments.extend(own) }
+}
+
+fn Entry.reopen_payments(edit self) {
+  if edit @marks is some(marks) { marks.closed_payments = Set() }
 }

@@ -22,7 +22,8 @@ type Reason = Code where it.char_count() >= 3, "must have at least three charact
 data BatchRow { trace: Trace, amount: Amount, payment: PaymentId }
 data ReturnRow { trace: Trace, amount: Amount, reason: Reason }
 
-type Word = Text where it.is_empty() or choice_named(it) is not none, "must be retried or no_retry"
+type Word = Text
+  where it.is_empty() or choice_named(it) is not none, "must be retried, close or no_retry"
 
 data DecisionRow {
   status: Text,

@@ -2,18 +2,20 @@
 // those that apply.
 import csv
 import ./decisions { Choice, Decided, Name, Outcome, Request }
-import ./entries { PaymentId }
+import ./entries { Entry, Mark, PaymentId }
 import ./ledger { Ledger }
 import ./payments { returned_payments, times_presented }
 import ./worklist { Row, Status }
 
 // What a line of the worklist is about. Its name has the payment's id and the trace number.
-type Line = payment(Status)
+type Line = payment(Status) | unmatched(at: Size) | refused(at: Size)
 
 table suits(choice: Choice, line: Line) -> Bool {
-  :retried  | :payment(:re_present) => true
-  :no_retry | :payment(_)           => true
-  _         | _                     => false
+  :retried  | :payment(:re_present)        => true
+  :close    | :payment(:final_failure | :presented_again) => true
+  :close    | :unmatched(_) or :refused(_) => true
+  :no_retry | :payment(_)                  => true
+  _         | _                            => false
 }
 
 // The lines with one name that no row has taken, earliest first.
@@ -24,24 +26,29 @@ data Listing { lines: Map<Name, LikeLines>, payments: Set<PaymentId> }
 
 pub fn carry_out(edit ledger: Ledger, requests: [Request]) -> List<Decided> {
   var listing = Listing.of(ledger, requests)
-  var all = List<Decided>(), retried = Set<PaymentId>()
+  var all = List<Decided>(), retried = Set<PaymentId>(), closed = Set<PaymentId>()
   for request in requests {
     Request { choice, comment, file, .. } = request
     name = listing.reading(request.name)
-    line = listing.take_line(name, choice)
-    is_applied = line is not none or (choice is :no_retry and listing.payments.has(name.payment))
-    if is_applied {
-      match choice {
-        :retried => _ = retried.add(name.payment)
-        :no_retry => ledger.give_up(name.payment)
-      }
+    gives_up = choice is :no_retry and listing.payments.has(name.payment)
+    if gives_up { ledger.give_up(name.payment) }
+
+    taken = listing.take_line(name, choice)
+    match taken {
+      none => {}
+      some(:payment(_)) if choice is :retried => _ = retried.add(name.payment)
+      some(:payment(_)) => _ = closed.add(name.payment)
+      some(:unmatched(at)) => ledger.mark_return(name.trace, at, :closed)
+      some(:refused(at)) => ledger.mark_refusal(name.trace, at, :closed)
     }
 
-    outcome: Outcome = if is_applied { :applied } else { :ignored }
+    outcome: Outcome = if gives_up or taken is not none { :applied } else { :ignored }
     all.push(Decided { name, choice, comment, outcome, file })
   }
 
+  // Each of these goes through the whole ledger, so it's done once for the file.
   record_retries(edit ledger, retried)
+  ledger.close_payments(closed)
   all
 }
 
@@ -57,14 +64,32 @@ fn Listing.of(ledger: Ledger, requests: [Request]) -> Listing {
   var listing = Listing { lines: Map(), payments: known_payments(ledger, requests) }
   traces = Set.of(requests.map(request => copy request.name.trace))
   for row in worklist.payment_rows(ledger) {
-    if traces.has(row.trace) { listing.add(row, :payment(row.status)) }
+    if traces.has(row.trace) { listing.add(row, :payment(row.status), :open) }
+  }
+
+  for trace in traces {
+    if ledger.entries.get(trace) is some(entry) { listing.add_entry(entry) }
   }
 
   listing
 }
 
-fn Listing.add(edit self, row: Row, line: Line) {
-  @lines.get_or_insert(name_of(row), LikeLines {}).open.push_back(line)
+fn Listing.add_entry(edit self, entry: Entry) {
+  for at in 0..entry.returns.size {
+    if worklist.unmatched_row(entry, at) is some(row) {
+      @add(row, :unmatched(at), entry.return_mark(at))
+    }
+  }
+
+  for at, original in entry.refused {
+    @add(worklist.refused_row(original), :refused(at), entry.refusal_mark(at))
+  }
+}
+
+fn Listing.add(edit self, row: Row, line: Line, mark: Mark) {
+  if mark is :open {
+    @lines.get_or_insert(name_of(row), LikeLines {}).open.push_back(line)
+  }
 }
 
 fn name_of(row: Row) -> Name {

@@ -1,8 +1,9 @@
+import ./entries { Return }
 import ./samples { ledger_of, requested, returned, sent }
 import ./worklist
 
 // Carries out a file with these rows, and returns their outcomes.
-fn decide(edit ledger: Ledger, rows: [Str]) -> Text {
+fn decide(edit ledger: Ledger, rows: List<Text>) -> Text {
   carry_out(edit ledger, requested(rows)).map(decided => decided.outcome.name).join(" ")
 }
 
@@ -78,4 +79,95 @@ test "of two ids that differ only by a mark, a row means the one whose line it n
   (trace, id) = each(("1", "007"), ("2", "'007"))
   expect decide(edit ledger, ["re_present,'007,{trace},5,R01,2,retried"]) == "applied"
   expect ledger.retried.keys() == [id]
+}
+
+// A ledger with a line of every status.
+fn varied() -> Ledger {
+  ledger_of(
+    [
+      sent("1", 5, "short"),
+      sent("2", 5, "doubtful"),
+      sent("2", 5, "clash"),
+      sent("3", 5, "shut"),
+      sent("4", 5, "out"),
+      sent("5", 5, "out"),
+    ],
+    [
+      returned("1", 5),
+      returned("2", 5),
+      returned("3", 5, "R02"),
+      returned("4", 5),
+      returned("9", 5),
+    ],
+  )
+}
+
+test "closing takes away a line that needs nothing more, and changes no other" {
+  var ledger = varied()
+  before = listed(ledger)
+  line = before[each(0..6)]
+  if line.starts_with("re_present") or line.starts_with("needs_review") {
+    expect decide(edit ledger, ["{line},close"]) == "ignored" and listed(ledger) == before
+  } else {
+    expect decide(edit ledger, ["{line},close"]) == "applied"
+    expect listed(ledger) == before.filter(other => other != line)
+    expect decide(edit ledger, ["{line},close"]) == "ignored"
+  }
+}
+
+test "no_retry closes the payment's own line if it names it, and takes no other" {
+  var ledger = varied()
+  rows: List<Text> = [
+    "needs_review,doubtful,2,5,R01,0,no_retry",
+    "refused,clash,2,5,,,no_retry",
+    "unmatched,,9,5,R01,,no_retry",
+    "re_present,short,1,5,R01,2,close",
+    "re_present,short,1,5,R01,2,no_retry",
+  ]
+
+  expect decide(edit ledger, rows) == "applied applied ignored ignored applied"
+  expect listed(ledger).map(line => copy line.cut(',').0)
+    == ["unmatched", "refused", "final_failure", "presented_again"]
+  expect decide(edit ledger, [rows[1], "refused,clash,2,5,,,close"]) == "applied applied"
+}
+
+test "like lines need a row each, the earliest goes first, and a later one isn't hidden" {
+  var ledger = Ledger.new()
+  for file in ["a", "b", "c"] { _ = ledger.add_return(Return { ..returned("9", 5), file }) }
+  row = "unmatched,,9,5,R01,,close"
+  expect decide(edit ledger, [row, row]) == "applied applied"
+  expect worklist.rows(ledger).map(line => line.file) == ["c"]
+  expect decide(edit ledger, [row, row]) == "applied ignored"
+  _ = ledger.add_return(returned("9", 5))
+  expect worklist.rows(ledger).map(line => line.file) == ["bank"]
+}
+
+test "a closed held return comes back with its original, and then stays closed if it's closed again" {
+  var ledger = ledger_of([], [returned("9", 5), returned("9", 6)])
+  expect decide(edit ledger, listed(ledger).map(line => "{line},close")) == "applied applied"
+  _ = ledger.add_original(sent("9", 5))
+  expect listed(ledger) == ["re_present,rent,9,5.00,R01,2", "unmatched,rent,9,6.00,R01,"]
+
+  expect decide(edit ledger, ["unmatched,rent,9,6,R01,,close"]) == "applied"
+  _ = ledger.add_original(sent("9", 5))
+  expect listed(ledger) == ["needs_review,rent,9,5.00,R01,0", "refused,rent,9,5.00,,"]
+}
+
+test "a payment's closed line comes back for its id or any of its trace numbers, and for no other" {
+  var ledger = ledger_of(
+    [sent("1", 5), sent("2", 5), sent("3", 5, "gas"), sent("3", 5), sent("4", 5, "gas")],
+    [returned("1", 5, "R02")],
+  )
+  line = "final_failure,rent,1,5.00,R02,0"
+  expect decide(edit ledger, ["{line},close"]) == "applied"
+
+  number = each(1..=5)
+  payment = each<PaymentId?>(none, "rent", "water")
+  if payment is some(id) {
+    _ = ledger.add_original(sent("{number}", 5, id))
+  } else {
+    _ = ledger.add_return(returned("{number}", 6))
+  }
+
+  expect listed(ledger).has(line) == (number <= 3 or payment == "rent")
 }

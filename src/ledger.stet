@@ -1,7 +1,7 @@
 // Every original and every return that has been taken in, by trace number, and what the clerk has
 // decided about them.
 import bytes { Bytes }
-import ./entries { Entry, Original, PaymentId, Return, Standing, Trace }
+import ./entries { Entry, Mark, Original, PaymentId, Return, Standing, Trace }
 
 pub type Ledger {
   pub readonly entries: Map<Trace, Entry> = Map(),
@@ -84,4 +84,18 @@ pub fn Ledger.give_up(edit self, payment: PaymentId) {
 
 pub fn Ledger.record_retry(edit self, payment: PaymentId, presentation: Size) {
   @retried[payment] = presentation
+}
+
+pub fn Ledger.mark_return(edit self, trace: Trace, at: Size, mark: Mark) {
+  @entries[trace].mark_return(at, mark)
+}
+
+pub fn Ledger.mark_refusal(edit self, trace: Trace, at: Size, mark: Mark) {
+  @entries[trace].mark_refusal(at, mark)
+}
+
+// A payment's line stays closed until an original or a return comes that has to do with it.
+pub fn Ledger.close_payments(edit self, payments: Set<PaymentId>) {
+  if payments.is_empty() { return }
+  for at in 0..@entries.size { @entries.value_at(at).close_payments(payments) }
 }

@@ -24,6 +24,17 @@ pub spec fn is_match_of(entries: [Entry], payment: Str, item: Return) -> Bool {
   }
 }
 
+// Whether the clerk has closed its line, and nothing has come since with its id or under the trace
+// number of any of its originals.
+pub spec fn is_closed(entries: [Entry], payment: Str) -> Bool {
+  every entry in entries { not keeps_open(entry, payment) }
+}
+
+spec fn keeps_open(entry: Entry, payment: Str) -> Bool {
+  not entry.has_closed(payment)
+    and any original in entry.originals() { original.payment == payment }
+}
+
 spec fn presentations_in(entry: Entry, payment: Str) -> Int {
   first = entry.original else return 0
   Int(first.payment == payment)
@@ -78,6 +89,7 @@ pub data Returned {
   codes: List<Code> = [],
   matches: Size = 0,
   presentations: Size = 0,
+  is_open: Bool = false,
 }
 
 pub fn returned_payments(ledger: Ledger) -> Map<PaymentId, Returned> {
@@ -182,7 +194,7 @@ fn count_presentations(edit payments: Map<PaymentId, Returned>, entry: Entry) {
   }
 
   original = entry.original else return
-  count_presentation(edit payments, original)
+  add_original(edit payments, entry, original, is_presentation: true)
 
   // Refusing an original doesn't stop the bank from trying it. So it counts against its payment,
   // unless it's only the same row sent again.
@@ -197,20 +209,26 @@ fn count_presentations(edit payments: Map<PaymentId, Returned>, entry: Entry) {
       )
     }
 
-    if other.payment != original.payment or other.amount != original.amount {
-      count_presentation(edit payments, other)
-    }
+    is_repeat = other.payment == original.payment and other.amount == original.amount
+    add_original(edit payments, entry, other, is_presentation: not is_repeat)
   }
 }
 
-fn count_presentation(edit payments: Map<PaymentId, Returned>, original: Original) {
+fn add_original(
+  edit payments: Map<PaymentId, Returned>,
+  entry: Entry,
+  original: Original,
+  is_presentation: Bool,
+) {
   claim every payment: PaymentId {
     has_counted(
       (old payments).get(payment),
       payments.get(payment),
-      Int(original.payment == payment),
+      Int(original.payment == payment and is_presentation),
     )
   }
 
-  if edit payments.get(original.payment) is some(returned) { returned.presentations += 1 }
+  edit returned = payments.get(original.payment) else return
+  if is_presentation { returned.presentations += 1 }
+  if not entry.has_closed(original.payment) { returned.is_open = true }
 }

@@ -14,7 +14,7 @@ pub fn returned(trace: Trace, amount: Amount, code: Code = "R01") -> Return {
 }
 
 // The rows of a decisions file, which have the six cells and then the decision.
-pub fn requested(lines: [Str]) -> List<Request> {
+pub fn requested(lines: [Text]) -> List<Request> {
   text = "status,payment,trace,amount,reason,retries_left,decision\n{lines.join("\n")}"
   delivery = formats.parse(:decisions, "clerk", text) catch e { panic("{e.problem}") }
   :decisions(all) = delivery.items else panic("they're decisions")

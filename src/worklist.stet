@@ -1,4 +1,4 @@
-// The clerk's worklist, which accounts for every return in the ledger.
+// The clerk's worklist, which accounts for every return that the clerk hasn't dealt with.
 part proofs/worklist
 
 import csv
@@ -6,7 +6,7 @@ import ./doubts { Doubt, doubtful_payments, is_in_doubt }
 import ./entries { Amount, Entry, Original, PaymentId, Return }
 import ./ledger { Ledger }
 import ./payments {
-  Returned, codes_of, is_match_of, returned_payments, times_presented, times_returned,
+  Returned, codes_of, is_closed, is_match_of, returned_payments, times_presented, times_returned,
 }
 import ./reasons { History, retry_limit }
 
@@ -38,9 +38,9 @@ pub fn rows(ledger: Ledger) -> List<Row> {
   spec entries = ledger.entries.values()
   claim every row in result { has_right_allowance(row, ledger) }
 
-  // A payment that has come back has one line, and any other has none.
+  // A payment that has come back has one line, unless that's closed, and any other has none.
   claim every payment: PaymentId {
-    result.count(row => shows_payment(row, payment)) == Int(times_returned(entries, payment) > 0)
+    result.count(row => shows_payment(row, payment)) == Int(has_line(entries, payment))
   }
 
   // That line has the trace number and amount of one of the payment's own matches.
@@ -86,6 +86,10 @@ pub fn rows(ledger: Ledger) -> List<Row> {
   proof each_return_is_counted(entries)
   all = payment_rows(ledger) + other_rows(ledger)
   all.sorted_by(row => (Int(row.status), row.trace[..]))
+}
+
+spec fn has_line(entries: [Entry], payment: Str) -> Bool {
+  times_returned(entries, payment) > 0 and not is_closed(entries, payment)
 }
 
 spec fn shows_payment(row: Row, payment: Str) -> Bool {
@@ -170,13 +174,15 @@ pub fn payment_rows(ledger: Ledger) -> List<Row> {
   }
 
   claim every payment: PaymentId {
-    result.count(row => shows_payment(row, payment)) == Int(times_returned(entries, payment) > 0)
+    result.count(row => shows_payment(row, payment)) == Int(has_line(entries, payment))
   }
 
   doubtful = doubtful_payments(ledger)
   var all = List<Row>()
   for payment, returned in returned_payments(ledger) {
-    all.push(payment_row(ledger, payment, returned, doubtful.get(payment)))
+    if returned.is_open {
+      all.push(payment_row(ledger, payment, returned, doubtful.get(payment)))
+    }
   }
 
   all
@@ -267,13 +273,13 @@ fn unmatched_rows(entry: Entry) -> List<Row> {
           - Int(entry.matched is some(matched) and matched < at and entry.returns[matched] == item)
     }
 
-    if unmatched_row(entry, at) is some(row) { all.push(row) }
+    if unmatched_row(entry, at) is some(row) and entry.return_mark(at) is :open { all.push(row) }
   }
 
   all
 }
 
-fn unmatched_row(entry: Entry, at: Size) -> Row? {
+pub fn unmatched_row(entry: Entry, at: Size) -> Row? {
   require at < entry.returns.size
   claim (result is none) == (entry.matched == at)
   claim if result is some(row) {
@@ -298,10 +304,15 @@ fn refused_rows(entry: Entry) -> List<Row> {
     result.count(row => shows_refused(row, original)) == entry.refused.count_of(original)
   }
 
-  entry.refused.map(refused_row)
+  var all = List<Row>()
+  for at, original in entry.refused {
+    if entry.refusal_mark(at) is :open { all.push(refused_row(original)) }
+  }
+
+  all
 }
 
-fn refused_row(original: Original) -> Row {
+pub fn refused_row(original: Original) -> Row {
   Original { trace, amount, payment, file } = original
   note = "an earlier original has this trace number"
   Row { status: :refused, payment, trace, amount, note, file }
