@@ -61,13 +61,17 @@ fn add_doubts(edit doubts: Map<PaymentId, Doubt>, entry: Entry) {
           or entry.refused[..at].any(each => each.payment == payment))
     }
 
-    add_doubt(edit doubts, other.payment, doubt)
+    if entry.refusal_mark(at) is not :void { add_doubt(edit doubts, other.payment, doubt) }
   }
 }
 
 fn cause_of_doubt(entry: Entry, standing: Original) -> Cause? {
-  if not entry.refused.is_empty() { return :reused }
-  for item in entry.returns {
+  for at in 0..entry.refused.size {
+    if entry.refusal_mark(at) is not :void { return :reused }
+  }
+
+  for at, item in entry.returns {
+    if entry.return_mark(at) is :void { continue }
     if item.amount != standing.amount and retry_limit(item.code) == 0 { return :final_code }
   }
 

@@ -18,8 +18,9 @@ pub data Return { trace: Trace, amount: Amount, code: Code, file: Text }
 
 pub type Standing = matched | held | wrong_amount | already_returned
 
-// What the clerk has made of an unmatched return or a refused original.
-pub type Mark = open | closed
+// What the clerk has made of an unmatched return or a refused original. Only an open one is
+// listed. A closed one still counts, and a void one was sent in error.
+pub type Mark = open | closed | void
 
 // The lists go by position in the entry's own, and what's past their ends is open. A payment's line
 // is closed while every entry that has one of its originals has it in `closed_payments`.

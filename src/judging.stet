@@ -2,24 +2,27 @@
 // those that apply.
 import csv
 import ./decisions { Choice, Decided, Name, Outcome, Request }
-import ./entries { Entry, Mark, PaymentId }
+import ./entries { Entry, Mark, PaymentId, Standing }
 import ./ledger { Ledger }
 import ./payments { returned_payments, times_presented }
 import ./worklist { Row, Status }
 
 // What a line of the worklist is about. Its name has the payment's id and the trace number.
-type Line = payment(Status) | unmatched(at: Size) | refused(at: Size)
+type Line = payment(Status) | unmatched(at: Size, Standing) | refused(at: Size)
 
 table suits(choice: Choice, line: Line) -> Bool {
-  :retried  | :payment(:re_present)        => true
-  :close    | :payment(:final_failure | :presented_again) => true
-  :close    | :unmatched(_) or :refused(_) => true
-  :no_retry | :payment(_)                  => true
-  _         | _                            => false
+  :retried  | :payment(:re_present)           => true
+  :close    | :payment(:final_failure)        => true
+  :close    | :payment(:presented_again)      => true
+  :close    | :unmatched(_, _) or :refused(_) => true
+  :void     | :unmatched(_, :wrong_amount)    => true
+  :void     | :refused(_)                     => true
+  :no_retry | :payment(_)                     => true
+  _         | _                               => false
 }
 
 // The lines with one name that no row has taken, earliest first.
-data LikeLines { open: Deque<Line> = Deque() }
+data LikeLines { open: Deque<Line> = Deque(), closed: Deque<Line> = Deque() }
 
 // `payments` has the ids that a file may mean and that an original has.
 data Listing { lines: Map<Name, LikeLines>, payments: Set<PaymentId> }
@@ -34,12 +37,13 @@ pub fn carry_out(edit ledger: Ledger, requests: [Request]) -> List<Decided> {
     if gives_up { ledger.give_up(name.payment) }
 
     taken = listing.take_line(name, choice)
+    mark: Mark = if choice is :void { :void } else { :closed }
     match taken {
       none => {}
       some(:payment(_)) if choice is :retried => _ = retried.add(name.payment)
       some(:payment(_)) => _ = closed.add(name.payment)
-      some(:unmatched(at)) => ledger.mark_return(name.trace, at, :closed)
-      some(:refused(at)) => ledger.mark_refusal(name.trace, at, :closed)
+      some(:unmatched(at, _)) => ledger.mark_return(name.trace, at, mark)
+      some(:refused(at)) => ledger.mark_refusal(name.trace, at, mark)
     }
 
     outcome: Outcome = if gives_up or taken is not none { :applied } else { :ignored }
@@ -77,7 +81,7 @@ fn Listing.of(ledger: Ledger, requests: [Request]) -> Listing {
 fn Listing.add_entry(edit self, entry: Entry) {
   for at in 0..entry.returns.size {
     if worklist.unmatched_row(entry, at) is some(row) {
-      @add(row, :unmatched(at), entry.return_mark(at))
+      @add(row, :unmatched(at, entry.standing(at)), entry.return_mark(at))
     }
   }
 
@@ -87,9 +91,9 @@ fn Listing.add_entry(edit self, entry: Entry) {
 }
 
 fn Listing.add(edit self, row: Row, line: Line, mark: Mark) {
-  if mark is :open {
-    @lines.get_or_insert(name_of(row), LikeLines {}).open.push_back(line)
-  }
+  if mark is :void { return }
+  edit like = @lines.get_or_insert(name_of(row), LikeLines {})
+  if mark is :open { like.open.push_back(line) } else { like.closed.push_back(line) }
 }
 
 fn name_of(row: Row) -> Name {
@@ -106,7 +110,8 @@ fn name_of(row: Row) -> Name {
 // Returns none, and takes nothing, if there's no such line left or the choice doesn't suit it.
 fn Listing.take_line(edit self, name: Name, choice: Choice) -> Line? {
   edit like = @lines.get(name) else return none
-  if suits(choice, try like.open.first()) { like.open.pop_front() } else { none }
+  edit left = if like.open.is_empty() and choice is :void { like.closed } else { like.open }
+  if suits(choice, try left.first()) { left.pop_front() } else { none }
 }
 
 // A ' may be the worklist's or part of the cell, so we go by which of the two there is.

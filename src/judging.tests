@@ -171,3 +171,64 @@ test "a payment's closed line comes back for its id or any of its trace numbers,
 
   expect listed(ledger).has(line) == (number <= 3 or payment == "rent")
 }
+
+test "a doubt stays when its cause is closed, and goes when that's void" {
+  var ledger = ledger_of([sent("1", 5)], [returned("1", 5)])
+  is_reused = each(true, false)
+  for _ in 0..2 {  // One that comes after a void one is a new doubt.
+    if is_reused {
+      _ = ledger.add_original(sent("1", 6))
+    } else {
+      _ = ledger.add_return(returned("1", 6, "R02"))
+    }
+
+    cause = listed(ledger)[1]
+    expect decide(edit ledger, ["{cause},close", "{cause},void"]) == "applied ignored"
+    expect listed(ledger) == ["needs_review,rent,1,5.00,R01,0"]
+    expect decide(edit ledger, ["{cause},void", "{cause},void"]) == "applied ignored"
+    expect listed(ledger) == ["re_present,rent,1,5.00,R01,2"]
+  }
+}
+
+test "void takes an open line before an earlier closed one" {
+  var ledger = ledger_of([sent("1", 5), sent("1", 5), sent("1", 5)], [returned("1", 5)])
+  line = "refused,rent,1,5,,"
+  expect decide(edit ledger, ["{line},close"]) == "applied"
+  if each(true, false) {
+    expect decide(edit ledger, ["{line},void", "{line},void"]) == "applied applied"
+    expect listed(ledger) == ["re_present,rent,1,5.00,R01,2"]
+  } else {
+    expect decide(edit ledger, ["{line},void"]) == "applied"
+    expect listed(ledger) == ["needs_review,rent,1,5.00,R01,0"]
+  }
+}
+
+test "a held return, a second one for the right amount and a payment's line can't be void" {
+  var ledger =
+    ledger_of([sent("1", 5)], [returned("1", 5), returned("1", 5, "R02"), returned("9", 5)])
+  before = listed(ledger)
+  expect decide(edit ledger, before.map(line => "{line},void")) == "ignored ignored ignored"
+  expect listed(ledger) == before
+}
+
+test "a recorded retry still counts once if the presentation that stood for it is void" {
+  var ledger = ledger_of([sent("1", 5), sent("2", 5, "gas")], [returned("1", 5)])
+  expect decide(edit ledger, ["re_present,rent,1,5,R01,2,retried"]) == "applied"
+  _ = ledger.add_original(sent("2", 5))
+  expect decide(edit ledger, ["refused,rent,2,5,,,void"]) == "applied"
+  expect listed(ledger) == ["presented_again,rent,1,5.00,R01,0"]
+
+  _ = ledger.add_original(sent("3", 5))
+  _ = ledger.add_return(returned("3", 5))
+  expect listed(ledger) == ["re_present,rent,3,5.00,R01,1"]
+}
+
+test "a void original's trace number brings its payment's line back, but causes it no doubt" {
+  var ledger =
+    ledger_of([sent("1", 5), sent("2", 5), sent("3", 5, "gas"), sent("3", 5)], [returned("1", 5)])
+  expect decide(edit ledger, ["refused,rent,3,5,,,void"]) == "applied"
+  expect decide(edit ledger, ["presented_again,rent,1,5,R01,0,close"]) == "applied"
+  expect listed(ledger) == []
+  _ = ledger.add_return(returned("3", 6, "R02"))
+  expect listed(ledger) == ["unmatched,gas,3,6.00,R02,", "presented_again,rent,1,5.00,R01,0"]
+}

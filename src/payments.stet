@@ -197,7 +197,7 @@ fn count_presentations(edit payments: Map<PaymentId, Returned>, entry: Entry) {
   add_original(edit payments, entry, original, is_presentation: true)
 
   // Refusing an original doesn't stop the bank from trying it. So it counts against its payment,
-  // unless it's only the same row sent again.
+  // unless it's only the same row sent again, or is void.
   for at, other in entry.refused {
     invariant every payment: PaymentId {
       has_counted(
@@ -210,7 +210,8 @@ fn count_presentations(edit payments: Map<PaymentId, Returned>, entry: Entry) {
     }
 
     is_repeat = other.payment == original.payment and other.amount == original.amount
-    add_original(edit payments, entry, other, is_presentation: not is_repeat)
+    is_presentation = not is_repeat and entry.refusal_mark(at) is not :void
+    add_original(edit payments, entry, other, is_presentation)
   }
 }
 
