@@ -916,3 +916,188 @@ test "a wrong command line exits with 2" with scenarios {
     expect run_command("drop --settle 0s").exit_code == 2
   })
 }
+
+// Runs the matcher once, and expects this word in its log.
+fn take_in(logged: Str) {
+  result = run_command("drop --once --settle 10ms")
+  expect result.exit_code == 0 and result.stdout == "" and result.stderr.contains(logged)
+}
+
+fn send_batch(name: Str, rows: Str) {
+  write_file("drop/batches/{name}", "trace,amount,payment\n{rows}")
+}
+
+fn send_returns(name: Str, rows: Str) {
+  write_file("drop/returns/{name}", "trace,amount,reason\n{rows}")
+}
+
+test "lines that were decided leave the worklist, and come back with later files" with scenarios {
+  scenarios.run(main, autostart: false, () => {
+    send_batch("1.csv", "101,25.00,inv-1\n102,80.00,inv-2\n103,10.00,inv-3\n")
+    send_returns("1.csv", "101,25.00,R01\n102,80.00,R02\n103,10.00,R01\n109,9.99,R01\n")
+    write_file(
+      "drop/decisions/1.csv",
+      """
+        {named},decision,comment
+        re_present,inv-1,101,25.00,R01,2,retried,
+        final_failure,inv-2,102,80.00,R02,0,close,
+        re_present,inv-3,103,10.00,R01,2,no_retry,"paid by card, 7 Jan"
+        unmatched,,109,9.99,R01,,close,
+
+        """,
+    )
+    take_in("applied")
+    expect work() == ["presented_again inv-1 101 0"]
+    expect outcomes() == List.filled(4, "applied")
+    expect cells_of("drop/decided.csv")[2][7] == "paid by card, 7 Jan"
+
+    send_batch("2.csv", "104,25.00,inv-1\n105,10.00,inv-3\n109,9.99,inv-4\n")
+    send_returns("2.csv", "104,25.00,R01\n")
+    take_in("matched")
+    second = work()
+    expect second
+      == ["re_present inv-1 104 1", "re_present inv-4 109 2", "final_failure inv-3 103 0"]
+    expect sheet()[2][4] == "R01"
+
+    decide(
+      "2.csv",
+      "re_present,inv-1,101,25.00,R01,2,retried\nre_present,inv-4,109,9.99,R01,2,close\n",
+    )
+    take_in("ignored")
+    expect work() == second and outcomes()[4..] == ["ignored", "ignored"]
+
+    decide("3.csv", "re_present,inv-1,101,25.00,R01,2,no_retry\n")
+    take_in("applied")
+    expect work()
+      == ["re_present inv-4 109 2", "final_failure inv-3 103 0", "final_failure inv-1 104 0"]
+  })
+}
+
+test "a batch that was sent again is made void, from a spreadsheet's copy of the worklist"
+    with scenarios {
+  scenarios.run(main, autostart: false, () => {
+    (first, second) = ("091000010000001", "091000010000002")
+    batch = "trace,amount,payment\n{first},25.00,inv-1\n{second},10.00,inv-2\n"
+    write_file("drop/batches/1.csv", batch)
+    write_file("drop/batches/2.csv", batch.replace("\n", "\r\n"))
+    send_returns("1.csv", "{first},25.00,R01\n{second},10.00,R09\n")
+    copied = """
+      \u{feff}{named},note,file,decision
+      needs_review,inv-1,'{first},25,R01,0,trace number {first} is on more than one original,1.csv,
+      needs_review,inv-2,'{second},10,R09,0,trace number {second} is on more than one original,1.csv,
+      refused,inv-1,'{first},25,,,an earlier original has this trace number,2.csv,VOID
+      refused,inv-2,'{second},10,,,an earlier original has this trace number,2.csv,Close
+
+      """
+    write_file("drop/decisions/1.csv", copied.replace("\n", "\r\n"))
+    take_in("applied")
+    expect work() == ["re_present inv-1 '{first} 2", "needs_review inv-2 '{second} 0"]
+    expect outcomes() == ["applied", "applied"]
+
+    decide("2.csv", "refused,inv-2,{second},10.00,,,void\n")
+    take_in("applied")
+    expect work() == ["re_present inv-1 '{first} 2", "re_present inv-2 '{second} 2"]
+  })
+}
+
+test "void clears one final code for another amount, and none for the right amount" with scenarios {
+  scenarios.run(main, autostart: false, () => {
+    send_batch("1.csv", "101,25.00,inv-1\n102,80.00,inv-2\n")
+    send_returns(
+      "1.csv",
+      "101,25.00,R01\n101,52.00,R02\n101,52.00,R02\n102,80.00,R01\n102,80.00,R02\n",
+    )
+    decide("1.csv", "unmatched,inv-1,101,52.00,R02,,void\nunmatched,inv-2,102,80.00,R02,,void\n")
+    take_in("ignored")
+    expect work() == [
+      "needs_review inv-1 101 0",
+      "unmatched inv-1 101",
+      "unmatched inv-2 102",
+      "final_failure inv-2 102 0",
+    ]
+    expect outcomes() == ["applied", "ignored"]
+  })
+}
+
+test "an unknown decision rejects its whole file" with scenarios {
+  scenarios.run(main, autostart: false, () => {
+    send_batch("1.csv", "101,25.00,inv-1\n102,80.00,inv-2\n")
+    send_returns("1.csv", "101,25.00,R01\n102,80.00,R02\n")
+    decide(
+      "1.csv",
+      "re_present,inv-1,101,25.00,R01,2,retried\nfinal_failure,inv-2,102,80.00,R02,0,done\n",
+    )
+    take_in("rejected")
+    expect work() == ["rejected_file", "re_present inv-1 101 2", "final_failure inv-2 102 0"]
+    expect sheet()[0][7].starts_with("rejected/decisions/")
+    expect read_file("drop/decided.csv") == "\u{feff}{named},decision,comment,outcome,file\n"
+  })
+}
+
+// Decisions on each of the lines in `before_retry`.
+const rulings = """
+  re_present,rent,1,10.00,R01,2,retried
+  unmatched,,4,10.00,R01,,close
+  final_failure,gas,2,20.00,R02,0,close
+  """
+
+test "a ledger from before there were decisions takes them, and keeps them" with scenarios {
+  scenarios.run(main, autostart: false, () => {
+    write_file("drop/ledger", each(ledger_without_checksum, ledger_with_checksum))
+    decide("a.csv", rulings)
+    for _ in 0..2 {
+      expect run_once().exit_code == 0 and work() == ["presented_again rent 1 0"]
+    }
+  })
+}
+
+test "whatever fails, each decision is made once, and after its round's files" with scenarios {
+  with_files(() => {
+    decide("a.csv", rulings)
+    _ = simulate(run_once)
+    expect run_once().exit_code == 0 and work() == ["presented_again rent 1 0"]
+    expect outcomes() == List.filled(3, "applied")
+    write_file("drop/batches/tuesday.csv", retry)
+    expect run_once().exit_code == 0 and work() == ["re_present rent 4 1"]
+  })
+}
+
+test "a watching matcher takes decisions in, and writes decided.csv with the worklist"
+    with scenarios {
+  with_files(() => {
+    process = start_command("drop")
+    wait(5s)
+    deliver("drop/decisions/a.csv", "{named},decision\n{rulings}")
+    expect becomes_true(3s, () => work() == ["presented_again rent 1 0"] and outcomes().size == 3)
+    deliver("drop/decided.csv", "{named}\n")
+    deliver("drop/worklist.csv", "{named}\n")
+    expect becomes_true(5s, () => work() == ["presented_again rent 1 0"] and outcomes().size == 3)
+    process.signal(:term)
+  })
+}
+
+test "a lost ledger's decisions are made again from done/, as README.md says" with scenarios {
+  with_files(() => {
+    decide("a.csv", rulings)
+    _ = run_once()
+    send_returns("later.csv", "2,20.00,R02\n")  // This brings a closed line back.
+    _ = run_once()
+    before = work()
+    expect before.has("final_failure gas 2 0")
+
+    for name in ["ledger", "tally"] { remove_file("drop/{name}") }
+    scenarios.main_host().run_function(() => io.rename("drop/done", "kept"))
+    for round in [["batches", "returns", "decisions"][..], ["returns"][..]] {
+      scenarios.main_host().run_function(() => {
+        for kind in round {
+          oldest = io.list_names("kept/{kind}")[0]
+          io.rename("kept/{kind}/{oldest}", "drop/{kind}/{oldest}")
+        }
+      })
+
+      expect run_once().exit_code == 0
+    }
+
+    expect work() == before
+  })
+}
