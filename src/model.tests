@@ -1,0 +1,217 @@
+// Compares the worklist with a slow model of the rules for decisions. The model keeps the time of
+// everything that has happened, and works each line out from that.
+import csv
+import random
+import ./entries { Original, Return }
+import ./judging
+import ./ledger { Ledger }
+import ./samples { requested, returned, sent }
+import ./worklist
+
+data Sent { original: Original, time: Int, is_closed: Bool = false, is_void: Bool = false }
+data Back { item: Return, time: Int, closed_at: Int? = none, is_void: Bool = false }
+
+data Model {
+  now: Int = 0,
+  originals: List<Sent> = [],
+  returns: List<Back> = [],
+  retries: List<(Text, Int)> = [],
+  closed_at: Map<Text, Int> = Map(),
+  given_up: List<Text> = [],
+}
+
+type About = payment | original(Int) | returned(Int)
+data Line { cells: List<Text>, file: Text, about: About, is_open: Bool, may_be_void: Bool = false }
+
+fn Model.standing(self, trace: Str) -> Sent? {
+  @originals.first_where(each => each.original.trace == trace)
+}
+
+fn Model.is_right_amount(self, item: Return) -> Bool {
+  @standing(item.trace)?.original.amount == item.amount
+}
+
+fn Model.is_matched(self, at: Int) -> Bool {
+  item = @returns[at].item
+  @is_right_amount(item)
+    and not @returns[..at].any(
+      back => (back.item.trace, back.item.amount) == (item.trace, item.amount)
+    )
+}
+
+fn Model.is_doubtful(self, trace: Str) -> Bool {
+  @originals.count(each => each.original.trace == trace and not each.is_void) > 1
+    or @returns.any(back => {
+      back.item.trace == trace
+        and not back.is_void
+        and back.item.code == "R02"
+        and not @is_right_amount(back.item)
+    })
+}
+
+fn Model.is_presentation(self, each: Sent) -> Bool {
+  first = @standing(each.original.trace) else panic("it has an original")
+  is_repeat = first.time != each.time
+    and (first.original.payment, first.original.amount)
+      == (each.original.payment, each.original.amount)
+  not each.is_void and not is_repeat
+}
+
+fn Model.presentations(self, payment: Str) -> Int {
+  var count = 0, is_awaited = false
+  for time in 0..=@now {
+    if @retries.has((payment, time)) {
+      count += 1
+      is_awaited = true
+    }
+
+    for each in @originals {
+      if each.time == time and each.original.payment == payment and @is_presentation(each) {
+        if not is_awaited { count += 1 }
+        is_awaited = false
+      }
+    }
+  }
+
+  count
+}
+
+fn Model.payment_line(self, payment: Str) -> Line? {
+  var matches = List<Return>(), reason = "R01"
+  for at, back in @returns {
+    if @standing(back.item.trace)?.original.payment != payment { continue }
+    if @is_matched(at) { matches.push(back.item) }
+    if @is_right_amount(back.item) and back.item.code == "R02" { reason = "R02" }
+  }
+
+  latest = try matches.max_by(item => item.trace[..])
+  own = @originals.filter(each => each.original.payment == payment)
+  tries = @presentations(payment)
+  status = if reason == "R02" or @given_up.has(payment) or (tries >= 3 and tries == matches.size) {
+    "final_failure"
+  } else if own.any(each => not each.is_void and @is_doubtful(each.original.trace)) {
+    "needs_review"
+  } else if tries > matches.size {
+    "presented_again"
+  } else {
+    "re_present"
+  }
+
+  closed_at = @closed_at.get(payment) else -1
+  is_open = own.any(mine => {
+    @originals.any(each => each.original.trace == mine.original.trace and each.time > closed_at)
+      or @returns.any(back => back.item.trace == mine.original.trace and back.time > closed_at)
+  })
+
+  left = if status == "re_present" { 3 - tries } else { 0 }
+  cells: List<Text> = [status, payment, latest.trace, "{latest.amount}", reason, "{left}"]
+  Line { cells, file: latest.file, about: :payment, is_open }
+}
+
+const ids: List<Text> = ["rent", "gas", "water"]
+
+// The open lines and the closed ones. Like lines are in the order that they came.
+fn Model.lines(self) -> List<Line> {
+  var all = ids.filter_map(payment => @payment_line(payment))
+  for at, each in @originals {
+    Original { trace, amount, payment, file } = each.original
+    if each.is_void or @standing(trace)?.time == each.time { continue }
+    cells: List<Text> = ["refused", payment, trace, "{amount}", "", ""]
+    all.push(Line {
+      cells,
+      file,
+      about: :original(at),
+      is_open: not each.is_closed,
+      may_be_void: true,
+    })
+  }
+
+  for at, back in @returns {
+    if back.is_void or @is_matched(at) { continue }
+    Return { trace, amount, code, file } = back.item
+    first = @standing(trace)
+    all.push(Line {
+      cells: ["unmatched", first?.original.payment else "", trace, "{amount}", code, ""],
+      file,
+      about: :returned(at),
+      is_open: (back.closed_at else -1) < (first?.time else 0),
+      may_be_void: first is not none and not @is_right_amount(back.item),
+    })
+  }
+
+  all
+}
+
+// Takes the row's line out of `left`, and returns whether the row was applied.
+fn Model.decide(edit self, edit left: List<Line>, cells: [Text], decision: Str) -> Bool {
+  payment = cells[1]
+  gives_up = decision == "no_retry" and @originals.any(each => each.original.payment == payment)
+  if gives_up { @given_up.push(payment) }
+
+  found = left.find_where(line => line.cells == cells and line.is_open)
+    else left.find_where(line => line.cells == cells and decision == "void")
+  at = found else return gives_up
+  is_suited = match decision {
+    "retried" => cells[0] == "re_present"
+    "close" => cells[0] is "final_failure" | "presented_again" | "unmatched" | "refused"
+    "void" => left[at].may_be_void
+    else => left[at].about is :payment
+  }
+
+  if not is_suited { return gives_up }
+  match left.remove(at).about {
+    :payment if decision == "retried" => @retries.push((payment, @now))
+    :payment => @closed_at[payment] = @now
+    :original(which) if decision == "void" => @originals[which].is_void = true
+    :original(which) => @originals[which].is_closed = true
+    :returned(which) if decision == "void" => @returns[which].is_void = true
+    :returned(which) => @returns[which].closed_at = @now
+  }
+
+  true
+}
+
+const words: List<Text> = ["retried", "retried", "close", "close", "void", "void", "no_retry"]
+
+// Each item has a file of its own, which tells like lines apart. Rows name lines that are there
+// now, open or closed, or that were there earlier.
+test "whatever comes and whatever is decided, the worklist is the model's" (seed: u64) {
+  var rng = random.new(seed), ledger = Ledger.new(), model = Model {}, seen = List<Line>()
+  numbers = 2 + rng.below(8)
+  for time in 1..=40 {
+    model.now = time
+    trace = "{1 + rng.below(numbers)}"
+    amount: entries.Amount = if rng.below(5) == 0 { 9 } else { 5 }
+    var left = model.lines()
+    seen.extend(left)
+    kind = rng.below(5)
+    if kind == 0 {
+      original = Original { ..sent(trace, amount, ids[rng.below(3)]), file: "{time}" }
+      _ = ledger.add_original(original)
+      model.originals.push(Sent { original, time })
+    } else if kind == 1 {
+      code = if rng.below(6) == 0 { "R02" } else { "R01" }
+      item = Return { ..returned(trace, amount, code), file: "{time}" }
+      _ = ledger.add_return(item)
+      model.returns.push(Back { item, time })
+    } else {
+      current = copy left
+      var rows = List<Text>(), expected = List<Bool>()
+      for _ in 0..=rng.below(3) {
+        line = rng.choice(if rng.below(4) == 0 { seen } else { current }) else continue
+
+        // no_retry ends a payment's story.
+        decision = words[rng.below(words.size - Int(time < 25))]
+        rows.push("{line.cells.join(",")},{decision}")
+        expected.push(model.decide(edit left, line.cells, decision))
+      }
+
+      judged = judging.carry_out(edit ledger, requested(rows))
+      expect judged.map(decided => decided.outcome is :applied) == expected
+    }
+
+    sheet = csv.rows(worklist.to_csv(worklist.rows(ledger)), ',')
+    expect sheet[1..].map(cells => "{cells[..6]} {cells[7]}").sorted()
+      == model.lines().filter(line => line.is_open).map(line => "{line.cells} {line.file}").sorted()
+  }
+}
