@@ -3,7 +3,7 @@
 # in ten comes back, and the returns are in the opposite order to their originals.
 set -eu
 
-payments=${PAYMENTS:-200000}  # A multiple of 100.
+payments=${PAYMENTS:-200000}  # A multiple of 200.
 
 mkdir -p drop/batches drop/returns
 awk -v n="$payments" 'BEGIN {
@@ -33,3 +33,23 @@ test "$(grep -c 'matched a return' log)" = $((payments / 10))
 mv drop/worklist.csv first.csv
 "$PROGRAM" drop --once
 cmp first.csv drop/worklist.csv
+
+# A batch is sent again with other line endings, and one file decides every line that can be. So
+# the refused originals are void, the final failures are closed and the other retries are recorded.
+decide() {
+  awk -F, -v rules="$1" 'BEGIN { n = split(rules, words, " ") }
+    NR == 1 { print $0 ",decision"; next }
+    { word = ""; for (i = 1; i < n; i += 2) if (index($1, words[i])) word = words[i + 1] }
+    { print $0 "," word }' drop/worklist.csv > drop/decisions/clerk.csv
+  "$PROGRAM" drop --once --settle 10ms 2> log
+}
+
+sed 's/$/\r/' drop/done/batches/*-0.csv > drop/batches/again.csv
+"$PROGRAM" drop --once --settle 10ms 2> log
+test "$(grep -c 'needs_review' drop/worklist.csv)" = $((payments / 200))
+decide 'refused void'
+cmp first.csv drop/worklist.csv
+decide 'final_failure close re_present retried'
+test "$(grep -c 'presented_again' drop/worklist.csv)" = $((payments / 20))
+test "$(wc -l < drop/worklist.csv)" -eq $((payments / 20 + 1))
+test "$(grep -c 'applied' drop/decided.csv)" = $((payments / 5))
