@@ -3,19 +3,19 @@ import ./entries { Entry, Original, PaymentId, Trace }
 import ./ledger { Ledger }
 import ./reasons { retry_limit }
 
-// A payment is in doubt if the trace number of any of its originals is, refused or not.
+// A payment is in doubt if the trace number of any of its originals is, refused or not. What's void
+// is left out, but what's only closed isn't.
 pub spec fn is_in_doubt(entries: [Entry], payment: Str) -> Bool {
-  any entry in entries { is_doubtful(entry) and has_original_of(entry, payment) }
+  any entry in entries { is_doubtful(entry) and entry.counts_for(payment) }
 }
 
 spec fn is_doubtful(entry: Entry) -> Bool {
-  entry.originals().size > 1 or any item in entry.returns {
-    retry_limit(item.code) == 0 and item.amount != entry.original?.amount
-  }
-}
-
-spec fn has_original_of(entry: Entry, payment: Str) -> Bool {
-  any original in entry.originals() { original.payment == payment }
+  (any at in 0..entry.refused.size { entry.refusal_mark(at) is not :void })
+    or any at, item in entry.returns {
+      retry_limit(item.code) == 0
+        and item.amount != entry.original?.amount
+        and entry.return_mark(at) is not :void
+    }
 }
 
 pub table Cause | words: Str {
@@ -46,7 +46,7 @@ pub fn doubtful_payments(ledger: Ledger) -> Map<PaymentId, Doubt> {
 fn add_doubts(edit doubts: Map<PaymentId, Doubt>, entry: Entry) {
   claim every payment: PaymentId {
     doubts.has(payment)
-      == ((old doubts).has(payment) or (is_doubtful(entry) and has_original_of(entry, payment)))
+      == ((old doubts).has(payment) or (is_doubtful(entry) and entry.counts_for(payment)))
   }
 
   standing = entry.original else return
@@ -56,9 +56,9 @@ fn add_doubts(edit doubts: Map<PaymentId, Doubt>, entry: Entry) {
   for at, other in entry.refused {
     invariant every payment: PaymentId {
       doubts.has(payment)
-        == ((old doubts).has(payment)
-          or standing.payment == payment
-          or entry.refused[..at].any(each => each.payment == payment))
+        == ((old doubts).has(payment) or standing.payment == payment or any each in 0..at {
+          entry.refused[each].payment == payment and entry.refusal_mark(each) is not :void
+        })
     }
 
     if entry.refusal_mark(at) is not :void { add_doubt(edit doubts, other.payment, doubt) }

@@ -81,6 +81,38 @@ pub spec fn Entry.keeps(self, earlier: Entry) -> Bool {
     and (earlier.matched is none or @matched == earlier.matched)
 }
 
+// Whether this differs from `earlier` only in its marks.
+pub spec fn Entry.has_same_items(self, earlier: Entry) -> Bool {
+  @original == earlier.original
+    and @returns == earlier.returns
+    and @matched == earlier.matched
+    and @refused == earlier.refused
+}
+
+// Whether this has every line open that `earlier` had, along with those of the items that have come
+// since and of all its payments.
+pub spec fn Entry.hides_nothing_new(self, earlier: Entry?) -> Bool {
+  (every payment: PaymentId { not @has_closed(payment) })
+    and (every at in 0..@returns.size {
+      @return_mark(at) is :open
+        or (earlier is some(was)
+          and at < was.returns.size
+          and was.return_mark(at) == @return_mark(at))
+    })
+    and every at in 0..@refused.size {
+      @refusal_mark(at) is :open
+        or (earlier is some(was)
+          and at < was.refused.size
+          and was.refusal_mark(at) == @refusal_mark(at))
+    }
+}
+
+// Whether one of its originals that isn't void has this id.
+pub spec fn Entry.counts_for(self, payment: Str) -> Bool {
+  @original?.payment == payment
+    or any at, other in @refused { other.payment == payment and @refusal_mark(at) is not :void }
+}
+
 // Every original that has used this number, in the order that they came.
 pub spec fn Entry.originals(self) -> [Original] {
   if @original is some(original) { [original] + @refused } else { [] }
@@ -99,7 +131,10 @@ pub fn Entry.add_original(edit self, take original: Original) -> Bool {
   claim result == (old @original is none)
   claim if result { @original == old original } else { @refused == old @refused + [old original] }
   claim @originals() == (old self).originals() + [old original]
-  claim @returns == old @returns and @keeps(old self)
+  claim @returns == old @returns and @keeps(old self) and @hides_nothing_new(old self)
+  claim if result {
+    every at in 0..@returns.size { @return_mark(at) is :open }
+  }
 
   if @original is not none {
     @refused.push(original)
@@ -115,7 +150,7 @@ pub fn Entry.add_original(edit self, take original: Original) -> Bool {
 
 pub fn Entry.add_return(edit self, take item: Return) -> Standing {
   proved require item.trace == @trace
-  claim @returns == old @returns + [old item] and @keeps(old self)
+  claim @returns == old @returns + [old item] and @keeps(old self) and @hides_nothing_new(old self)
   claim @original == old @original and @refused == old @refused
   claim result == @standing(@returns.size - 1)
 
@@ -153,17 +188,26 @@ pub fn Entry.has_closed(self, payment: Str) -> Bool {
 
 pub fn Entry.mark_return(edit self, at: Size, mark: Mark) {
   require at < @returns.size
+  claim @has_same_items(old self)
+  claim every other: Size {
+    @return_mark(other) == if other == at { mark } else { (old self).return_mark(other) }
+  }
 
-  set_mark(edit made(edit @marks).returns, at, mark)
+  set_mark(edit present_marks(edit @marks).returns, at, mark)
 }
 
 pub fn Entry.mark_refusal(edit self, at: Size, mark: Mark) {
   require at < @refused.size
+  claim @has_same_items(old self)
+  claim every other: Size {
+    @refusal_mark(other) == if other == at { mark } else { (old self).refusal_mark(other) }
+  }
 
-  set_mark(edit made(edit @marks).refused, at, mark)
+  set_mark(edit present_marks(edit @marks).refused, at, mark)
 }
 
-fn made(edit marks: Box<Marks>?) -> edit Marks {
+// Makes them if there are none yet.
+fn present_marks(edit marks: Box<Marks>?) -> edit Marks {
   if marks is none { marks = Box.of(Marks {}) }
   edit present = marks else panic("they've just been made")
   present.value
@@ -176,12 +220,14 @@ fn set_mark(edit marks: List<Mark>, at: Size, mark: Mark) {
 
 // Does this entry's part in closing the lines of these payments.
 pub fn Entry.close_payments(edit self, payments: Set<PaymentId>) {
+  claim @has_same_items(old self)
+
   var own = List<PaymentId>()
   @each_original(original => {
     if payments.has(original.payment) { own.push(original.payment) }
   })
 
-  if not own.is_empty() { made(edit @marks).closed_payments.extend(own) }
+  if not own.is_empty() { present_marks(edit @marks).closed_payments.extend(own) }
 }
 
 fn Entry.reopen_payments(edit self) {

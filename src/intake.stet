@@ -80,6 +80,7 @@ fn Books.add_return(edit self, item: Return) -> Standing {
 
 fn Books.add_decisions(edit self, requests: [Request]) -> List<Decided> {
   claim @decided == old @decided + result and @files == old @files
+  claim @ledger.has_same_items(old @ledger)
 
   judged = judging.carry_out(edit @ledger, requests)
   @decided.extend(judged)

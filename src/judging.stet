@@ -24,19 +24,45 @@ table suits(choice: Choice, line: Line) -> Bool {
 // The lines with one name that no row has taken, earliest first.
 data LikeLines { open: Deque<Line> = Deque(), closed: Deque<Line> = Deque() }
 
-// `payments` has the ids that a file may mean and that an original has.
+// What a file is judged against. It only has the lines and the payments that the file may mean.
 data Listing { lines: Map<Name, LikeLines>, payments: Set<PaymentId> }
 
 pub fn carry_out(edit ledger: Ledger, requests: [Request]) -> List<Decided> {
+  // No decision changes a match, or adds or removes an original or a return.
+  claim ledger.has_same_items(old ledger) and ledger.keeps(old ledger)
+  claim result.map(decided => decided.choice) == requests.map(request => request.choice)
+
+  // A retry that's recorded is one more presentation than the batches have, so it counts once.
+  claim every payment: PaymentId {
+    ledger.retried.get(payment)
+      == if has_applied(result, :retried, payment) {
+        times_presented(ledger.entries.values(), payment) + 1
+      } else {
+        (old ledger).retried.get(payment)
+      }
+  }
+
+  claim every payment: PaymentId {
+    ledger.given_up.has(payment)
+      == ((old ledger).given_up.has(payment) or has_applied(result, :no_retry, payment))
+  }
+
   var listing = Listing.of(ledger, requests)
   var all = List<Decided>(), retried = Set<PaymentId>(), closed = Set<PaymentId>()
   for request in requests {
+    invariant ledger.retried == (old ledger).retried
+    invariant every payment: PaymentId {
+      retried.has(payment) == has_applied(all, :retried, payment)
+        and ledger.given_up.has(payment)
+          == ((old ledger).given_up.has(payment) or has_applied(all, :no_retry, payment))
+    }
+
     Request { choice, comment, file, .. } = request
     name = listing.reading(request.name)
-    gives_up = choice is :no_retry and listing.payments.has(name.payment)
-    if gives_up { ledger.give_up(name.payment) }
-
     taken = listing.take_line(name, choice)
+    is_applied = taken is not none or (choice is :no_retry and listing.payments.has(name.payment))
+    if is_applied and choice is :no_retry { ledger.give_up(name.payment) }
+
     mark: Mark = if choice is :void { :void } else { :closed }
     match taken {
       none => {}
@@ -46,17 +72,33 @@ pub fn carry_out(edit ledger: Ledger, requests: [Request]) -> List<Decided> {
       some(:refused(at)) => ledger.mark_refusal(name.trace, at, mark)
     }
 
-    outcome: Outcome = if gives_up or taken is not none { :applied } else { :ignored }
+    outcome: Outcome = if is_applied { :applied } else { :ignored }
     all.push(Decided { name, choice, comment, outcome, file })
   }
 
   // Each of these goes through the whole ledger, so it's done once for the file.
-  record_retries(edit ledger, retried)
   ledger.close_payments(closed)
+  record_retries(edit ledger, retried)
   all
 }
 
+spec fn has_applied(all: [Decided], choice: Choice, payment: Str) -> Bool {
+  any decided in all {
+    decided.choice == choice and decided.outcome is :applied and decided.name.payment == payment
+  }
+}
+
 fn record_retries(edit ledger: Ledger, retried: Set<PaymentId>) {
+  claim identical(ledger.entries, (old ledger).entries) and ledger.given_up == (old ledger).given_up
+  claim every payment: PaymentId {
+    ledger.retried.get(payment)
+      == if retried.has(payment) {
+        times_presented(ledger.entries.values(), payment) + 1
+      } else {
+        (old ledger).retried.get(payment)
+      }
+  }
+
   if retried.is_empty() { return }
   histories = returned_payments(ledger)
   for payment in retried {
@@ -109,6 +151,8 @@ fn name_of(row: Row) -> Name {
 
 // Returns none, and takes nothing, if there's no such line left or the choice doesn't suit it.
 fn Listing.take_line(edit self, name: Name, choice: Choice) -> Line? {
+  claim if result is some(line) { suits(choice, line) }
+
   edit like = @lines.get(name) else return none
   edit left = if like.open.is_empty() and choice is :void { like.closed } else { like.open }
   if suits(choice, try left.first()) { left.pop_front() } else { none }
@@ -126,6 +170,7 @@ fn Listing.reading(self, name: Name) -> Name {
   if fit > (@lines.has(unmarked), @payments.has(unmarked.payment)) { name } else { unmarked }
 }
 
+// Of the ids that these rows may mean, those that an original has.
 fn known_payments(ledger: Ledger, requests: [Request]) -> Set<PaymentId> {
   var named = Set<Text>(), known = Set<PaymentId>()
   for request in requests {

@@ -48,12 +48,30 @@ pub spec fn Ledger.adds_return(self, earlier: Ledger, item: Return) -> Bool {
     and @differs_only_at(earlier, item.trace)
 }
 
+// No decision has changed either, except that this trace number's closed lines may have come back.
 spec fn Ledger.differs_only_at(self, earlier: Ledger, trace: Trace) -> Bool {
   every other: Trace {
     other == trace or @entries.get(other) == earlier.entries.get(other)
   }
     and @given_up == earlier.given_up
     and @retried == earlier.retried
+    and @entries.get(trace) is some(entry)
+    and entry.hides_nothing_new(earlier.entries.get(trace))
+}
+
+// Whether this has just the originals, returns and matches that `earlier` had.
+pub spec fn Ledger.has_same_items(self, earlier: Ledger) -> Bool {
+  every trace: Trace {
+    if earlier.entries.get(trace) is some(was) {
+      @entries.get(trace) is some(now) and now.has_same_items(was)
+    } else {
+      not @entries.has(trace)
+    }
+  }
+}
+
+pub spec fn Ledger.differs_only_in_marks(self, earlier: Ledger) -> Bool {
+  @has_same_items(earlier) and @given_up == earlier.given_up and @retried == earlier.retried
 }
 
 // `accepted` has the standing of each return that was being held for this original.
@@ -87,15 +105,21 @@ pub fn Ledger.record_retry(edit self, payment: PaymentId, presentation: Size) {
 }
 
 pub fn Ledger.mark_return(edit self, trace: Trace, at: Size, mark: Mark) {
+  claim @differs_only_in_marks(old self)
+
   @entries[trace].mark_return(at, mark)
 }
 
 pub fn Ledger.mark_refusal(edit self, trace: Trace, at: Size, mark: Mark) {
+  claim @differs_only_in_marks(old self)
+
   @entries[trace].mark_refusal(at, mark)
 }
 
 // A payment's line stays closed until an original or a return comes that has to do with it.
 pub fn Ledger.close_payments(edit self, payments: Set<PaymentId>) {
+  claim @differs_only_in_marks(old self)
+
   if payments.is_empty() { return }
   for at in 0..@entries.size { @entries.value_at(at).close_payments(payments) }
 }

@@ -38,11 +38,15 @@ spec fn keeps_open(entry: Entry, payment: Str) -> Bool {
 spec fn presentations_in(entry: Entry, payment: Str) -> Int {
   first = entry.original else return 0
   Int(first.payment == payment)
-    + entry.refused.count(other => other.payment == payment and not repeats(other, first))
+    + range_list(0, entry.refused.size).count(at => is_refused_try(entry, at, payment))
 }
 
-spec fn repeats(other: Original, first: Original) -> Bool {
-  other.payment == first.payment and other.amount == first.amount
+spec fn is_refused_try(entry: Entry, at: Int, payment: Str) -> Bool {
+  first = entry.original else return false
+  other = entry.refused.get(at) else return false
+  other.payment == payment
+    and not (other.payment == first.payment and other.amount == first.amount)
+    and entry.refusal_mark(at) is not :void
 }
 
 spec fn is_returned(entry: Entry, payment: Str) -> Bool {
@@ -62,12 +66,8 @@ pub proof fn history_is_whole(entries: [Entry], payment: Str) {
   claim times_returned(entries, payment) <= times_presented(entries, payment)
   claim if times_returned(entries, payment) == times_presented(entries, payment) {
     every entry in entries {
-      every original in entry.originals() {
-        if original.payment == payment {
-          entry.matched is not none
-            and entry.original?.payment == payment
-            and entry.original?.amount == original.amount
-        }
+      if entry.counts_for(payment) {
+        entry.matched is not none and entry.original?.payment == payment
       }
     }
   }
@@ -103,6 +103,7 @@ pub fn returned_payments(ledger: Ledger) -> Map<PaymentId, Returned> {
       and returned.matches == times_returned(entries, payment)
       and returned.codes == codes_of(entries, payment)
       and is_match_of(entries, payment, returned.latest)
+      and returned.is_open == not is_closed(entries, payment)
   }
 
   var payments = Map<PaymentId, Returned>()
@@ -110,6 +111,7 @@ pub fn returned_payments(ledger: Ledger) -> Map<PaymentId, Returned> {
     invariant every payment: PaymentId {
       if payments.get(payment) is some(returned) {
         returned.presentations == 0
+          and not returned.is_open
           and returned.matches == times_returned(entries[..at], payment)
           and returned.matches > 0
           and returned.codes == codes_of(entries[..at], payment)
@@ -129,6 +131,7 @@ pub fn returned_payments(ledger: Ledger) -> Map<PaymentId, Returned> {
         matched.get(payment),
         payments.get(payment),
         times_presented(entries[..at], payment),
+        not is_closed(entries[..at], payment),
       )
     }
 
@@ -144,6 +147,7 @@ fn add_match(edit payments: Map<PaymentId, Returned>, entry: Entry) {
       payments.get(payment) is some(now)
         and now.matches == ((old payments).get(payment)?.matches else 0) + 1
         and now.presentations == ((old payments).get(payment)?.presentations else 0)
+        and now.is_open == ((old payments).get(payment)?.is_open else false)
         and now.codes == ((old payments).get(payment)?.codes else []) + codes_in(entry, payment)
         and (entry.matched_return() == now.latest
           or (old payments).get(payment)?.latest == now.latest)
@@ -160,7 +164,9 @@ fn add_match(edit payments: Map<PaymentId, Returned>, entry: Entry) {
 
 fn Returned.add(edit self, entry: Entry, matched: Size) {
   proved require entry.matched == matched
-  claim @matches == old @matches + 1 and @presentations == old @presentations
+  claim @matches == old @matches + 1
+    and @presentations == old @presentations
+    and @is_open == old @is_open
   claim entry.original is some(first) and @codes == old @codes + codes_in(entry, first.payment)
   claim @latest == old @latest or @latest == entry.returns[matched]
 
@@ -176,11 +182,12 @@ fn Returned.add(edit self, entry: Entry, matched: Size) {
   }
 }
 
-// Whether `now` is `was` with this many more presentations.
-spec fn has_counted(was: Returned?, now: Returned?, more: Int) -> Bool {
+// Whether `now` is `was` with this many more presentations, and with its line open if `opens`.
+spec fn has_counted(was: Returned?, now: Returned?, more: Int, opens: Bool) -> Bool {
   before = was else return now is none
   now is some(after)
     and after.presentations == before.presentations + more
+    and after.is_open == (before.is_open or opens)
     and (after.latest, after.codes, after.matches) == (before.latest, before.codes, before.matches)
 }
 
@@ -190,6 +197,7 @@ fn count_presentations(edit payments: Map<PaymentId, Returned>, entry: Entry) {
       (old payments).get(payment),
       payments.get(payment),
       presentations_in(entry, payment),
+      keeps_open(entry, payment),
     )
   }
 
@@ -203,9 +211,11 @@ fn count_presentations(edit payments: Map<PaymentId, Returned>, entry: Entry) {
       has_counted(
         (old payments).get(payment),
         payments.get(payment),
-        Int(original.payment == payment) + entry.refused[..at].count(
-          each => each.payment == payment and not repeats(each, original)
-        ),
+        Int(original.payment == payment)
+          + range_list(0, at).count(each => is_refused_try(entry, each, payment)),
+        not entry.has_closed(payment)
+          and (original.payment == payment
+            or entry.refused[..at].any(each => each.payment == payment)),
       )
     }
 
@@ -226,6 +236,7 @@ fn add_original(
       (old payments).get(payment),
       payments.get(payment),
       Int(original.payment == payment and is_presentation),
+      original.payment == payment and not entry.has_closed(payment),
     )
   }
 

@@ -46,25 +46,29 @@ pub fn rows(ledger: Ledger) -> List<Row> {
   // That line has the trace number and amount of one of the payment's own matches.
   claim every row in result { row.retries_left is none or shows_a_match(row, entries) }
 
-  // A return has a line for each time that it came, apart from once if it was matched.
+  // A return has a line for each time that it came, apart from those that were matched, closed or
+  // void.
   claim every item: Return {
     result.count(row => shows_unmatched(row, item))
       == entries.sum(entry => times_unmatched(entry, item))
   }
 
-  // A refused original has a line for each time that it was refused.
+  // A refused original has a line for each time that it was refused, unless that's closed or void.
   claim every original: Original {
     result.count(row => shows_refused(row, original))
-      == entries.sum(entry => entry.refused.count_of(original))
+      == entries.sum(entry => times_refused(entry, original))
   }
 
-  // The clerk's side: no return is missing. A matched one is on its payment's line.
+  // The clerk's side: no return is missing that the clerk hasn't dealt with. A matched one is on
+  // its payment's line.
   claim every entry in entries {
     every at, item in entry.returns {
       if entry.matched == at {
-        entry.original is some(original) and result.any(row => shows_payment(row, original.payment))
+        entry.original is some(original)
+          and (entry.has_closed(original.payment)
+            or result.any(row => shows_payment(row, original.payment)))
       } else {
-        result.any(row => shows_unmatched(row, item))
+        entry.return_mark(at) is not :open or result.any(row => shows_unmatched(row, item))
       }
     }
   }
@@ -78,9 +82,11 @@ pub fn rows(ledger: Ledger) -> List<Row> {
     retry_is_fair(row, ledger)
   }
 
-  // A payment that the clerk has given up on is never offered again.
+  // A payment isn't offered if the clerk has given up on it, or has sent a retry that isn't back.
   claim every row in result {
-    row.status is not :re_present or not ledger.given_up.has(row.payment)
+    row.status is not :re_present
+      or (not ledger.given_up.has(row.payment)
+        and times_returned(entries, row.payment) >= (ledger.retried.get(row.payment) else 0))
   }
 
   proof each_return_is_counted(entries)
@@ -119,7 +125,19 @@ spec fn shows_refused(row: Row, original: Original) -> Bool {
 }
 
 spec fn times_unmatched(entry: Entry, item: Return) -> Int {
-  entry.returns.count_of(item) - Int(entry.matched_return() == item)
+  range_list(0, entry.returns.size).count(at => is_open_return(entry, at, item))
+}
+
+spec fn is_open_return(entry: Entry, at: Int, item: Return) -> Bool {
+  entry.returns.get(at) == item and entry.matched != at and entry.return_mark(at) is :open
+}
+
+spec fn times_refused(entry: Entry, original: Original) -> Int {
+  range_list(0, entry.refused.size).count(at => is_open_refusal(entry, at, original))
+}
+
+spec fn is_open_refusal(entry: Entry, at: Int, original: Original) -> Bool {
+  entry.refused.get(at) == original and entry.refusal_mark(at) is :open
 }
 
 // Only a payment's line has an allowance, which is what the payment's whole history leaves. A
@@ -151,16 +169,19 @@ spec fn has_right_allowance(row: Row, ledger: Ledger) -> Bool {
 
 // Every try at the payment had a trace number to itself, and has come back. No return with that
 // number, for any amount, gave a reason but lack of funds. With `more` tries, there will have been
-// three at most.
+// three at most. A void original is left out, and so is a void return, but only for another amount.
 spec fn is_fair_to_retry(entries: [Entry], payment: Str, more: Int) -> Bool {
   entries.count(entry => entry.original?.payment == payment) + more <= 3
     and every entry in entries {
-      every original in entry.originals() {
-        if original.payment == payment {
-          entry.originals() == [original]
-            and entry.matched is not none
-            and every item in entry.returns { item.code == "R01" or item.code == "R09" }
-        }
+      if entry.counts_for(payment) {
+        entry.original?.payment == payment
+          and entry.matched is not none
+          and (every at in 0..entry.refused.size { entry.refusal_mark(at) is :void })
+          and every at, item in entry.returns {
+            item.code == "R01"
+              or item.code == "R09"
+              or (entry.return_mark(at) is :void and item.amount != entry.original?.amount)
+          }
       }
     }
 }
@@ -255,7 +276,7 @@ spec fn lists_the_rest(all: [Row], entries: [Entry]) -> Bool {
     }
     and every original: Original {
       all.count(row => shows_refused(row, original))
-        == entries.sum(entry => entry.refused.count_of(original))
+        == entries.sum(entry => times_refused(entry, original))
     }
 }
 
@@ -269,8 +290,7 @@ fn unmatched_rows(entry: Entry) -> List<Row> {
   for at in 0..entry.returns.size {
     invariant every item: Return {
       all.count(row => shows_unmatched(row, item))
-        == entry.returns[..at].count_of(item)
-          - Int(entry.matched is some(matched) and matched < at and entry.returns[matched] == item)
+        == range_list(0, at).count(each => is_open_return(entry, each, item))
     }
 
     if unmatched_row(entry, at) is some(row) and entry.return_mark(at) is :open { all.push(row) }
@@ -301,12 +321,17 @@ pub fn unmatched_row(entry: Entry, at: Size) -> Row? {
 fn refused_rows(entry: Entry) -> List<Row> {
   claim every row in result { row.retries_left is none and row.status is :refused }
   claim every original: Original {
-    result.count(row => shows_refused(row, original)) == entry.refused.count_of(original)
+    result.count(row => shows_refused(row, original)) == times_refused(entry, original)
   }
 
   var all = List<Row>()
-  for at, original in entry.refused {
-    if entry.refusal_mark(at) is :open { all.push(refused_row(original)) }
+  for at, refused in entry.refused {
+    invariant every original: Original {
+      all.count(row => shows_refused(row, original))
+        == range_list(0, at).count(each => is_open_refusal(entry, each, original))
+    }
+
+    if entry.refusal_mark(at) is :open { all.push(refused_row(refused)) }
   }
 
   all

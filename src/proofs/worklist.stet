@@ -17,7 +17,7 @@ proof fn each_return_is_counted(entries: [Entry]) {
       if entry.matched == at {
         entry.original is some(original) and times_returned(entries, original.payment) > 0
       } else {
-        entries.sum(each => times_unmatched(each, item)) > 0
+        entry.return_mark(at) is not :open or entries.sum(each => times_unmatched(each, item)) > 0
       }
     }
   }
