@@ -1,4 +1,6 @@
-import ./entries { Return }
+import ./entries { Amount, Return }
+import ./formats
+import ./reasons { Code }
 import ./samples { ledger_of, requested, returned, sent }
 import ./worklist
 
@@ -231,4 +233,28 @@ test "a void original's trace number brings its payment's line back, but causes 
   expect listed(ledger) == []
   _ = ledger.add_return(returned("3", 6, "R02"))
   expect listed(ledger) == ["unmatched,gas,3,6.00,R02,", "presented_again,rent,1,5.00,R01,0"]
+}
+
+const blank = ascii_set(" \t")
+
+test "any line can be named by a copy of the worklist, whatever its cells" (
+  id: PaymentId,
+  reason: Code,
+  amount: Amount,
+) {
+  // These are as a file would give them.
+  payment = PaymentId.of(id.trim_chars(blank)) else return
+  code = Code.of(reason.trim_chars(blank).upper_ascii()) else return
+  (original, item) = (sent("007", amount, payment), returned("007", amount, code))
+  var ledger = ledger_of([original, original], [item, item])
+
+  var copied = csv.Writer.for_programs(',')
+  for at, cells in csv.rows(worklist.to_csv(worklist.rows(ledger)), ',') {
+    word = if at == 0 { "decision" } else if cells[5] == "" { "close" } else { "no_retry" }
+    copied.write_row(cells + [word])
+  }
+
+  :decisions(requests) =
+    formats.parse(:decisions, "clerk", copied.take_text()).items else panic("they're decisions")
+  expect carry_out(edit ledger, requests).size == 3 and listed(ledger) == []
 }
