@@ -1,5 +1,5 @@
 # Returned Payment Matcher
-Watches a drop folder for batches of outgoing payments and for the bank's files of returned items, and takes both in at once. It pairs each return with its original, works out whether the payment may be presented again, and keeps a worklist for the clerk.
+Watches a drop folder for batches of outgoing payments and for the bank's files of returned items, and takes both in at once. It pairs each return with its original, works out whether the payment may be presented again, and keeps a worklist for the clerk, who records decisions in a third inbox.
 
 ## Running it
 Build it with `stet build`, which writes tmp/main. Then:
@@ -17,15 +17,17 @@ prints
     unmatched,,103,9.99,R01,,held until its original arrives
     final_failure,inv-2,102,80.00,R02,0,account closed (1 of 1 came back)
 
-Without `--once` it keeps watching, and can be stopped at any moment. Each match, hold and refusal is logged to standard error with its trace number. It exits with 1 if it can't use the folder or the ledger, and with 2 for a wrong command line.
+Without `--once` it keeps watching, and can be stopped at any moment. Each match, hold, refusal and decision is logged to standard error with its trace number. It exits with 1 if it can't use the folder or the ledger, and with 2 for a wrong command line.
 
 ## The files
-Both kinds are CSV in UTF-8, with a header. Other columns are ignored, and the last line needs no line ending.
+All three kinds are CSV in UTF-8, with a header. Other columns are ignored, and the last line needs no line ending.
 
 | In the drop folder | What it has |
 |-|-|
 | batches/ | Put batches here, with `trace`, `amount` and `payment`. `payment` is the id of one payment, not of a customer. A retry has the same `payment` and a new `trace`. |
 | returns/ | Put return files here, with `trace`, `amount` and `reason`. R01 and R09 allow two retries in all. Every other code is final. A reason of fewer than three characters rejects its file. |
+| decisions/ | Put your decisions here, as a copy of the worklist with a `decision` column and perhaps a `comment`. They go in after their round's batches and returns. |
+| decided.csv | Every decision, oldest first, with its outcome: `applied` or `ignored`. It's written whenever the worklist is. |
 | worklist.csv | The worklist. It's rewritten as files come. If anyone else changes it, the watching matcher writes it afresh within five seconds, and logs that. So sort it and keep your notes in a copy elsewhere. |
 | rejected/ | Files that couldn't be read. Nothing in them was taken in. |
 | done/ | Files that were taken in, with the time (UTC) before each name. You may remove them once the ledger has been backed up. |
@@ -40,20 +42,39 @@ A file is read once it has been unchanged for a second and nobody has it open fo
 | needs_review | The payment is in doubt, so no retry is offered. The note names a trace number, and says why. |
 | unmatched | A return whose original hasn't come, is for another amount or was already returned. |
 | refused | An original whose trace number was already taken. |
-| final_failure | The code is final, or the retries are used up. |
+| final_failure | The code is final, the retries are used up, or you marked it `no_retry`. |
 | presented_again | A retry has gone out and hasn't come back. There's nothing to do. |
 
-A payment is in doubt if the trace number of any of its originals, refused or not, is on more than one original, even a repeat of the same row, or has a return with a final code for another amount than the standing original's. It's then `needs_review` in place of `re_present` or `presented_again`. A final failure stays one, and a payment with no match has no line of its own.
+A payment is in doubt if the trace number of any of its originals, refused or not, is on more than one original, even a repeat of the same row, or has a return with a final code for another amount than the standing original's. What's void is left out. It's then `needs_review` in place of `re_present` or `presented_again`. A final failure stays one, and a payment with no match has no line of its own.
 
 A trace number that a spreadsheet would change has a `'` before it. So does a payment id that looks like a number or a formula, but not one that looks like a date, such as MAR12.
 
-The matcher won't start if its ledger is damaged, missing or out of date. To recover, put back your latest copy of the ledger, move the files in done/batches/ and done/returns/ back to batches/ and returns/, and remove `tally`. Files that the ledger already has are skipped. An old file with a reason of fewer than three characters is rejected, and only needs correcting if the ledger doesn't have it.
+## Decisions
+A row names a line by its first six columns, from `status` to `retries_left`. Amounts are compared as numbers, and a `'` that the worklist added may be there or not. A row with a blank decision is passed over. Decisions may be in either case, and any but these four rejects its file.
 
-The whole ledger is kept in memory, and saved whenever files come. With two million payments in it, starting and taking in one more file took about two seconds and 850 MB.
+| Decision | For a line that's | What it does |
+|-|-|-|
+| retried | `re_present` | The retry counts at once, so the line becomes `presented_again`. The payment's next presentation in a batch is that retry, and isn't counted again. |
+| close | `final_failure`, `presented_again`, `unmatched` or `refused` | The line leaves, and nothing else changes. A doubt stays, and a held return is still held. |
+| void | `refused`, or `unmatched` for another amount than its original's | It was sent in error. The line leaves, and no longer counts as a presentation or toward a doubt. If no such line is open, the row may name a closed one. |
+| no_retry | any, or none, since it goes by `payment` alone | The payment gives up its retries for good, and its line is `final_failure` whenever it has one. If the row names that line, it's closed. It's only ignored if no original has that id. |
+
+Each row is judged against the worklist as it stood before its file. It takes the earliest line that it names and that no earlier row took, so two like lines need two rows. A row that finds no line, or whose decision doesn't suit it, is ignored, and the rest of its file still goes in.
+
+A payment's closed line comes back when a later original has its id, or a later original or return has the trace number of any of its originals, even a void one. A closed held return comes back when its original arrives. Other closed lines stay closed.
+
+## The ledger
+The matcher won't start if its ledger is damaged, missing or out of date. To recover, put back your latest copy of the ledger, remove `tally`, and move the files in done/ back to their inboxes. Files that the ledger already has are skipped. If there are decisions among them, go by the times in their names: move back the files up to and including the oldest decisions file, run the matcher with `--once`, and so on. Otherwise a decision is judged against files that came after it, and may be ignored or hide one of their returns. An old file with a reason of fewer than three characters is rejected, and only needs correcting if the ledger doesn't have it.
+
+The whole ledger is kept in memory, and saved whenever files come. With two million payments in it, starting and taking in one more file took about two seconds and 900 MB. A file of 200,000 decisions took four seconds and 1.2 GB, and one of 1.8 million took 14 seconds and 3.4 GB.
+
+A ledger from before there were decisions still opens. Once this matcher has saved it, the older one may take it for damaged.
 
 ## Limits
 - A held return can't stop a retry, even if its code is final. Until its original arrives, nothing says which payment it's for.
 - A retry in a file with the same bytes as an earlier one isn't seen, since that file is skipped.
+- A decisions file with the same bytes as an earlier one is skipped too. To close a line again after it has come back, change something, such as the comment.
+- No decision can be undone.
 - An id or an amount that's cut short isn't seen either. If a transfer stops in such a cell at the end of a row, what came is taken for the whole.
 - The worklist isn't checked while files are being taken in and saved, only before and after. So if that takes over five seconds, a changed worklist stays until it's done. Two million payments at once took about three.
 
@@ -64,17 +85,24 @@ The whole ledger is kept in memory, and saved whenever files come. With two mill
 - Once a file has been read, each of its rows goes into the ledger once, in order. None does if a file with its fingerprint has gone in before. Reading the rows and making the fingerprint are only tested.
 
 **Retries**
-- A payment's allowance on the worklist is worked out from all of its presentations and codes in the ledger. Unless the payment is in doubt, it's exactly what the strictest code leaves, so it's within the table's limit for each of them. It's zero after a final code, and while a try is out.
+- A payment's allowance on the worklist is worked out from all of its presentations and codes in the ledger, and its recorded retries. Unless the payment is in doubt or marked `no_retry`, it's exactly what the strictest code leaves, so it's within the table's limit for each of them. It's zero after a final code, and while a try is out.
 - A payment in doubt is never offered a retry, in whatever order its files came. If it has a line, that's `needs_review` or `final_failure`, and no other payment's is `needs_review`. Which trace number the note names is only tested.
-- A retry is only offered when every try had a trace number to itself and has come back, when every return with those numbers is for R01 or R09, and never past three tries in all.
-- These only cover what the ledger can tie to a payment. A retry doesn't count until its batch is taken in, and a return's code doesn't count while it's held.
+- A retry is only offered when every try had a trace number to itself and has come back, when every return with those numbers is for R01 or R09, and never past three tries in all. That leaves out void originals, and void returns for another amount. So no decision allows a retry after a final code for the right amount.
+- These only cover what the ledger can tie to a payment. A retry doesn't count until it's recorded or its batch is taken in, and a return's code doesn't count while it's held.
 
 **The worklist**
-- Every return in the ledger is accounted for. A payment that has come back has exactly one line, with the trace number and amount of one of its own matches. Every other return, and every refused original, has a line for each time that it came.
+- Every return in the ledger is accounted for, unless it's marked closed or void, or its payment's line is closed. Apart from those, a payment that has come back has exactly one line, with the trace number and amount of one of its own matches. Every other return, and every refused original, has a line for each time that it came.
 - Each of those lines is handed to the CSV writer, and the worklist that's saved is the sheet that was made from all of them. The text of that sheet is only tested, as are the order of the lines, their notes, and which match a payment's line shows.
 
+**Decisions**
+- No decision changes a match, or adds or removes an original or a return.
+- A `retried` that's applied makes the payment's count one more than its batches have. The allowance goes by the larger of those two, so the retry counts at once, and not again when its batch comes. No batch or return changes the recorded count.
+- Once a `no_retry` has been applied, the payment is never offered again, and any line that it has is `final_failure` with 0 left.
+- Taking in an original or a return closes and voids nothing. What comes is open, and so is the line of every payment with an original under that trace number. Held returns are open again when their original comes.
+- Which line a row takes, whether it's applied, and that it closes or voids that line and no other, are only tested.
+
 **Saving**
-- A round that takes a file in, and doesn't fail, saves the ledger and then writes the worklist. No file is put away before the ledger and then the tally have been saved. The tally's number, where files are moved to, and what a crash leaves, are only tested.
+- A round that takes a file in, and doesn't fail, saves the ledger and then writes the worklist and decided.csv. No file is put away before the ledger and then the tally have been saved. The tally's number, where files are moved to, and what a crash leaves, are only tested.
 - A saved ledger reads back as it was. If one byte after its heading has changed, it's refused. Other damage is only tested, and a CRC-32 doesn't stop someone who means to forge a ledger.
 
 The proofs say nothing about a run that panics or runs out of memory.
@@ -82,12 +110,14 @@ The proofs say nothing about a run that panics or runs out of memory.
 ## What's only tested
 - Reading the files, including that a reason which is cut short rejects its file.
 - The worklist's text. Its cells are read back and compared with a simple model, for generated interleavings of the two streams.
+- Judging decisions. Outcomes and worklists are compared with a slow model, for generated histories of originals, returns and decisions.
+- That decisions go in after their round's other files, and the text of decided.csv.
 - That files of one kind are listed in the order that they were collected, and that files taken in at the same time act as if they came one after another.
 - That a kill, a power failure or a failing disk loses nothing and counts nothing twice.
 - That a second matcher is kept out, and that nothing is changed in a folder that takes the drop folder's place.
-- That a ledger is refused if it has a changed bit, is cut short or can't be opened, that a missing or out-of-date one is noticed, and that one from before checksums is still read.
+- That a ledger is refused if it has a changed bit, is cut short or can't be opened, that a missing or out-of-date one is noticed, and that one from before checksums or decisions is still read.
 - That a changed worklist is written afresh, and that an idle matcher writes nothing.
 - Telling when a file is complete, watching and polling the folder, listing rejected files, and the log.
 
 ## What's checked as it runs
-A saved ledger is checked as it's loaded: against its checksum and the tally of files taken in, for matches that don't fit, and for returns that should have been matched.
+A saved ledger is checked as it's loaded: against its checksum and the tally of files taken in, for matches and marks that don't fit, and for returns that should have been matched.

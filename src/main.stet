@@ -21,6 +21,7 @@ claim never uses files except [
 ]
 
 // Matches the files in FOLDER/returns to those in FOLDER/batches, and writes FOLDER/worklist.csv.
+// Carries out the files in FOLDER/decisions, and lists their rows in FOLDER/decided.csv.
 data Options {
   folder: cli.File,     // the drop folder, which is made if it's missing
   once: Bool,           // take in the files that are there now, and exit
