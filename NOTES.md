@@ -1,9 +1,7 @@
 # Notes
 
 ## Open questions
-- **May a void refused original leave a retry, when a final code came back for its amount?** We take it that it may. "The right amount" is the standing original's, and the void one was sent in error.
-- **Does a `no_retry` row close a line that an earlier row of its file took?** We take it that it doesn't. The payment gives up its retries, and its line stays unless the earlier row closed it.
-- **Should a decision be undone, or made twice with the same file?** Nothing undoes one. A file with the same bytes as an earlier one is skipped, so closing a line that has come back needs a file that differs, as by a comment.
+- **Can `not_sent` take back a retry that's in a batch?** We take it that it can't, so the row is ignored, though its line is `presented_again`. A batch says that the retry went out, and offering it again would allow a fourth try, against rule 3. So if billing lists a retry and then doesn't send it, the line stays `presented_again`.
 
 ## Rules that must always hold
 1. A payment that we sent is never matched to more than one return, however the files interleave, and a match is never changed, even by a decision.
@@ -14,7 +12,8 @@
 6. I'm never told to present a payment that's in doubt, in whatever order its files came.
 7. A payment that isn't in doubt keeps every retry that its codes and its presentations leave it, unless I've marked it `no_retry`. Then it's never offered again.
 8. A return only leaves the worklist by my decision, and no decision hides one that comes after it.
-9. A retry that I've recorded counts exactly once.
+9. A retry that I've recorded counts exactly once, unless I've taken it back.
+10. Taking back a retry changes no other line.
 
 ## Other rules
 - Trace numbers are digits, of any length, and are compared as written, so 007 isn't 7.
@@ -29,8 +28,11 @@
 - If several trace numbers put a payment in doubt, its note names the first of them as text.
 - The first original with a trace number stands, and a later one is refused. That still counts as a presentation of its payment, unless it repeats the standing one's amount and payment, or is void.
 - A retry counts once it's recorded as `retried` or its batch has been taken in, whichever comes first. If the presentation that stood for a recorded retry is made void, the retry still counts, and the next one stands for it.
+- `not_sent` takes back a recorded retry that no presentation in a batch stands for, even if a void one did. The line is `re_present` again with the retries that it had before, and comes back if it was closed. No other decision can be undone.
+- A note that counts what came back also counts all the retries of that payment that were ever taken back, if there are any. A `needs_review` note counts neither.
+- "The right amount" is the standing original's. So a void refused original may leave a retry, even if a final code came back for its amount.
 - In a decisions file, only an unknown decision makes a row bad. A cell that can't be on the worklist, such as an amount that isn't a number, just names no line.
-- A `no_retry` row takes no line but its payment's own, so another row may still take an `unmatched` or `refused` line that it names.
+- A `no_retry` row takes no line but its payment's own, so another row may still take an `unmatched` or `refused` line that it names. Nor does it close a line that an earlier row of its file took, though the payment gives up its retries.
 - A `void` row names a closed line once the like lines that were open have been taken. A void line can't be named again.
 - If a payment id or a reason could be read with or without its `'`, the reading that names a line is used, then one whose payment has an original. If both do, the `'` is taken for the worklist's.
 - decided.csv has amounts with two places, reasons in upper case and decisions in lower case. Its text is marked with `'` as the worklist's is. Changing it has no effect, and lasts until the worklist is next written. One that can't be saved over is removed first.
