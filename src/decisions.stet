@@ -1,7 +1,7 @@
 // What the clerk has decided about the worklist's lines.
 import csv
 
-pub type Choice = retried | close | void | no_retry
+pub type Choice = retried | close | void | no_retry | not_sent
 
 // The six cells that name a line. They're text, since a row may name one that could never be
 // listed.

@@ -23,7 +23,8 @@ data BatchRow { trace: Trace, amount: Amount, payment: PaymentId }
 data ReturnRow { trace: Trace, amount: Amount, reason: Reason }
 
 type Word = Text
-  where it.is_empty() or choice_named(it) is not none, "must be retried, close, void or no_retry"
+  where it.is_empty() or choice_named(it) is not none,
+    "must be retried, close, void, no_retry or not_sent"
 
 data DecisionRow {
   status: Text,

@@ -2,6 +2,7 @@
 // those that apply.
 import csv
 import ./decisions { Choice, Decided, Name, Outcome, Request }
+import ./doubts { doubtful_payments }
 import ./entries { Entry, Mark, PaymentId, Standing }
 import ./ledger { Ledger }
 import ./payments { returned_payments, times_presented }
@@ -18,6 +19,7 @@ table suits(choice: Choice, line: Line) -> Bool {
   :void     | :unmatched(_, :wrong_amount)    => true
   :void     | :refused(_)                     => true
   :no_retry | :payment(_)                     => true
+  :not_sent | :payment(:presented_again)      => true
   _         | _                               => false
 }
 
@@ -25,18 +27,22 @@ table suits(choice: Choice, line: Line) -> Bool {
 data LikeLines { open: Deque<Line> = Deque(), closed: Deque<Line> = Deque() }
 
 // What a file is judged against. It only has the lines and the payments that the file may mean.
-data Listing { lines: Map<Name, LikeLines>, payments: Set<PaymentId> }
+// `awaited` has those with a recorded retry that no batch has yet.
+data Listing { lines: Map<Name, LikeLines>, payments: Set<PaymentId>, awaited: Set<PaymentId> }
 
 pub fn carry_out(edit ledger: Ledger, requests: [Request]) -> List<Decided> {
   // No decision changes a match, or adds or removes an original or a return.
   claim ledger.has_same_items(old ledger) and ledger.keeps(old ledger)
   claim result.map(decided => decided.choice) == requests.map(request => request.choice)
 
-  // A retry that's recorded is one more presentation than the batches have, so it counts once.
+  // A retry that's recorded is one more presentation than the batches have, so it counts once,
+  // until it's taken back.
   claim every payment: PaymentId {
     ledger.retried.get(payment)
       == if has_applied(result, :retried, payment) {
         times_presented(ledger.entries.values(), payment) + 1
+      } else if has_applied(result, :not_sent, payment) {
+        none
       } else {
         (old ledger).retried.get(payment)
       }
@@ -50,7 +56,15 @@ pub fn carry_out(edit ledger: Ledger, requests: [Request]) -> List<Decided> {
   var listing = Listing.of(ledger, requests)
   var all = List<Decided>(), retried = Set<PaymentId>(), closed = Set<PaymentId>()
   for request in requests {
-    invariant ledger.retried == (old ledger).retried
+    invariant every payment: PaymentId {
+      ledger.retried.get(payment)
+        == if has_applied(all, :not_sent, payment) {
+          none
+        } else {
+          (old ledger).retried.get(payment)
+        }
+    }
+
     invariant every payment: PaymentId {
       retried.has(payment) == has_applied(all, :retried, payment)
         and ledger.given_up.has(payment)
@@ -67,6 +81,7 @@ pub fn carry_out(edit ledger: Ledger, requests: [Request]) -> List<Decided> {
     match taken {
       none => {}
       some(:payment(_)) if choice is :retried => _ = retried.add(name.payment)
+      some(:payment(_)) if choice is :not_sent => ledger.take_back_retry(name.payment)
       some(:payment(_)) => _ = closed.add(name.payment)
       some(:unmatched(at, _)) => ledger.mark_return(name.trace, at, mark)
       some(:refused(at)) => ledger.mark_refusal(name.trace, at, mark)
@@ -107,10 +122,16 @@ fn record_retries(edit ledger: Ledger, retried: Set<PaymentId>) {
 }
 
 fn Listing.of(ledger: Ledger, requests: [Request]) -> Listing {
-  var listing = Listing { lines: Map(), payments: known_payments(ledger, requests) }
+  var listing = Listing { lines: Map(), payments: known_payments(ledger, requests), awaited: Set() }
   traces = Set.of(requests.map(request => copy request.name.trace))
-  for row in worklist.payment_rows(ledger) {
-    if traces.has(row.trace) { listing.add(row, :payment(row.status), :open) }
+  doubtful = doubtful_payments(ledger)
+  for payment, returned in returned_payments(ledger) {
+    if not (returned.is_open and traces.has(returned.latest.trace)) { continue }
+    row = worklist.payment_row(ledger, payment, returned, doubtful.get(payment))
+    listing.add(row, :payment(row.status), :open)
+    if (ledger.retried.get(payment) else 0) > returned.presentations {
+      _ = listing.awaited.add(payment)
+    }
   }
 
   for trace in traces {
@@ -152,6 +173,9 @@ fn name_of(row: Row) -> Name {
 // Returns none, and takes nothing, if there's no such line left or the choice doesn't suit it.
 fn Listing.take_line(edit self, name: Name, choice: Choice) -> Line? {
   claim if result is some(line) { suits(choice, line) }
+
+  // A retry that's in a batch has gone out, so offering it again would allow one try too many.
+  if choice is :not_sent and not @awaited.has(name.payment) { return none }
 
   edit like = @lines.get(name) else return none
   edit left = if like.open.is_empty() and choice is :void { like.closed } else { like.open }

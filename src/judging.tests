@@ -235,6 +235,66 @@ test "a void original's trace number brings its payment's line back, but causes 
   expect listed(ledger) == ["unmatched,gas,3,6.00,R02,", "presented_again,rent,1,5.00,R01,0"]
 }
 
+test "a retry that's taken back is offered again, and counts once when it does go out" {
+  var ledger = ledger_of([sent("1", 5)], [returned("1", 5)])
+  is_recorded_again = each(true, false)
+  for number in 1..=2 {
+    offered = "re_present,rent,{number},5.00,R01,{3 - number}"
+    out = "presented_again,rent,{number},5.00,R01,0"
+    expect decide(edit ledger, ["{offered},retried", "{out},not_sent"]) == "applied ignored"
+    expect decide(edit ledger, ["{out},not_sent", "{out},not_sent"]) == "applied ignored"
+    expect listed(ledger) == [offered]
+
+    if is_recorded_again {
+      expect decide(edit ledger, ["{offered},retried"]) == "applied"
+    }
+
+    _ = ledger.add_original(sent("{number + 1}", 5))
+    expect listed(ledger) == [out]
+    _ = ledger.add_return(returned("{number + 1}", 5))
+  }
+
+  expect listed(ledger) == ["final_failure,rent,3,5.00,R01,0"]
+}
+
+test "a retry that's in a batch can't be taken back, so a later row may take its line" {
+  var ledger = ledger_of([sent("1", 5)], [returned("1", 5)])
+  if each(true, false) {
+    expect decide(edit ledger, ["re_present,rent,1,5,R01,2,retried"]) == "applied"
+  }
+
+  _ = ledger.add_original(sent("2", 5))
+  line = "presented_again,rent,1,5.00,R01,0"
+  expect decide(edit ledger, ["{line},not_sent"]) == "ignored" and listed(ledger) == [line]
+  expect decide(edit ledger, ["{line},not_sent", "{line},close"]) == "ignored applied"
+}
+
+test "a retry can be taken back once the presentation that stood for it is void" {
+  var ledger = ledger_of([sent("1", 5), sent("2", 5, "gas")], [returned("1", 5)])
+  expect decide(edit ledger, ["re_present,rent,1,5,R01,2,retried"]) == "applied"
+  _ = ledger.add_original(sent("2", 5))
+  row = "presented_again,rent,1,5,R01,0,not_sent"
+  expect decide(edit ledger, ["refused,rent,2,5,,,void", row]) == "applied ignored"
+  expect decide(edit ledger, [row]) == "applied"
+  expect listed(ledger) == ["re_present,rent,1,5.00,R01,2"]
+}
+
+test "not_sent suits no other kind of line, even if the payment has a recorded retry" {
+  var ledger = ledger_of([sent("1", 5)], [returned("1", 5)])
+  expect decide(edit ledger, ["re_present,rent,1,5,R01,2,retried"]) == "applied"
+  match each(0..4) {
+    0 => _ = ledger.add_original(sent("1", 5))
+    1 => _ = ledger.add_return(returned("1", 5, "R02"))
+    2 => _ = ledger.add_return(returned("1", 6, "R02"))
+    else => expect decide(edit ledger, [",rent,,,,,no_retry"]) == "applied"
+  }
+
+  before = copy ledger
+  lines = listed(ledger) + ["presented_again,rent,1,5,R01,0"]
+  expect not decide(edit ledger, lines.map(line => "{line},not_sent")).contains("applied")
+  expect ledger == before
+}
+
 const blank = ascii_set(" \t")
 
 test "any line can be named by a copy of the worklist, whatever its cells" (

@@ -104,6 +104,9 @@ pub fn Ledger.record_retry(edit self, payment: PaymentId, presentation: Size) {
   @retried[payment] = presentation
 }
 
+// Its earlier retries are all in batches, since a retry is only offered once they've come back.
+pub fn Ledger.take_back_retry(edit self, payment: PaymentId) { _ = @retried.swap_remove(payment) }
+
 pub fn Ledger.mark_return(edit self, trace: Trace, at: Size, mark: Mark) {
   claim @differs_only_in_marks(old self)
 

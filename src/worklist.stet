@@ -186,7 +186,7 @@ spec fn is_fair_to_retry(entries: [Entry], payment: Str, more: Int) -> Bool {
     }
 }
 
-pub fn payment_rows(ledger: Ledger) -> List<Row> {
+fn payment_rows(ledger: Ledger) -> List<Row> {
   spec entries = ledger.entries.values()
   claim every row in result {
     row.retries_left is not none
@@ -209,7 +209,7 @@ pub fn payment_rows(ledger: Ledger) -> List<Row> {
   all
 }
 
-fn payment_row(ledger: Ledger, payment: PaymentId, returned: Returned, doubt: Doubt?) -> Row {
+pub fn payment_row(ledger: Ledger, payment: PaymentId, returned: Returned, doubt: Doubt?) -> Row {
   claim result.payment == payment and is_about(result, returned.latest)
   claim result.retries_left is some(left)
     and (result.status is :re_present) == (left > 0)
