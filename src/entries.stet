@@ -230,6 +230,11 @@ pub fn Entry.close_payments(edit self, payments: Set<PaymentId>) {
   if not own.is_empty() { present_marks(edit @marks).closed_payments.extend(own) }
 }
 
+// That's enough to bring its line back, if it has an original here.
+pub fn Entry.reopen_payment(edit self, payment: PaymentId) {
+  if edit @marks is some(marks) { _ = marks.closed_payments.swap_remove(payment) }
+}
+
 fn Entry.reopen_payments(edit self) {
   if edit @marks is some(marks) { marks.closed_payments = Set() }
 }

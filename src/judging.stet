@@ -81,7 +81,7 @@ pub fn carry_out(edit ledger: Ledger, requests: [Request]) -> List<Decided> {
     match taken {
       none => {}
       some(:payment(_)) if choice is :retried => _ = retried.add(name.payment)
-      some(:payment(_)) if choice is :not_sent => ledger.take_back_retry(name.payment)
+      some(:payment(_)) if choice is :not_sent => ledger.take_back_retry(name.payment, name.trace)
       some(:payment(_)) => _ = closed.add(name.payment)
       some(:unmatched(at, _)) => ledger.mark_return(name.trace, at, mark)
       some(:refused(at)) => ledger.mark_refusal(name.trace, at, mark)
@@ -124,11 +124,18 @@ fn record_retries(edit ledger: Ledger, retried: Set<PaymentId>) {
 fn Listing.of(ledger: Ledger, requests: [Request]) -> Listing {
   var listing = Listing { lines: Map(), payments: known_payments(ledger, requests), awaited: Set() }
   traces = Set.of(requests.map(request => copy request.name.trace))
+  var unsent = Set<Text>()
+  for request in requests {
+    if request.choice is :not_sent { _ = unsent.add(request.name.trace) }
+  }
+
   doubtful = doubtful_payments(ledger)
   for payment, returned in returned_payments(ledger) {
-    if not (returned.is_open and traces.has(returned.latest.trace)) { continue }
+    // Only `not_sent` may name a payment's closed line.
+    trace = returned.latest.trace
+    if not (unsent.has(trace) or (returned.is_open and traces.has(trace))) { continue }
     row = worklist.payment_row(ledger, payment, returned, doubtful.get(payment))
-    listing.add(row, :payment(row.status), :open)
+    listing.add(row, :payment(row.status), if returned.is_open { :open } else { :closed })
     if (ledger.retried.get(payment) else 0) > returned.presentations {
       _ = listing.awaited.add(payment)
     }
@@ -178,7 +185,12 @@ fn Listing.take_line(edit self, name: Name, choice: Choice) -> Line? {
   if choice is :not_sent and not @awaited.has(name.payment) { return none }
 
   edit like = @lines.get(name) else return none
-  edit left = if like.open.is_empty() and choice is :void { like.closed } else { like.open }
+  edit left = if like.open.is_empty() and choice is :void | :not_sent {
+    like.closed
+  } else {
+    like.open
+  }
+
   if suits(choice, try left.first()) { left.pop_front() } else { none }
 }
 

@@ -295,6 +295,48 @@ test "not_sent suits no other kind of line, even if the payment has a recorded r
   expect ledger == before
 }
 
+test "a closed line comes back when its retry is taken back, and can be closed again" {
+  var ledger = ledger_of([sent("1", 5), sent("2", 5)], [returned("1", 5), returned("2", 5)])
+  (offered, out) = ("re_present,rent,2,5.00,R01,1", "presented_again,rent,2,5.00,R01,0")
+  for _ in 0..2 {
+    expect decide(edit ledger, ["{offered},retried"]) == "applied"
+    expect listed(ledger) == [out]
+    expect decide(edit ledger, ["{out},close", "{out},not_sent"]) == "applied ignored"
+    expect listed(ledger) == []
+    rows = ["close", "void", "not_sent", "not_sent"].map(word => "{out},{word}")
+    expect decide(edit ledger, rows) == "ignored ignored applied ignored"
+    expect listed(ledger) == [offered]
+  }
+}
+
+test "a closed line stays closed if its retry is in a batch, or the payment has been given up" {
+  var ledger = ledger_of([sent("1", 5)], [returned("1", 5)])
+  expect decide(edit ledger, ["re_present,rent,1,5,R01,2,retried"]) == "applied"
+  is_in_batch = each(true, false)
+  if is_in_batch { _ = ledger.add_original(sent("2", 5)) }
+  out = "presented_again,rent,1,5,R01,0"
+  expect decide(edit ledger, ["{out},close"]) == "applied"
+  if not is_in_batch {
+    expect decide(edit ledger, [",rent,,,,,no_retry"]) == "applied"
+  }
+
+  rows: List<Text> = ["{out},not_sent", "final_failure,rent,1,5,R01,0,not_sent"]
+  expect decide(edit ledger, rows) == "ignored ignored" and listed(ledger) == []
+}
+
+test "taking back a retry brings back no other line, even one with the same trace number" {
+  var ledger = ledger_of(
+    [sent("1", 5), sent("1", 5, "gas"), sent("2", 5, "gas")],
+    [returned("1", 5), returned("1", 6), returned("2", 5, "R02")],
+  )
+  expect decide(edit ledger, ["refused,gas,1,5,,,void"]) == "applied"
+  expect decide(edit ledger, ["re_present,rent,1,5,R01,2,retried"]) == "applied"
+  expect decide(edit ledger, listed(ledger).map(line => "{line},close"))
+    == "applied applied applied"
+  expect decide(edit ledger, ["presented_again,rent,1,5,R01,0,not_sent"]) == "applied"
+  expect listed(ledger) == ["re_present,rent,1,5.00,R01,2"]
+}
+
 const blank = ascii_set(" \t")
 
 test "any line can be named by a copy of the worklist, whatever its cells" (

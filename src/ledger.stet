@@ -104,8 +104,12 @@ pub fn Ledger.record_retry(edit self, payment: PaymentId, presentation: Size) {
   @retried[payment] = presentation
 }
 
-// Its earlier retries are all in batches, since a retry is only offered once they've come back.
-pub fn Ledger.take_back_retry(edit self, payment: PaymentId) { _ = @retried.swap_remove(payment) }
+// `trace` is the number on the payment's line, which comes back if it was closed. Any earlier
+// retries still count: a retry is only offered once they've come back, so they're in batches.
+pub fn Ledger.take_back_retry(edit self, payment: PaymentId, trace: Trace) {
+  _ = @retried.swap_remove(payment)
+  @entries[trace].reopen_payment(payment)
+}
 
 pub fn Ledger.mark_return(edit self, trace: Trace, at: Size, mark: Mark) {
   claim @differs_only_in_marks(old self)
@@ -119,7 +123,8 @@ pub fn Ledger.mark_refusal(edit self, trace: Trace, at: Size, mark: Mark) {
   @entries[trace].mark_refusal(at, mark)
 }
 
-// A payment's line stays closed until an original or a return comes that has to do with it.
+// A payment's line stays closed until an original or a return comes that has to do with it, or its
+// retry is taken back.
 pub fn Ledger.close_payments(edit self, payments: Set<PaymentId>) {
   claim @differs_only_in_marks(old self)
 

@@ -24,8 +24,8 @@ pub spec fn is_match_of(entries: [Entry], payment: Str, item: Return) -> Bool {
   }
 }
 
-// Whether the clerk has closed its line, and nothing has come since with its id or under the trace
-// number of any of its originals.
+// Whether the clerk has closed its line, and hasn't taken back its retry since, and nothing has
+// come with its id or under the trace number of any of its originals.
 pub spec fn is_closed(entries: [Entry], payment: Str) -> Bool {
   every entry in entries { not keeps_open(entry, payment) }
 }
