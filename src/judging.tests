@@ -15,6 +15,8 @@ fn listed(ledger: Ledger) -> List<Text> {
   sheet[1..].map(cells => cells[..6].join(","))
 }
 
+fn first_note(ledger: Ledger) -> Text { worklist.rows(ledger)[0].note }
+
 test "no_retry goes by the payment alone, and lasts whatever comes later" {
   var ledger = ledger_of([sent("1", 5)], [returned("1", 5)])
   expect decide(edit ledger, [",rent,,,,,no_retry", "re_present,gas,1,5,R01,2,no_retry"])
@@ -335,6 +337,32 @@ test "taking back a retry brings back no other line, even one with the same trac
     == "applied applied applied"
   expect decide(edit ledger, ["presented_again,rent,1,5,R01,0,not_sent"]) == "applied"
   expect listed(ledger) == ["re_present,rent,1,5.00,R01,2"]
+}
+
+test "wherever a note counts what came back, it counts the retries that were taken back" {
+  var ledger = ledger_of([sent("1", 5)], [returned("1", 5)])
+  for count in 1..=3 {
+    expect decide(edit ledger, ["re_present,rent,1,5,R01,2,retried"]) == "applied"
+    expect decide(edit ledger, ["presented_again,rent,1,5,R01,0,not_sent"]) == "applied"
+    expect first_note(ledger) == "insufficient funds (1 of 1 came back, {count} not sent)"
+  }
+
+  _ = ledger.add_original(sent("2", 5))
+  expect first_note(ledger) == "insufficient funds (1 of 2 came back, 3 not sent)"
+  _ = ledger.add_original(sent("2", 5))
+  expect first_note(ledger) == "trace number 2 is on more than one original"
+  expect decide(edit ledger, ["refused,rent,2,5,,,void"]) == "applied"
+  _ = ledger.add_return(returned("2", 5, "R02"))
+  expect first_note(ledger) == "account closed (2 of 2 came back, 3 not sent)"
+}
+
+test "a payment that's given up in the same file stays so, and its retry is still taken back" {
+  var ledger = ledger_of([sent("1", 5)], [returned("1", 5)])
+  expect decide(edit ledger, ["re_present,rent,1,5,R01,2,retried"]) == "applied"
+  rows: List<Text> = [",rent,,,,,no_retry", "presented_again,rent,1,5,R01,0,not_sent"]
+  expect decide(edit ledger, each(rows, rows.reversed())) == "applied applied"
+  expect listed(ledger) == ["final_failure,rent,1,5.00,R01,0"]
+  expect first_note(ledger) == "marked no_retry: insufficient funds (1 of 1 came back, 1 not sent)"
 }
 
 const blank = ascii_set(" \t")

@@ -10,6 +10,8 @@ pub type Ledger {
   // Which of its presentations a payment's latest recorded retry is. So the retry counts at once,
   // and no more when the batches come to have that many.
   pub readonly retried: Map<PaymentId, Size> = Map(),
+  // How many of a payment's recorded retries have been taken back, if any have.
+  pub readonly not_sent: Map<PaymentId, Int> = Map(),
 }
   claim every trace, entry in @entries { entry.trace == trace }
 
@@ -108,6 +110,7 @@ pub fn Ledger.record_retry(edit self, payment: PaymentId, presentation: Size) {
 // retries still count: a retry is only offered once they've come back, so they're in batches.
 pub fn Ledger.take_back_retry(edit self, payment: PaymentId, trace: Trace) {
   _ = @retried.swap_remove(payment)
+  @not_sent.increment(payment)
   @entries[trace].reopen_payment(payment)
 }
 

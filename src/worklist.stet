@@ -229,6 +229,7 @@ pub fn payment_row(ledger: Ledger, payment: PaymentId, returned: Returned, doubt
     :outstanding => :presented_again
   }
 
+  not_sent = if ledger.not_sent.get(payment) is some(count) { ", {count} not sent" } else { "" }
   row = Row {
     status,
     payment,
@@ -236,7 +237,7 @@ pub fn payment_row(ledger: Ledger, payment: PaymentId, returned: Returned, doubt
     amount: latest.amount,
     reason: decision.code,
     retries_left: decision.allowance,
-    note: "{reasons.meaning(decision.code)} ({matches} of {presentations} came back)",
+    note: "{reasons.meaning(decision.code)} ({matches} of {presentations} came back{not_sent})",
     file: latest.file,
   }
 
