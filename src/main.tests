@@ -1101,3 +1101,123 @@ test "a lost ledger's decisions are made again from done/, as README.md says" wi
     expect work() == before
   })
 }
+
+// Each payment's line as `work` gives it, with the counts in its note.
+fn counted_work() -> List<Text> {
+  sheet().map(row => {
+    counts = row[6].find('(') else panic("the note has counts")
+    "{row[..3].join(" ")} {row[5]} {row[6][counts..]}"
+  })
+}
+
+test "a retry that never went out is taken back, and is then recorded again or comes in a batch"
+    with scenarios {
+  scenarios.run(main, autostart: false, () => {
+    send_batch("1.csv", "101,25.00,inv-1\n102,80.00,inv-2\n")
+    send_returns("1.csv", "101,25.00,R01\n102,80.00,R09\n")
+    decide(
+      "1.csv",
+      "re_present,inv-1,101,25.00,R01,2,retried\nre_present,inv-2,102,80.00,R09,2,retried\n",
+    )
+    write_file(
+      "drop/decisions/2.csv",
+      "{named},decision,comment\npresented_again,inv-1,101,25,R01,0,NOT_SENT,wrong row\n",
+    )
+    take_in(`applied a decision trace="101" payment="inv-1" decision=not_sent`)
+    first = counted_work()
+    expect first == [
+      "re_present inv-1 101 2 (1 of 1 came back, 1 not sent)",
+      "presented_again inv-2 102 0 (1 of 2 came back)",
+    ]
+    expect cells_of("drop/decided.csv").map(cells => cells[..9].join(",")) == [
+      "re_present,inv-1,101,25.00,R01,2,retried,,applied",
+      "re_present,inv-2,102,80.00,R09,2,retried,,applied",
+      "presented_again,inv-1,101,25.00,R01,0,not_sent,wrong row,applied",
+    ]
+
+    decide(
+      "3.csv",
+      "presented_again,inv-1,101,25.00,R01,0,not_sent\nre_present,inv-1,101,25.00,R01,2,not_sent\n",
+    )
+    take_in("ignored")
+    expect counted_work() == first and outcomes()[3..] == ["ignored", "ignored"]
+
+    decide(
+      "4.csv",
+      "re_present,inv-1,101,25.00,R01,2,retried\npresented_again,inv-2,102,80.00,R09,0,close\n",
+    )
+    take_in("applied")
+    expect counted_work() == ["presented_again inv-1 101 0 (1 of 2 came back, 1 not sent)"]
+
+    send_batch("2.csv", "103,25.00,inv-1\n")
+    send_returns("2.csv", "103,25.00,R01\n")
+    take_in("matched")
+    expect counted_work() == ["re_present inv-1 103 1 (2 of 2 came back, 1 not sent)"]
+
+    decide("5.csv", "re_present,inv-1,103,25.00,R01,1,retried\n")
+    decide(
+      "6.csv",
+      """
+        presented_again,inv-1,103,25.00,R01,0,not_sent
+        presented_again,inv-2,102,80.00,R09,0,not_sent
+        """,
+    )
+    take_in("not_sent")
+    twice = "re_present inv-1 103 1 (2 of 2 came back, 2 not sent)"
+    expect counted_work() == ["re_present inv-2 102 2 (1 of 1 came back, 1 not sent)", twice]
+
+    send_batch("3.csv", "104,80.00,inv-2\n")
+    take_in("")
+    expect counted_work() == [twice, "presented_again inv-2 102 0 (1 of 2 came back, 1 not sent)"]
+  })
+}
+
+test "a retry can't be taken back in the file that records it" with scenarios {
+  scenarios.run(main, autostart: false, () => {
+    send_batch("1.csv", "101,25.00,inv-1\n")
+    send_returns("1.csv", "101,25.00,R01\n")
+    decide(
+      "1.csv",
+      "re_present,inv-1,101,25.00,R01,2,retried\npresented_again,inv-1,101,25.00,R01,0,not_sent\n",
+    )
+    take_in("ignored")
+    expect counted_work() == ["presented_again inv-1 101 0 (1 of 2 came back)"]
+    expect outcomes() == ["applied", "ignored"]
+  })
+}
+
+// What the matcher saved before there was `not_sent`, with a retry recorded for each of three
+// payments. inv-2's line is closed, and inv-3's retry is in a batch.
+const ledger_with_retries: [u8] = embed "golden/ledger-with-retries"
+
+const unsent = """
+  presented_again,inv-1,101,25.00,R01,0,not_sent
+  presented_again,inv-2,102,80.00,R09,0,not_sent
+  presented_again,inv-3,103,10.00,R01,0,not_sent
+  """
+
+test "whatever fails, a retry in a ledger from before not_sent is taken back once" with scenarios {
+  scenarios.run(main, autostart: false, () => {
+    write_file("drop/ledger", ledger_with_retries)
+    decide("a.csv", unsent)
+    _ = simulate(run_once)
+    expect run_once().exit_code == 0
+    expect counted_work() == [
+      "re_present inv-1 101 2 (1 of 1 came back, 1 not sent)",
+      "re_present inv-2 102 2 (1 of 1 came back, 1 not sent)",
+      "presented_again inv-3 103 0 (1 of 2 came back)",
+    ]
+    expect outcomes() == List<Text>.filled(6, "applied") + ["ignored"]
+  })
+}
+
+test "a retry whose batch comes in the same round isn't taken back" with scenarios {
+  scenarios.run(main, autostart: false, () => {
+    write_file("drop/ledger", ledger_with_retries)
+    decide("a.csv", unsent)
+    send_batch("b.csv", "105,25.00,inv-1\n106,80.00,inv-2\n")
+    take_in("ignored")
+    expect outcomes()[4..] == List.filled(3, "ignored")
+    expect sheet().map(row => row[0]) == List.filled(3, "presented_again")
+  })
+}
