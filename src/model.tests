@@ -18,10 +18,20 @@ data Model {
   retries: List<(Text, Int)> = [],
   closed_at: Map<Text, Int> = Map(),
   given_up: List<Text> = [],
+  taken_back: List<Text> = [],
 }
 
 type About = payment | original(Int) | returned(Int)
-data Line { cells: List<Text>, file: Text, about: About, is_open: Bool, may_be_void: Bool = false }
+
+data Line {
+  cells: List<Text>,
+  file: Text,
+  about: About,
+  is_open: Bool,
+  may_be_void: Bool = false,
+  is_awaited: Bool = false,
+  counts: Text = "",  // What its note has in parentheses.
+}
 
 fn Model.standing(self, trace: Str) -> Sent? {
   @originals.first_where(each => each.original.trace == trace)
@@ -57,7 +67,8 @@ fn Model.is_presentation(self, each: Sent) -> Bool {
   not each.is_void and not is_repeat
 }
 
-fn Model.presentations(self, payment: Str) -> Int {
+// How many there are, and whether the last is a recorded retry that no batch has yet.
+fn Model.presentations(self, payment: Str) -> (Int, Bool) {
   var count = 0, is_awaited = false
   for time in 0..=@now {
     if @retries.has((payment, time)) {
@@ -73,7 +84,7 @@ fn Model.presentations(self, payment: Str) -> Int {
     }
   }
 
-  count
+  (count, is_awaited)
 }
 
 fn Model.payment_line(self, payment: Str) -> Line? {
@@ -86,7 +97,7 @@ fn Model.payment_line(self, payment: Str) -> Line? {
 
   latest = try matches.max_by(item => item.trace[..])
   own = @originals.filter(each => each.original.payment == payment)
-  tries = @presentations(payment)
+  (tries, is_awaited) = @presentations(payment)
   status = if reason == "R02" or @given_up.has(payment) or (tries >= 3 and tries == matches.size) {
     "final_failure"
   } else if own.any(each => not each.is_void and @is_doubtful(each.original.trace)) {
@@ -105,7 +116,15 @@ fn Model.payment_line(self, payment: Str) -> Line? {
 
   left = if status == "re_present" { 3 - tries } else { 0 }
   cells: List<Text> = [status, payment, latest.trace, "{latest.amount}", reason, "{left}"]
-  Line { cells, file: latest.file, about: :payment, is_open }
+  var counts = ""
+  if status != "needs_review" {
+    counts.add("{matches.size} of {tries} came back")
+    if @taken_back.has(payment) {
+      counts.add(", {@taken_back.count(id => id == payment)} not sent")
+    }
+  }
+
+  Line { cells, file: latest.file, about: :payment, is_open, is_awaited, counts }
 }
 
 const ids: List<Text> = ["rent", "gas", "water"]
@@ -149,18 +168,20 @@ fn Model.decide(edit self, edit left: List<Line>, cells: [Text], decision: Str) 
   if gives_up { @given_up.push(payment) }
 
   found = left.find_where(line => line.cells == cells and line.is_open)
-    else left.find_where(line => line.cells == cells and decision == "void")
+    else left.find_where(line => line.cells == cells and decision is "void" | "not_sent")
   at = found else return gives_up
   is_suited = match decision {
     "retried" => cells[0] == "re_present"
     "close" => cells[0] is "final_failure" | "presented_again" | "unmatched" | "refused"
     "void" => left[at].may_be_void
+    "not_sent" => cells[0] == "presented_again" and left[at].is_awaited
     else => left[at].about is :payment
   }
 
   if not is_suited { return gives_up }
   match left.remove(at).about {
     :payment if decision == "retried" => @retries.push((payment, @now))
+    :payment if decision == "not_sent" => @take_back(payment)
     :payment => @closed_at[payment] = @now
     :original(which) if decision == "void" => @originals[which].is_void = true
     :original(which) => @originals[which].is_closed = true
@@ -171,11 +192,19 @@ fn Model.decide(edit self, edit left: List<Line>, cells: [Text], decision: Str) 
   true
 }
 
-const words: List<Text> = ["retried", "retried", "close", "close", "void", "void", "no_retry"]
+// It's as if the retry had never been recorded, and the line never closed.
+fn Model.take_back(edit self, payment: Str) {
+  latest = @retries.find_last_where(retry => retry.0 == payment) else panic("it has a retry")
+  _ = @retries.remove(latest)
+  _ = @closed_at.swap_remove(payment)
+  @taken_back.push(payment)
+}
+
+fn counts_in(note: Str) -> Text { note.cut('(').1?.trim_suffix(")") else "" }
 
 // Each item has a file of its own, which tells like lines apart. Rows name lines that are there
-// now, open or closed, or that were there earlier.
-test "whatever comes and whatever is decided, the worklist is the model's" (seed: u64) {
+// now, open or closed, or that were there earlier. The last of the words has to be no_retry.
+fn compare_with_model(seed: u64, words: [Str], max_rows: Size) {
   var rng = random.new(seed), ledger = Ledger.new(), model = Model {}, seen = List<Line>()
   numbers = 2 + rng.below(8)
   for time in 1..=40 {
@@ -197,7 +226,7 @@ test "whatever comes and whatever is decided, the worklist is the model's" (seed
     } else {
       current = copy left
       var rows = List<Text>(), expected = List<Bool>()
-      for _ in 0..=rng.below(3) {
+      for _ in 0..=rng.below(max_rows) {
         line = rng.choice(if rng.below(4) == 0 { seen } else { current }) else continue
 
         // no_retry ends a payment's story.
@@ -211,7 +240,20 @@ test "whatever comes and whatever is decided, the worklist is the model's" (seed
     }
 
     sheet = csv.rows(worklist.to_csv(worklist.rows(ledger)), ',')
-    expect sheet[1..].map(cells => "{cells[..6]} {cells[7]}").sorted()
-      == model.lines().filter(line => line.is_open).map(line => "{line.cells} {line.file}").sorted()
+    open = model.lines().filter(line => line.is_open)
+    expect sheet[1..].map(cells => "{cells[..6]} {counts_in(cells[6])} {cells[7]}").sorted()
+      == open.map(line => "{line.cells} {line.counts} {line.file}").sorted()
   }
+}
+
+test "whatever comes and whatever is decided, the worklist is the model's" (seed: u64) {
+  words = ["retried", "retried", "close", "close", "void", "void", "no_retry"]
+  compare_with_model(seed, words, max_rows: 3)
+}
+
+// It takes two or three decisions on one line to get to a retry that's taken back, so these files
+// are longer.
+test "it's still the model's when retries are taken back" (seed: u64) {
+  words = ["retried", "retried", "not_sent", "not_sent", "close", "void", "no_retry"]
+  compare_with_model(seed, words, max_rows: 12)
 }
