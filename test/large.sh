@@ -53,3 +53,11 @@ decide 'final_failure close re_present retried'
 test "$(grep -c 'presented_again' drop/worklist.csv)" = $((payments / 20))
 test "$(wc -l < drop/worklist.csv)" -eq $((payments / 20 + 1))
 test "$(grep -c 'applied' drop/decided.csv)" = $((payments / 5))
+
+# Every line is closed, and then each retry is taken back. That leaves the first worklist's retries.
+cp drop/worklist.csv recorded.csv
+decide 'presented_again close'
+test "$(wc -l < drop/worklist.csv)" -eq 1
+sed '1s/$/,decision/; 2,$s/$/,not_sent/' recorded.csv > drop/decisions/clerk.csv
+"$PROGRAM" drop --once --settle 10ms 2> log
+grep -v 'final_failure' first.csv | sed 's/came back)/came back, 1 not sent)/' | cmp - drop/worklist.csv
