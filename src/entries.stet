@@ -89,6 +89,13 @@ pub spec fn Entry.has_same_items(self, earlier: Entry) -> Bool {
     and @refused == earlier.refused
 }
 
+// Whether its returns and its refused originals are marked as they were in `earlier`.
+pub spec fn Entry.has_same_item_marks(self, earlier: Entry) -> Bool {
+  every at: Size {
+    @return_mark(at) == earlier.return_mark(at) and @refusal_mark(at) == earlier.refusal_mark(at)
+  }
+}
+
 // Whether this has every line open that `earlier` had, along with those of the items that have come
 // since and of all its payments.
 pub spec fn Entry.hides_nothing_new(self, earlier: Entry?) -> Bool {
@@ -232,6 +239,11 @@ pub fn Entry.close_payments(edit self, payments: Set<PaymentId>) {
 
 // That's enough to bring its line back, if it has an original here.
 pub fn Entry.reopen_payment(edit self, payment: PaymentId) {
+  claim @has_same_items(old self) and @has_same_item_marks(old self)
+  claim every other: PaymentId {
+    @has_closed(other) == (other != payment and (old self).has_closed(other))
+  }
+
   if edit @marks is some(marks) { _ = marks.closed_payments.swap_remove(payment) }
 }
 

@@ -48,6 +48,18 @@ pub fn carry_out(edit ledger: Ledger, requests: [Request]) -> List<Decided> {
       }
   }
 
+  // Only a recorded retry that's in no batch is taken back, and each one that is gets counted.
+  claim every payment: PaymentId {
+    if has_applied(result, :not_sent, payment) { is_awaited(old ledger, payment) }
+  }
+
+  claim counts_not_sent(ledger, old ledger, result)
+
+  // Taking back retries closes, voids and brings back no line but those payments' own.
+  claim if requests.all(request => request.choice is :not_sent) {
+    reopens_no_other(ledger, old ledger, result)
+  }
+
   claim every payment: PaymentId {
     ledger.given_up.has(payment)
       == ((old ledger).given_up.has(payment) or has_applied(result, :no_retry, payment))
@@ -55,7 +67,18 @@ pub fn carry_out(edit ledger: Ledger, requests: [Request]) -> List<Decided> {
 
   var listing = Listing.of(ledger, requests)
   var all = List<Decided>(), retried = Set<PaymentId>(), closed = Set<PaymentId>()
-  for request in requests {
+  for done, request in requests {
+    invariant every payment: PaymentId {
+      if listing.awaited.has(payment) or has_applied(all, :not_sent, payment) {
+        is_awaited(old ledger, payment)
+      }
+    }
+
+    invariant counts_not_sent(ledger, old ledger, all)
+    invariant if requests[..done].all(each => each.choice is :not_sent) {
+      closed.is_empty() and reopens_no_other(ledger, old ledger, all)
+    }
+
     invariant every payment: PaymentId {
       ledger.retried.get(payment)
         == if has_applied(all, :not_sent, payment) {
@@ -91,6 +114,10 @@ pub fn carry_out(edit ledger: Ledger, requests: [Request]) -> List<Decided> {
     all.push(Decided { name, choice, comment, outcome, file })
   }
 
+  prove if requests.all(request => request.choice is :not_sent) {
+    closed.is_empty() and reopens_no_other(ledger, old ledger, all)
+  }
+
   // Each of these goes through the whole ledger, so it's done once for the file.
   ledger.close_payments(closed)
   record_retries(edit ledger, retried)
@@ -98,13 +125,38 @@ pub fn carry_out(edit ledger: Ledger, requests: [Request]) -> List<Decided> {
 }
 
 spec fn has_applied(all: [Decided], choice: Choice, payment: Str) -> Bool {
-  any decided in all {
-    decided.choice == choice and decided.outcome is :applied and decided.name.payment == payment
+  any decided in all { is_applied_to(decided, choice, payment) }
+}
+
+spec fn is_applied_to(decided: Decided, choice: Choice, payment: Str) -> Bool {
+  decided.choice == choice and decided.outcome is :applied and decided.name.payment == payment
+}
+
+spec fn is_awaited(ledger: Ledger, payment: PaymentId) -> Bool {
+  (ledger.retried.get(payment) else 0) > times_presented(ledger.entries.values(), payment)
+}
+
+spec fn counts_not_sent(ledger: Ledger, earlier: Ledger, all: [Decided]) -> Bool {
+  every payment: PaymentId {
+    ledger.times_not_sent(payment)
+      == earlier.times_not_sent(payment)
+        + all.count(decided => is_applied_to(decided, :not_sent, payment))
+  }
+}
+
+spec fn reopens_no_other(ledger: Ledger, earlier: Ledger, all: [Decided]) -> Bool {
+  every trace, was in earlier.entries {
+    ledger.entries.get(trace) is some(now)
+      and now.has_same_item_marks(was)
+      and every payment: PaymentId {
+        has_applied(all, :not_sent, payment) or now.has_closed(payment) == was.has_closed(payment)
+      }
   }
 }
 
 fn record_retries(edit ledger: Ledger, retried: Set<PaymentId>) {
   claim identical(ledger.entries, (old ledger).entries) and ledger.given_up == (old ledger).given_up
+  claim ledger.not_sent == (old ledger).not_sent
   claim every payment: PaymentId {
     ledger.retried.get(payment)
       == if retried.has(payment) {
@@ -122,6 +174,8 @@ fn record_retries(edit ledger: Ledger, retried: Set<PaymentId>) {
 }
 
 fn Listing.of(ledger: Ledger, requests: [Request]) -> Listing {
+  claim every payment in result.awaited { is_awaited(ledger, payment) }
+
   var listing = Listing { lines: Map(), payments: known_payments(ledger, requests), awaited: Set() }
   traces = Set.of(requests.map(request => copy request.name.trace))
   var unsent = Set<Text>()
@@ -180,6 +234,7 @@ fn name_of(row: Row) -> Name {
 // Returns none, and takes nothing, if there's no such line left or the choice doesn't suit it.
 fn Listing.take_line(edit self, name: Name, choice: Choice) -> Line? {
   claim if result is some(line) { suits(choice, line) }
+  claim if result is not none and choice is :not_sent { @awaited.has(name.payment) }
 
   // A retry that's in a batch has gone out, so offering it again would allow one try too many.
   if choice is :not_sent and not @awaited.has(name.payment) { return none }

@@ -57,6 +57,7 @@ spec fn Ledger.differs_only_at(self, earlier: Ledger, trace: Trace) -> Bool {
   }
     and @given_up == earlier.given_up
     and @retried == earlier.retried
+    and @not_sent == earlier.not_sent
     and @entries.get(trace) is some(entry)
     and entry.hides_nothing_new(earlier.entries.get(trace))
 }
@@ -73,8 +74,13 @@ pub spec fn Ledger.has_same_items(self, earlier: Ledger) -> Bool {
 }
 
 pub spec fn Ledger.differs_only_in_marks(self, earlier: Ledger) -> Bool {
-  @has_same_items(earlier) and @given_up == earlier.given_up and @retried == earlier.retried
+  @has_same_items(earlier)
+    and @given_up == earlier.given_up
+    and @retried == earlier.retried
+    and @not_sent == earlier.not_sent
 }
+
+pub spec fn Ledger.times_not_sent(self, payment: PaymentId) -> Int { @not_sent.get(payment) else 0 }
 
 // `accepted` has the standing of each return that was being held for this original.
 pub type Admission = accepted(List<Standing>) | trace_taken
@@ -109,8 +115,20 @@ pub fn Ledger.record_retry(edit self, payment: PaymentId, presentation: Size) {
 // `trace` is the number on the payment's line, which comes back if it was closed. Any earlier
 // retries still count: a retry is only offered once they've come back, so they're in batches.
 pub fn Ledger.take_back_retry(edit self, payment: PaymentId, trace: Trace) {
+  claim @has_same_items(old self) and @given_up == old @given_up
+  claim every each: PaymentId {
+    @retried.get(each) == if each == payment { none } else { (old @retried).get(each) }
+      and @times_not_sent(each) == (old self).times_not_sent(each) + Int(each == payment)
+  }
+
+  claim every number, was in old @entries {
+    @entries.get(number) is some(now) and now.has_same_item_marks(was) and every each: PaymentId {
+      now.has_closed(each) == (was.has_closed(each) and (number != trace or each != payment))
+    }
+  }
+
   _ = @retried.swap_remove(payment)
-  @not_sent.increment(payment)
+  @not_sent.get_or_insert(payment, 0) += 1
   @entries[trace].reopen_payment(payment)
 }
 
@@ -130,6 +148,7 @@ pub fn Ledger.mark_refusal(edit self, trace: Trace, at: Size, mark: Mark) {
 // retry is taken back.
 pub fn Ledger.close_payments(edit self, payments: Set<PaymentId>) {
   claim @differs_only_in_marks(old self)
+  claim if payments.is_empty() { identical(self, old self) }
 
   if payments.is_empty() { return }
   for at in 0..@entries.size { @entries.value_at(at).close_payments(payments) }
