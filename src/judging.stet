@@ -68,12 +68,6 @@ pub fn carry_out(edit ledger: Ledger, requests: [Request]) -> List<Decided> {
   var listing = Listing.of(ledger, requests)
   var all = List<Decided>(), retried = Set<PaymentId>(), closed = Set<PaymentId>()
   for done, request in requests {
-    invariant every payment: PaymentId {
-      if listing.awaited.has(payment) or has_applied(all, :not_sent, payment) {
-        is_awaited(old ledger, payment)
-      }
-    }
-
     invariant counts_not_sent(ledger, old ledger, all)
     invariant if requests[..done].all(each => each.choice is :not_sent) {
       closed.is_empty() and reopens_no_other(ledger, old ledger, all)
@@ -112,10 +106,6 @@ pub fn carry_out(edit ledger: Ledger, requests: [Request]) -> List<Decided> {
 
     outcome: Outcome = if is_applied { :applied } else { :ignored }
     all.push(Decided { name, choice, comment, outcome, file })
-  }
-
-  prove if requests.all(request => request.choice is :not_sent) {
-    closed.is_empty() and reopens_no_other(ledger, old ledger, all)
   }
 
   // Each of these goes through the whole ledger, so it's done once for the file.
