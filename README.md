@@ -43,14 +43,14 @@ A file is read once it has been unchanged for a second and nobody has it open fo
 | unmatched | A return whose original hasn't come, is for another amount or was already returned. |
 | refused | An original whose trace number was already taken. |
 | final_failure | The code is final, the retries are used up, or you marked it `no_retry`. |
-| presented_again | A retry has gone out and hasn't come back. There's nothing to do. |
+| presented_again | A retry has gone out and hasn't come back. There's nothing to do, unless you recorded it and it never went. |
 
 A payment is in doubt if the trace number of any of its originals, refused or not, is on more than one original, even a repeat of the same row, or has a return with a final code for another amount than the standing original's. What's void is left out. It's then `needs_review` in place of `re_present` or `presented_again`. A final failure stays one, and a payment with no match has no line of its own.
 
 A trace number that a spreadsheet would change has a `'` before it. So does a payment id that looks like a number or a formula, but not one that looks like a date, such as MAR12.
 
 ## Decisions
-A row names a line by its first six columns, from `status` to `retries_left`. Amounts are compared as numbers, and a `'` that the worklist added may be there or not. A row with a blank decision is passed over. Decisions may be in either case, and any but these four rejects its file.
+A row names a line by its first six columns, from `status` to `retries_left`. Amounts are compared as numbers, and a `'` that the worklist added may be there or not. A row with a blank decision is passed over. Decisions may be in either case, and any but these five rejects its file.
 
 | Decision | For a line that's | What it does |
 |-|-|-|
@@ -58,23 +58,24 @@ A row names a line by its first six columns, from `status` to `retries_left`. Am
 | close | `final_failure`, `presented_again`, `unmatched` or `refused` | The line leaves, and nothing else changes. A doubt stays, and a held return is still held. |
 | void | `refused`, or `unmatched` for another amount than its original's | It was sent in error. The line leaves, and no longer counts as a presentation or toward a doubt. If no such line is open, the row may name a closed one. |
 | no_retry | any, or none, since it goes by `payment` alone | The payment gives up its retries for good, and its line is `final_failure` whenever it has one. If the row names that line, it's closed. It's only ignored if no original has that id. |
+| not_sent | `presented_again`, open or closed | The retry that you recorded never went out. It stops counting, and the line is `re_present` again, with the retries that it had before. The note counts it, as in `(1 of 1 came back, 1 not sent)`. It's ignored if the retry is in a batch. |
 
 Each row is judged against the worklist as it stood before its file. It takes the earliest line that it names and that no earlier row took, so two like lines need two rows. A row that finds no line, or whose decision doesn't suit it, is ignored, and the rest of its file still goes in.
 
-A payment's closed line comes back when a later original has its id, or a later original or return has the trace number of any of its originals, even a void one. A closed held return comes back when its original arrives. Other closed lines stay closed.
+A payment's closed line comes back when a later original has its id, or a later original or return has the trace number of any of its originals, even a void one. It also comes back when you take back its retry. A closed held return comes back when its original arrives. Other closed lines stay closed.
 
 ## The ledger
 The matcher won't start if its ledger is damaged, missing or out of date. To recover, put back your latest copy of the ledger, remove `tally`, and move the files in done/ back to their inboxes. Files that the ledger already has are skipped. If there are decisions among them, go by the times in their names: move back the files up to and including the oldest decisions file, run the matcher with `--once`, and so on. Otherwise a decision is judged against files that came after it, and may be ignored or hide one of their returns. An old file with a reason of fewer than three characters is rejected, and only needs correcting if the ledger doesn't have it.
 
-The whole ledger is kept in memory, and saved whenever files come. With two million payments in it, starting and taking in one more file took about two seconds and 900 MB. A file of 200,000 decisions took four seconds and 1.2 GB, and one of 1.8 million took 14 seconds and 3.4 GB.
+The whole ledger is kept in memory, and saved whenever files come. With two million payments in it, starting and taking in one more file took about two seconds and 900 MB. A file of 200,000 decisions took four seconds and 1.2 GB, and one of 1.8 million took 14 seconds and 3.4 GB. Taking back 100,000 retries took four seconds and 1.3 GB.
 
-A ledger from before there were decisions still opens. Once this matcher has saved it, the older one may take it for damaged.
+A ledger from before there were decisions, or before `not_sent`, still opens, and a retry that's recorded in it can be taken back. Once this matcher has saved it, the older one may take it for damaged.
 
 ## Limits
 - A held return can't stop a retry, even if its code is final. Until its original arrives, nothing says which payment it's for.
 - A retry in a file with the same bytes as an earlier one isn't seen, since that file is skipped.
-- A decisions file with the same bytes as an earlier one is skipped too. To close a line again after it has come back, change something, such as the comment.
-- No decision can be undone.
+- A decisions file with the same bytes as an earlier one is skipped too. To close a line again after it has come back, or to record or take back a retry a second time, change something, such as the comment.
+- No decision but `retried` can be undone, and that only until the retry is in a batch. If billing lists a retry and then doesn't send it, the line stays `presented_again`.
 - An id or an amount that's cut short isn't seen either. If a transfer stops in such a cell at the end of a row, what came is taken for the whole.
 - The worklist isn't checked while files are being taken in and saved, only before and after. So if that takes over five seconds, a changed worklist stays until it's done. Two million payments at once took about three.
 
@@ -85,7 +86,7 @@ A ledger from before there were decisions still opens. Once this matcher has sav
 - Once a file has been read, each of its rows goes into the ledger once, in order. None does if a file with its fingerprint has gone in before. Reading the rows and making the fingerprint are only tested.
 
 **Retries**
-- A payment's allowance on the worklist is worked out from all of its presentations and codes in the ledger, and its recorded retries. Unless the payment is in doubt or marked `no_retry`, it's exactly what the strictest code leaves, so it's within the table's limit for each of them. It's zero after a final code, and while a try is out.
+- A payment's allowance on the worklist is worked out from all of its presentations and codes in the ledger, and its recorded retries that weren't taken back. Unless the payment is in doubt or marked `no_retry`, it's exactly what the strictest code leaves, so it's within the table's limit for each of them. It's zero after a final code, and while a try is out.
 - A payment in doubt is never offered a retry, in whatever order its files came. If it has a line, that's `needs_review` or `final_failure`, and no other payment's is `needs_review`. Which trace number the note names is only tested.
 - A retry is only offered when every try had a trace number to itself and has come back, when every return with those numbers is for R01 or R09, and never past three tries in all. That leaves out void originals, and void returns for another amount. So no decision allows a retry after a final code for the right amount.
 - These only cover what the ledger can tie to a payment. A retry doesn't count until it's recorded or its batch is taken in, and a return's code doesn't count while it's held.
@@ -96,7 +97,9 @@ A ledger from before there were decisions still opens. Once this matcher has sav
 
 **Decisions**
 - No decision changes a match, or adds or removes an original or a return.
-- A `retried` that's applied makes the payment's count one more than its batches have. The allowance goes by the larger of those two, so the retry counts at once, and not again when its batch comes. No batch or return changes the recorded count.
+- A `retried` that's applied makes the payment's count one more than its batches have. The allowance goes by the larger of those two, so the retry counts at once, and not again when its batch comes. No batch or return changes the recorded count, and no other decision does but a `not_sent` that's applied.
+- A `not_sent` is only applied if the payment has a recorded retry beyond what its batches have. Its count then goes by its batches alone, and its number of retries not sent goes up by one. Nothing else changes that number.
+- A file that has only `not_sent` rows changes no other payment's recorded retries, and closes, voids or brings back no other line. That the payment's own line comes back, with the retries that it had before, is only tested.
 - Once a `no_retry` has been applied, the payment is never offered again, and any line that it has is `final_failure` with 0 left.
 - Taking in an original or a return closes and voids nothing. What comes is open, and so is the line of every payment with an original under that trace number. Held returns are open again when their original comes.
 - Which line a row takes, whether it's applied, and that it closes or voids that line and no other, are only tested.
@@ -115,7 +118,7 @@ The proofs say nothing about a run that panics or runs out of memory.
 - That files of one kind are listed in the order that they were collected, and that files taken in at the same time act as if they came one after another.
 - That a kill, a power failure or a failing disk loses nothing and counts nothing twice.
 - That a second matcher is kept out, and that nothing is changed in a folder that takes the drop folder's place.
-- That a ledger is refused if it has a changed bit, is cut short or can't be opened, that a missing or out-of-date one is noticed, and that one from before checksums or decisions is still read.
+- That a ledger is refused if it has a changed bit, is cut short or can't be opened, that a missing or out-of-date one is noticed, and that one from before checksums, decisions or `not_sent` is still read.
 - That a changed worklist is written afresh, and that an idle matcher writes nothing.
 - Telling when a file is complete, watching and polling the folder, listing rejected files, and the log.
 
