@@ -67,7 +67,7 @@ A payment's closed line comes back when a later original has its id, or a later 
 ## The ledger
 The matcher won't start if its ledger is damaged, missing or out of date. To recover, put back your latest copy of the ledger, remove `tally`, and move the files in done/ back to their inboxes. Files that the ledger already has are skipped. If there are decisions among them, go by the times in their names: move back the files up to and including the oldest decisions file, run the matcher with `--once`, and so on. Otherwise a decision is judged against files that came after it, and may be ignored or hide one of their returns. An old file with a reason of fewer than three characters is rejected, and only needs correcting if the ledger doesn't have it.
 
-The whole ledger is kept in memory, and saved whenever files come. With two million payments in it, starting and taking in one more file took about two seconds and 900 MB. A file of 200,000 decisions took four seconds and 1.2 GB, and one of 1.8 million took 14 seconds and 3.4 GB. Taking back 100,000 retries took four seconds and 1.3 GB.
+The whole ledger is kept in memory, and saved whenever files come. With two million payments in it, starting and taking in one more file took about two seconds and 900 MB. A file of 200,000 decisions took four seconds and 1.2 GB, and one of 1.8 million took 14 seconds and 3.4 GB. Taking back 100,000 retries took four seconds and 1.3 GB, and a million took 15 seconds and 2.4 GB.
 
 A ledger from before there were decisions, or before `not_sent`, still opens, and a retry that's recorded in it can be taken back. Once this matcher has saved it, the older one may take it for damaged.
 
@@ -98,7 +98,7 @@ A ledger from before there were decisions, or before `not_sent`, still opens, an
 **Decisions**
 - No decision changes a match, or adds or removes an original or a return.
 - A `retried` that's applied makes the payment's count one more than its batches have. The allowance goes by the larger of those two, so the retry counts at once, and not again when its batch comes. No batch or return changes the recorded count, and no other decision does but a `not_sent` that's applied.
-- A `not_sent` is only applied if the payment has a recorded retry beyond what its batches have. Its count then goes by its batches alone, and its number of retries not sent goes up by one. Nothing else changes that number.
+- A `not_sent` is only applied if the payment has a recorded retry beyond what its batches have. Its count then goes by its batches alone until another `retried` is applied, and its number of retries not sent goes up by one. Nothing else changes that number.
 - A file that has only `not_sent` rows changes no other payment's recorded retries, and closes, voids or brings back no other line. That the payment's own line comes back, with the retries that it had before, is only tested.
 - Once a `no_retry` has been applied, the payment is never offered again, and any line that it has is `final_failure` with 0 left.
 - Taking in an original or a return closes and voids nothing. What comes is open, and so is the line of every payment with an original under that trace number. Held returns are open again when their original comes.
