@@ -80,35 +80,42 @@ A ledger from before there were decisions, or before `not_sent`, still opens, an
 - The worklist isn't checked while files are being taken in and saved, only before and after. So if that takes over five seconds, a changed worklist stays until it's done. Two million payments at once took about three.
 
 ## What's proved
+The proofs are about what's in the ledger, in the order that it was taken in. That leaves three gaps:
+- A return's code doesn't count while it's held, and nothing in a rejected file counts. A retry doesn't count until you record it or its batch is taken in.
+- Any presentation that comes after you record a retry is taken for that retry. If it's really an earlier try whose batch was late, the payment can be offered while your retry is still out, and once too often.
+- A decision is judged when it's taken in, which may be after files that came later, as when the matcher was stopped. Then a `retried` can be ignored, and a `close` can hide a later return.
+
+The proofs also say nothing about a run that panics or runs out of memory.
+
 **Matching**
 - An original has at most one matched return, which is the first to come with its trace number and its amount. A match is never changed.
 - The ledger keeps every return and every original that it's given, even a refused one, and adds nothing else. No return is left waiting while an original that it could match is there and free.
-- Once a file has been read, each of its rows goes into the ledger once, in order. None does if a file with its fingerprint has gone in before. Reading the rows and making the fingerprint are only tested.
+- Once a file has been read, each of its rows goes into the ledger once, in order, unless the file is a repeat. Then none does. Reading the rows, and telling that two files have the same bytes, are only tested.
 
 **Retries**
-- A payment's allowance on the worklist is worked out from all of its presentations and codes in the ledger, and its recorded retries that weren't taken back. Unless the payment is in doubt or marked `no_retry`, it's exactly what the strictest code leaves, so it's within the table's limit for each of them. It's zero after a final code, and while a try is out.
-- A payment in doubt is never offered a retry, in whatever order its files came. If it has a line, that's `needs_review` or `final_failure`, and no other payment's is `needs_review`. Which trace number the note names is only tested.
-- A retry is only offered when every try had a trace number to itself and has come back, when every return with those numbers is for R01 or R09, and never past three tries in all. That leaves out void originals, and void returns for another amount. So no decision allows a retry after a final code for the right amount.
-- These only cover what the ledger can tie to a payment. A retry doesn't count until it's recorded or its batch is taken in, and a return's code doesn't count while it's held.
+- A retry is only offered when every try had a trace number to itself and has come back, and every return with those numbers is for R01 or R09. It's never offered past three tries in all.
+- Void originals are left out of that rule, and so are void returns for another amount. But no decision allows a retry after a final code for the matched amount.
+- A payment that isn't in doubt or marked `no_retry` has exactly the retries that its strictest code allows, less those it has had. It has none while a try is out. That R01 and R09 allow as many as two is only tested.
+- A payment in doubt is never offered a retry, in whatever order its files came. If it has a line, that's `needs_review` or `final_failure`. Only a payment in doubt is `needs_review`.
 
 **The worklist**
-- Every return in the ledger is accounted for, unless it's marked closed or void, or its payment's line is closed. Apart from those, a payment that has come back has exactly one line, with the trace number and amount of one of its own matches. Every other return, and every refused original, has a line for each time that it came.
-- Each of those lines is handed to the CSV writer, and the worklist that's saved is the sheet that was made from all of them. The text of that sheet is only tested, as are the order of the lines, their notes, and which match a payment's line shows.
+- A payment that has come back has exactly one line, unless that's closed. The line has the trace number and amount of one of its own matches.
+- An unmatched return or a refused original has a line for each time that it came, unless it's closed or void.
+- Every one of those lines is used to make worklist.csv. The file's text is only tested, as are the order of the lines, their notes, and which match a payment's line shows.
 
 **Decisions**
+
+Whether a row is applied, which line or payment it means, and that it closes or voids that line and no other, are only tested. These are proved:
 - No decision changes a match, or adds or removes an original or a return.
-- A `retried` that's applied makes the payment's count one more than its batches have. The allowance goes by the larger of those two, so the retry counts at once, and not again when its batch comes. No batch or return changes the recorded count, and no other decision does but a `not_sent` that's applied.
-- A `not_sent` is only applied if the payment has a recorded retry beyond what its batches have. Its count then goes by its batches alone until another `retried` is applied, and its number of retries not sent goes up by one. Nothing else changes that number.
+- A `retried` that's applied counts as a try at once, and isn't counted again when the payment's next presentation comes. Only `not_sent` can take it back.
+- A `not_sent` is only applied to a recorded retry that's in no batch. That retry stops counting, and the payment's number of retries not sent goes up by one. Nothing else changes that number.
 - A file that has only `not_sent` rows changes no other payment's recorded retries, and closes, voids or brings back no other line. That the payment's own line comes back, with the retries that it had before, is only tested.
-- Once a `no_retry` has been applied, the payment is never offered again, and any line that it has is `final_failure` with 0 left.
-- Taking in an original or a return closes and voids nothing. What comes is open, and so is the line of every payment with an original under that trace number. Held returns are open again when their original comes.
-- Which line a row takes, whether it's applied, and that it closes or voids that line and no other, are only tested.
+- Once a `no_retry` has been applied, the payment is never offered again, and its own line is `final_failure` with 0 left.
+- Taking in an original or a return closes and voids nothing. It brings back the closed line of every payment that has an original with that trace number. A closed held return comes back when its original arrives.
 
 **Saving**
 - A round that takes a file in, and doesn't fail, saves the ledger and then writes the worklist and decided.csv. No file is put away before the ledger and then the tally have been saved. The tally's number, where files are moved to, and what a crash leaves, are only tested.
-- A saved ledger reads back as it was. If one byte after its heading has changed, it's refused. Other damage is only tested, and a CRC-32 doesn't stop someone who means to forge a ledger.
-
-The proofs say nothing about a run that panics or runs out of memory.
+- A saved ledger reads back as it was. If one byte after its first line has changed, it's refused. Other damage is only tested, and its checksum doesn't stop someone who means to forge it.
 
 ## What's only tested
 - Reading the files, including that a reason which is cut short rejects its file.
