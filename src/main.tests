@@ -1221,3 +1221,32 @@ test "a retry whose batch comes in the same round isn't taken back" with scenari
     expect sheet().map(row => row[0]) == List.filled(3, "presented_again")
   })
 }
+
+test "a decision that was collected before a kill doesn't hide a return that came after it"
+    with scenarios {
+  scenarios.run(main, autostart: false, () => {
+    send_batch("1.csv", "101,25.00,inv-1\n201,80.00,inv-2\n202,80.00,inv-2\n")
+    send_returns("1.csv", "101,25.00,R01\n202,80.00,R02\n")
+    take_in("matched")
+    expect counted_work() == [
+      "re_present inv-1 101 2 (1 of 1 came back)",
+      "final_failure inv-2 202 0 (1 of 2 came back)",
+    ]
+
+    write_file(
+      "drop/working/decisions/20270104T090000Z-1.csv",
+      """
+        {named},decision,comment
+        re_present,inv-1,101,25.00,R01,2,retried,
+        final_failure,inv-2,202,80.00,R02,0,close,
+        """,
+    )
+    send_returns("2.csv", "201,80.00,R10\n")
+    take_in("applied")
+    expect counted_work() == [
+      "final_failure inv-2 202 0 (2 of 2 came back)",
+      "presented_again inv-1 101 0 (1 of 2 came back)",
+    ]
+    expect outcomes() == ["applied", "applied"]
+  })
+}
