@@ -7,6 +7,8 @@ import server/scenarios {
   wait, write_file,
 }
 
+import ./formats { Kind }
+
 const monday = "trace,amount,payment\n1,10.00,rent\n2,20.00,gas\n3,30.00,power\n"
 const bounces = "trace,amount,reason\n1,10.00,R01\n2,20.00,R02\n4,10.00,R01\n"
 const retry = "trace,amount,payment\n4,10.00,rent\n"
@@ -1248,5 +1250,74 @@ test "a decision that was collected before a kill doesn't hide a return that cam
       "presented_again inv-1 101 0 (1 of 2 came back)",
     ]
     expect outcomes() == ["applied", "applied"]
+  })
+}
+
+data Sent { kind: Kind, name: Text, rows: Text }
+
+table header(kind: Kind) -> Str {
+  :batches   => "trace,amount,payment"
+  :returns   => "trace,amount,reason"
+  :decisions => "status,payment,trace,amount,reason,retries_left,decision,comment"
+}
+
+fn send(folder: Str, files: [Sent]) {
+  for file in files {
+    write_file("{folder}/{file.kind.name}/{file.name}", "{header(file.kind)}\n{file.rows}")
+  }
+}
+
+fn run_round(folder: Str, files: [Sent]) {
+  send(folder, files)
+  expect run_command("{folder} --once --settle 1ms").exit_code == 0
+}
+
+// The lines of the worklist and of decided.csv, without the times in their files' names.
+fn shown(folder: Str) -> List<Text> {
+  (cells_of("{folder}/worklist.csv") + cells_of("{folder}/decided.csv")).map(cells => {
+    file = cells.size - 1
+    "{cells[..file].join(",")},{cells[file].cut_last('-').1 else ""}"
+  })
+}
+
+fn was_collected(file: Sent) -> Bool {
+  ["working", "done"].any(stage => {
+    names = scenarios.main_host().run_function(() => io.list_names("drop/{stage}/{file.kind.name}"))
+    names.any(name => name.ends_with("-{file.name}"))
+  })
+}
+
+// Each of these gives other lines if it goes in after the later files, and the decisions also do if
+// they go in before the files that they waited with.
+const earlier_files: List<Sent> = [
+  Sent { kind: :batches, name: "m", rows: "1,5,rent\n2,5,gas" },
+  Sent { kind: :returns, name: "m", rows: "1,5,R02\n2,5,R01" },
+  Sent { kind: :decisions, name: "m", rows: "final_failure,rent,1,5,R02,0,close," },
+  Sent { kind: :decisions, name: "n", rows: "re_present,gas,2,5,R01,2,retried," },
+]
+
+const later_files: List<Sent> = [
+  Sent { kind: :batches, name: "a", rows: "1,5,water\n3,5,gas" },
+  Sent { kind: :returns, name: "a", rows: "1,5,R10" },
+  Sent { kind: :decisions, name: "a", rows: ",gas,,,,,no_retry," },
+]
+
+test "whatever stops a round, what it collected ends as if it had finished before more files came"
+    with scenarios {
+  scenarios.run(main, autostart: false, () => {
+    run_round("drop", [])
+    send("drop", earlier_files)
+    _ = simulate(() => run_command("drop --once --settle 1ms"))
+    was_deciding = earlier_files.any(file => file.kind is :decisions and was_collected(file))
+    first = earlier_files.filter(file => {
+      was_collected(file) or (was_deciding and file.kind is not :decisions)
+    })
+
+    scenarios.move_clock(each(1m, -1h))
+    run_round("drop", later_files)
+
+    run_round("unbroken", first)
+    run_round("unbroken", earlier_files.filter(file => not first.has(file)) + later_files)
+    expect shown("drop") == shown("unbroken")
   })
 }
