@@ -26,7 +26,7 @@ All three kinds are CSV in UTF-8, with a header. Other columns are ignored, and 
 |-|-|
 | batches/ | Put batches here, with `trace`, `amount` and `payment`. `payment` is the id of one payment, not of a customer. A retry has the same `payment` and a new `trace`. |
 | returns/ | Put return files here, with `trace`, `amount` and `reason`. R01 and R09 allow two retries in all. Every other code is final. A reason of fewer than three characters rejects its file. |
-| decisions/ | Put your decisions here, as a copy of the worklist with a `decision` column and perhaps a `comment`. They go in after their round's batches and returns. |
+| decisions/ | Put your decisions here, as a copy of the worklist with a `decision` column and perhaps a `comment`. They go in after the batches and returns that are waiting with them, and before any that come once they've been collected, even if the matcher is stopped. |
 | decided.csv | Every decision, oldest first, with its outcome: `applied` or `ignored`. It's written whenever the worklist is. |
 | worklist.csv | The worklist. It's rewritten as files come. If anyone else changes it, the watching matcher writes it afresh within five seconds, and logs that. So sort it and keep your notes in a copy elsewhere. |
 | rejected/ | Files that couldn't be read. Nothing in them was taken in. |
@@ -72,6 +72,7 @@ The whole ledger is kept in memory, and saved whenever files come. With two mill
 A ledger from before there were decisions, or before `not_sent`, still opens, and a retry that's recorded in it can be taken back. Once this matcher has saved it, the older one may take it for damaged.
 
 ## Limits
+- Files that are waiting in the inboxes together go in with the decisions last, whichever you dropped first. So while the matcher isn't running, a `close` can hide a return that came after it, and a `retried` can be ignored. Run it before more files come, or check decided.csv and the log afterward.
 - A held return can't stop a retry, even if its code is final. Until its original arrives, nothing says which payment it's for.
 - A retry in a file with the same bytes as an earlier one isn't seen, since that file is skipped.
 - A decisions file with the same bytes as an earlier one is skipped too. To close a line again after it has come back, or to record or take back a retry a second time, change something, such as the comment.
@@ -83,7 +84,7 @@ A ledger from before there were decisions, or before `not_sent`, still opens, an
 The proofs are about what's in the ledger, in the order that it was taken in. That leaves three gaps:
 - A return's code doesn't count while it's held, and nothing in a rejected file counts. A retry doesn't count until you record it or its batch is taken in.
 - Any presentation that comes after you record a retry is taken for that retry. If it's really an earlier try whose batch was late, the payment can be offered while your retry is still out, and once too often.
-- A decision is judged when it's taken in, which may be after files that came later, as when the matcher was stopped. Then a `retried` can be ignored, and a `close` can hide a later return.
+- A decision is judged when it's taken in, which is after any files that were waiting in the inboxes with it. Then a `retried` can be ignored, and a `close` can hide a later return.
 
 The proofs also say nothing about a run that panics or runs out of memory.
 
@@ -121,8 +122,8 @@ Whether a row is applied, which line or payment it means, and that it closes or 
 - Reading the files, including that a reason which is cut short rejects its file.
 - The worklist's text. Its cells are read back and compared with a simple model, for generated interleavings of the two streams.
 - Judging decisions. Outcomes and worklists are compared with a slow model, for generated histories of originals, returns and decisions.
-- That decisions go in after their round's other files, and the text of decided.csv.
-- That files of one kind are listed in the order that they were collected, and that files taken in at the same time act as if they came one after another.
+- That decisions go in after their round's other files and before any later ones, whatever stops the round, and the text of decided.csv.
+- That files are listed in the order that they were collected, and that files taken in at the same time act as if they came one after another.
 - That a kill, a power failure or a failing disk loses nothing and counts nothing twice.
 - That a second matcher is kept out, and that nothing is changed in a folder that takes the drop folder's place.
 - That a ledger is refused if it has a changed bit, is cut short or can't be opened, that a missing or out-of-date one is noticed, and that one from before checksums, decisions or `not_sent` is still read.

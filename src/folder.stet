@@ -106,13 +106,22 @@ pub fn DropFolder.arrivals(self, kind: Kind) -> List<io.Entry> {
   @top.list(kind.name).filter(entry => not is_temporary(entry.name))
 }
 
-// The names are in the order that the files were collected.
+// The names are sorted.
 pub fn DropFolder.list(self, stage: Stage, kind: Kind) -> List<Text> {
   names = @top.list_names(place(stage, kind)) catch io.Error { reason: :missing, .. } {
     return []  // The clerk has cleared it away.
   }
 
   names.filter(name => not name.starts_with("."))
+}
+
+pub data Collected { kind: Kind, name: Text }
+
+// The files in `working`, in the order that they were collected. Of those with one stamp, the
+// decisions were last.
+pub fn DropFolder.collected(self) -> List<Collected> {
+  files = Kind.all.flat_map(kind => @list(:working, kind).map(name => Collected { kind, name }))
+  files.sorted_by(file => (Stamp.on(file.name), file.kind is :decisions))
 }
 
 // This changes whenever a rejected file is edited or taken away.
@@ -133,7 +142,7 @@ pub fn DropFolder.collect_unchanged(self, kind: Kind, earlier: [io.Entry]) -> Le
   if earlier.is_empty() { return left }
   before = Map.of(earlier, entry => (entry.name, entry.stat))
 
-  var stamp = Stamp.now()
+  var stamp = @next_stamp(kind)
   for entry in @arrivals(kind) {
     is_settled = before.get(entry.name) == entry.stat
     attempt: Attempt = if is_settled { @try_to_collect(kind, entry, edit stamp) } else { :waiting }
@@ -169,12 +178,38 @@ fn DropFolder.is_name_used(self, kind: Kind, name: Str) -> Bool {
   Stage.all.any(stage => @top.subfolder(place(stage, kind)).exists(name))
 }
 
-// What goes before a file's name, since a sender may use the same name every day. `serial` tells
-// apart those of one second. It only goes up in a round, so the names stay in order.
+// A stamp that puts a file of this kind after all that have been collected, even if the clock
+// hasn't moved on, or has gone back. The order of a batch and a return file makes no difference.
+fn DropFolder.next_stamp(self, kind: Kind) -> Stamp {
+  var stamp = Stamp.now()
+  for other in Kind.all {
+    latest = @list(:working, other).map(Stamp.on).max() else continue
+    may_be_shared = other != kind and other is not :decisions
+    earliest = if may_be_shared { latest } else { Stamp { ..latest, serial: latest.serial + 1 } }
+    if earliest > stamp { stamp = earliest }
+  }
+
+  stamp
+}
+
+// What goes before a file's name, since a sender may use the same name every day. It's also the
+// only record of the order that files go in. `serial` tells apart those of one second.
 data Stamp { second: Text, serial: Int = 0 }
+
+Stamp is Ordered
 
 fn Stamp.now() -> Stamp {
   Stamp { second: time.format(Clock.now()).first_bytes(19).replace(":", "").replace("-", "") + "Z" }
+}
+
+// A name that has no stamp counts as earlier than any that has.
+fn Stamp.on(name: Str) -> Stamp {
+  (second, rest) = name.cut('Z')
+  if second.size != 15 or second.replace("T", "").parse_digits(10) is none {
+    return Stamp { second: "" }
+  }
+
+  Stamp { second: "{second}Z", serial: rest?.cut('-').0.parse_digits(10) else 0 }
 }
 
 fn Stamp.before(self, name: Str) -> Text {

@@ -6,7 +6,7 @@ import error
 import io
 import logging
 import tasks
-import ./folder { DropFolder, Stage }
+import ./folder { Collected, DropFolder, Stage }
 import ./formats { Kind, Malformed }
 import ./intake { Books, Desk }
 import ./worklist { Row }
@@ -136,11 +136,7 @@ fn Matcher.try_round(edit self) {
   @folder.make_subfolders()  // They may be new, or the clerk may have cleared one away.
   @collect()
 
-  // Each stream takes its own files in order, so the outcome doesn't depend on which is faster.
-  streams = cores.map([Kind.batches, :returns], kind => take_in_stream(@folder, kind))
-
-  // Decisions come last, so they're judged against all that has arrived.
-  handled = streams.flat_map(files => files) + take_in_stream(@folder, :decisions)
+  handled = take_in_collected(@folder)
   if not handled.is_empty() { @commit(handled) }
 
   @check_worklist()
@@ -157,8 +153,13 @@ fn Matcher.collect(edit self) {
     @wait_up_to(@settle, time => tasks.sleep(time) is not :woke)
   }
 
+  // Decisions wait for the other inboxes, so that they're judged against all that has arrived, even
+  // if the round is cut short.
+  leftovers = inboxes.chunks_by(((kind, _)) => kind is :decisions).flat_map(together => {
+    tasks.map(together, ((kind, files)) => (kind, @folder.collect_unchanged(kind, files)))
+  })
+
   var waiting = Set<Text>(), stuck = Set<Text>()
-  leftovers = tasks.map(inboxes, ((kind, files)) => (kind, @folder.collect_unchanged(kind, files)))
   for (kind, left) in leftovers {
     for name in left.waiting { _ = waiting.add("{kind.name}/{name}") }
     for name in left.stuck { _ = stuck.add("{kind.name}/{name}") }
@@ -177,18 +178,57 @@ fn Matcher.collect(edit self) {
   @stuck = stuck
 }
 
-fn take_in_stream(folder: DropFolder, kind: Kind) -> List<Handled> {
+// A decisions file is judged against just the files that were collected before it. That isn't all
+// of them if its round was cut short.
+fn take_in_collected(folder: DropFolder) -> List<Handled> {
   claim if succeeds {
-    last DropFolder.list returned names and result.map(file => file.name) == names
-  }
-
-  claim before take_in(_, _, name) {
-    last DropFolder.list returned names and names.get(take_in.calls.size) == name
+    last DropFolder.collected returned files and every file in files { has_handled(result, file) }
   }
 
   claim if succeeds and result.is_empty() { take_in never called }
 
-  folder.list(:working, kind).map(name => take_in(folder, kind, name))
+  runs = folder.collected().chunks_by(file => file.kind is :decisions)
+  var handled = List<Handled>()
+  for done, run in runs {
+    invariant every file in runs[..done].flat_map(files => files) { has_handled(handled, file) }
+    invariant if handled.is_empty() { take_in never called }
+
+    handled.append(take_in_together(folder, run))
+  }
+
+  handled
+}
+
+// Each stream takes its own files in order, so the outcome doesn't depend on which is faster.
+fn take_in_together(folder: DropFolder, files: [Collected]) -> List<Handled> {
+  claim if succeeds {
+    every file in files { has_handled(result, file) }
+  }
+
+  claim if succeeds and result.is_empty() { take_in never called }
+
+  streams = cores.map([Kind.batches, :returns], kind => take_in_stream(folder, kind, files))
+  streams[0] + streams[1] + take_in_stream(folder, :decisions, files)
+}
+
+spec fn has_handled(all: [Handled], file: Collected) -> Bool {
+  any each in all { each.kind == file.kind and each.name == file.name }
+}
+
+spec fn names_of(files: [Collected], kind: Kind) -> [Text] {
+  files.filter(file => file.kind == kind).map(file => file.name)
+}
+
+fn take_in_stream(folder: DropFolder, kind: Kind, files: [Collected]) -> List<Handled> {
+  claim if succeeds { result.map(file => file.name) == names_of(files, kind) }
+  claim if succeeds {
+    every file in files { file.kind != kind or has_handled(result, file) }
+  }
+
+  claim before take_in(_, _, name) { names_of(files, kind).get(take_in.calls.size) == name }
+  claim if succeeds and result.is_empty() { take_in never called }
+
+  files.filter(file => file.kind == kind).map(file => take_in(folder, kind, file.name))
 }
 
 fn take_in(folder: DropFolder, kind: Kind, name: Str) -> Handled {
