@@ -1321,3 +1321,55 @@ test "whatever stops a round, what it collected ends as if it had finished befor
     expect shown("drop") == shown("unbroken")
   })
 }
+
+// Follows the steps in README.md.
+fn recover(backup: List<u8>?) {
+  if backup is some(saved) { write_file("drop/ledger", saved) } else { remove_file("drop/ledger") }
+  remove_file("drop/tally")
+  done = scenarios.main_host().run_function(() => {
+    Kind.all.flat_map(kind => io.list_names("drop/done/{kind.name}").map(name => (kind, name)))
+  })
+
+  for at, (kind, name) in done.sorted_by(((kind, name)) => (name.cut('-').0, Int(kind))) {
+    scenarios.main_host().run_function(() => {
+      io.rename("drop/done/{kind.name}/{name}", "drop/{kind.name}/{name}")
+    })
+
+    if kind is :decisions or at == done.size - 1 { run_round("drop", []) }
+  }
+}
+
+test "a batch that waited while the ledger was damaged doesn't take a recovered match"
+    with scenarios {
+  with_files(() => {
+    _ = run_once()
+    backup = saved_ledger()
+    send_batch("2027-01-07.csv", "101,25.00,inv-1\n")
+    send_returns("bank.csv", "101,25.00,R02\n")
+    _ = run_once()
+    write_file("drop/ledger", "nonsense")
+    send_batch("2027-01-08.csv", "101,25.00,inv-2\n")
+    expect run_once().exit_code == 1
+
+    recover(backup)
+    expect work().filter(line => line.contains("inv-"))
+      == ["refused inv-2 101", "final_failure inv-1 101 0"]
+  })
+}
+
+test "a return that waited while the ledger was damaged isn't hidden by a recovered decision"
+    with scenarios {
+  with_files(() => {
+    _ = run_once()
+    backup = saved_ledger()
+    decide("a.csv", rulings)
+    _ = run_once()
+    write_file("drop/ledger", "nonsense")
+    send_returns("later.csv", "2,20.00,R10\n")
+    expect run_once().exit_code == 1
+
+    recover(backup)
+    expect work() == ["unmatched gas 2", "final_failure gas 2 0", "presented_again rent 1 0"]
+    expect outcomes() == List.filled(3, "applied")
+  })
+}
