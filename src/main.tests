@@ -2,6 +2,7 @@
 import csv
 import file_details
 import io
+import random
 import server/scenarios {
   CommandResult, becomes_true, read_file, read_file_bytes, remove_file, run_command, start_command,
   wait, write_file,
@@ -1371,5 +1372,68 @@ test "a return that waited while the ledger was damaged isn't hidden by a recove
     recover(backup)
     expect work() == ["unmatched gas 2", "final_failure gas 2 0", "presented_again rent 1 0"]
     expect outcomes() == List.filled(3, "applied")
+  })
+}
+
+// A few files that compete for three trace numbers. The decisions are about the folder's worklist.
+fn draw_files(edit rng: random.Rng, folder: Str) -> List<Sent> {
+  var files = Map<(Kind, Text), Sent>()
+  for _ in 0..=rng.below(3) {
+    (kind, name, trace) = (Kind.all[rng.below(3)], "{rng.below(3)}", rng.below(3))
+    rows = match kind {
+      :batches => "{trace},5,inv-{rng.below(3)}"
+      :returns => "{trace},5,R0{1 + rng.below(2)}"
+      :decisions => cells_of("{folder}/worklist.csv")
+        .map(cells => {
+          word = match cells[0] {
+            "re_present" => "retried"
+            "presented_again" => "not_sent"
+            "refused" => "void"
+            else => "close"
+          }
+
+          "{cells[..6].join(",")},{word},{rng.below(9)}"
+        })
+        .join("\n")
+    }
+
+    files[(kind, name)] = Sent { kind, name, rows }
+  }
+
+  files.values()
+}
+
+test "whenever the ledger is lost, recovering it gives the lines and outcomes that I'd have had"
+    with scenarios {
+  var rng = random.new(u64(each(0..40)))
+  scenarios.run(main, autostart: false, () => {
+    var rounds = List<(List<Sent>, List<Text>)>()
+    for _ in 0..10 {
+      files = draw_files(edit rng, "unbroken")
+      run_round("unbroken", files)
+      rounds.push((files, shown("unbroken")))
+    }
+
+    run_round("drop", [])
+    var backup: List<u8>? = none
+    for (files, expected) in rounds {
+      scenarios.move_clock([0s, 0s, 1m, -1h][rng.below(4)])
+      if rng.below(3) == 0 {
+        write_file("drop/ledger", "nonsense")
+        send("drop", files)
+        recover(backup)
+      } else {
+        run_round("drop", files)
+      }
+
+      expect shown("drop") == expected
+      if rng.below(5) == 0 {
+        backup = saved_ledger()
+        if rng.below(2) == 0 {
+          scenarios.main_host().run_function(() => io.remove_tree("drop/done"))
+          run_round("drop", [])
+        }
+      }
+    }
   })
 }
