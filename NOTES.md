@@ -14,14 +14,14 @@
 8. A return only leaves the worklist by my decision, and no decision hides one that comes after it.
 9. A retry that I've recorded counts exactly once, unless I've taken it back.
 10. Taking back a retry changes no other line.
-11. A stop never changes a match, or what comes of a decision that was already collected.
+11. Neither a stop nor a recovery changes a match, or what comes of a decision that was already collected.
 
 ## Other rules
 - Trace numbers are digits, of any length, and are compared as written, so 007 isn't 7.
 - An amount may be zero, but not negative, and has at most two decimal places. A reason code may be in either case.
 - A code of fewer than three characters that's already in the ledger is final, like any unknown one, so for another amount it causes a doubt. If the file that it came in is sent again, it's rejected and not skipped, though its rows stay in the ledger.
 - One bad row rejects its whole file. So does being a link, a folder or a pipe, or unreadable. A folder that the matcher may not move is listed as rejected, but stays in its inbox. A file that it may not move stops it.
-- A collected file keeps only the first 200 bytes of its name. A serial number follows the time where that keeps names apart, or in the order that they were collected. If the clock has gone back, the time is the latest that a collected file already has.
+- A collected file keeps only the first 200 bytes of its name. A serial number follows the time where that keeps names apart, or in the order that they were collected. If the clock has gone back, the time is the latest in working/ or done/.
 - A file with the same bytes as an earlier one of its kind is skipped, whatever its name.
 - Files are taken in the order that they're collected, even after a stop. A round collects each kind by name, and its decisions last. The first return with the right amount is the one that's matched.
 - A return for the wrong amount doesn't use up the original. Its code has no effect on the payment, unless it's final and so puts the payment in doubt.

@@ -30,7 +30,7 @@ All three kinds are CSV in UTF-8, with a header. Other columns are ignored, and 
 | decided.csv | Every decision, oldest first, with its outcome: `applied` or `ignored`. It's written whenever the worklist is. |
 | worklist.csv | The worklist. It's rewritten as files come. If anyone else changes it, the watching matcher writes it afresh within five seconds, and logs that. So sort it and keep your notes in a copy elsewhere. |
 | rejected/ | Files that couldn't be read. Nothing in them was taken in. |
-| done/ | Files that were taken in, with the time (UTC) before each name. You may remove them once the ledger has been backed up. |
+| done/ | Files that were taken in, with the time (UTC) before each name. Don't rename them. You may remove them once the ledger has been backed up. |
 | ledger, tally, working/ | The matcher's own. Back the ledger up. |
 
 A file is read once it has been unchanged for a second and nobody has it open for writing. Linux only tells the second of those to a file's owner, on a local disk. So a sender that may pause should write under a name that begins with a dot or ends in `~`, `.tmp`, `.part` or `.filepart`, and then rename the file. If it can't, allow it longer, as with `--settle 30s`.
@@ -65,7 +65,16 @@ Each row is judged against the worklist as it stood before its file. It takes th
 A payment's closed line comes back when a later original has its id, or a later original or return has the trace number of any of its originals, even a void one. It also comes back when you take back its retry. A closed held return comes back when its original arrives. Other closed lines stay closed.
 
 ## The ledger
-The matcher won't start if its ledger is damaged, missing or out of date. To recover, put back your latest copy of the ledger, remove `tally`, and move the files in done/ back to their inboxes. Files that the ledger already has are skipped. If there are decisions among them, go by the times in their names: move back the files up to and including the oldest decisions file, run the matcher with `--once`, and so on. Otherwise a decision is judged against files that came after it, and may be ignored or hide one of their returns. An old file with a reason of fewer than three characters is rejected, and only needs correcting if the ledger doesn't have it.
+The matcher won't start if its ledger is damaged, missing or out of date. To recover, see that it isn't running, and then:
+
+1. Move every file in done/batches/, done/returns/ and done/decisions/ to the folder of the same name in working/. Keep their names, and leave whatever is already in working/ or waiting in the inboxes.
+2. Put back your latest copy of the ledger, as a file that the matcher may write. If you never made one, remove `ledger`.
+3. Remove `tally`.
+4. Run the matcher with `--once`.
+
+It takes the files in again in the order that it first did, which their names record, and skips those that the ledger already has. The waiting files go in last. Don't move files from done/ to the inboxes, where they'd be taken for new ones.
+
+Back the ledger up when you change to a new version of the matcher, since a recovery reads and judges files by today's rules. An old file with a reason of fewer than three characters is rejected, and only needs correcting if the ledger doesn't have it.
 
 The whole ledger is kept in memory, and saved whenever files come. With two million payments in it, starting and taking in one more file took about two seconds and 900 MB. A file of 200,000 decisions took four seconds and 1.2 GB, and one of 1.8 million took 14 seconds and 3.4 GB. Taking back 100,000 retries took four seconds and 1.3 GB, and a million took 15 seconds and 2.4 GB.
 
@@ -125,6 +134,7 @@ Whether a row is applied, which line or payment it means, and that it closes or 
 - That decisions go in after their round's other files and before any later ones, whatever stops the round, and the text of decided.csv.
 - That files are listed in the order that they were collected, and that files taken in at the same time act as if they came one after another.
 - That a kill, a power failure or a failing disk loses nothing and counts nothing twice.
+- That a recovery gives the lines and outcomes that you'd have had without the damage, for generated histories.
 - That a second matcher is kept out, and that nothing is changed in a folder that takes the drop folder's place.
 - That a ledger is refused if it has a changed bit, is cut short or can't be opened, that a missing or out-of-date one is noticed, and that one from before checksums, decisions or `not_sent` is still read.
 - That a changed worklist is written afresh, and that an idle matcher writes nothing.

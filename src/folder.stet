@@ -180,10 +180,12 @@ fn DropFolder.is_name_used(self, kind: Kind, name: Str) -> Bool {
 
 // A stamp that puts a file of this kind after all that have been collected, even if the clock
 // hasn't moved on, or has gone back. The order of a batch and a return file makes no difference.
+// Those that are done count too, since a lost ledger is recovered by taking them in again.
 fn DropFolder.next_stamp(self, kind: Kind) -> Stamp {
   var stamp = Stamp.now()
   for other in Kind.all {
-    latest = @list(:working, other).map(Stamp.on).max() else continue
+    names = @list(:working, other) + @list(:done, other)
+    latest = names.map(Stamp.on).max() else continue
     may_be_shared = other != kind and other is not :decisions
     earliest = if may_be_shared { latest } else { Stamp { ..latest, serial: latest.serial + 1 } }
     if earliest > stamp { stamp = earliest }

@@ -460,17 +460,8 @@ test "an old or missing ledger is brought up to date from done/, as README.md sa
     backup = saved_ledger()
     write_file("drop/batches/tuesday.csv", retry)
     _ = run_once()
-    if each(false, true) { write_file("drop/ledger", backup) } else { remove_file("drop/ledger") }
-    scenarios.main_host().run_function(() => {
-      for kind in ["batches", "returns"] {
-        for name in io.list_names("drop/done/{kind}") {
-          io.rename("drop/done/{kind}/{name}", "drop/{kind}/{name}")
-        }
-      }
-    })
-
-    remove_file("drop/tally")
-    expect run_once().exit_code == 0 and work() == after_retry
+    recover(each<List<u8>?>(none, backup))
+    expect work() == after_retry
   })
 }
 
@@ -1088,19 +1079,7 @@ test "a lost ledger's decisions are made again from done/, as README.md says" wi
     before = work()
     expect before.has("final_failure gas 2 0")
 
-    for name in ["ledger", "tally"] { remove_file("drop/{name}") }
-    scenarios.main_host().run_function(() => io.rename("drop/done", "kept"))
-    for round in [["batches", "returns", "decisions"][..], ["returns"][..]] {
-      scenarios.main_host().run_function(() => {
-        for kind in round {
-          oldest = io.list_names("kept/{kind}")[0]
-          io.rename("kept/{kind}/{oldest}", "drop/{kind}/{oldest}")
-        }
-      })
-
-      expect run_once().exit_code == 0
-    }
-
+    recover(none)
     expect work() == before
   })
 }
@@ -1325,19 +1304,17 @@ test "whatever stops a round, what it collected ends as if it had finished befor
 
 // Follows the steps in README.md.
 fn recover(backup: List<u8>?) {
-  if backup is some(saved) { write_file("drop/ledger", saved) } else { remove_file("drop/ledger") }
-  remove_file("drop/tally")
-  done = scenarios.main_host().run_function(() => {
-    Kind.all.flat_map(kind => io.list_names("drop/done/{kind.name}").map(name => (kind, name)))
+  scenarios.main_host().run_function(() => {
+    for kind in Kind.all {
+      for name in io.list_names("drop/done/{kind.name}") {
+        io.rename("drop/done/{kind.name}/{name}", "drop/working/{kind.name}/{name}")
+      }
+    }
   })
 
-  for at, (kind, name) in done.sorted_by(((kind, name)) => (name.cut('-').0, Int(kind))) {
-    scenarios.main_host().run_function(() => {
-      io.rename("drop/done/{kind.name}/{name}", "drop/{kind.name}/{name}")
-    })
-
-    if kind is :decisions or at == done.size - 1 { run_round("drop", []) }
-  }
+  if backup is some(saved) { write_file("drop/ledger", saved) } else { remove_file("drop/ledger") }
+  remove_file("drop/tally")
+  run_round("drop", [])
 }
 
 test "a batch that waited while the ledger was damaged doesn't take a recovered match"

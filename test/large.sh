@@ -61,3 +61,11 @@ test "$(wc -l < drop/worklist.csv)" -eq 1
 sed '1s/$/,decision/; 2,$s/$/,not_sent/' recorded.csv > drop/decisions/clerk.csv
 "$PROGRAM" drop --once --settle 10ms 2> log
 grep -v 'final_failure' first.csv | sed 's/came back)/came back, 1 not sent)/' | cmp - drop/worklist.csv
+
+# The ledger is lost with no backup, and README.md's steps give the same two sheets.
+mv drop/worklist.csv drop/decided.csv .
+for kind in batches returns decisions; do mv drop/done/$kind/* drop/working/$kind/; done
+rm drop/ledger drop/tally
+"$PROGRAM" drop --once 2> log
+cmp worklist.csv drop/worklist.csv
+cmp decided.csv drop/decided.csv
