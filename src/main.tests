@@ -1414,3 +1414,16 @@ test "whenever the ledger is lost, recovering it gives the lines and outcomes th
     }
   })
 }
+
+test "a worklist that was made read-only doesn't go on offering a closed account" with scenarios {
+  after_taking_in(["101,25.00,inv-1\n"], ["101,25.00,R01\n"], _ => {
+    process = start_command("drop")
+    wait(5s)
+    scenarios.main_host().run_function(() => file_details.chmod("drop/worklist.csv", 0o444))
+    deliver("drop/returns/later.csv", "trace,amount,reason\n101,25.00,R02\n")
+    wait(5s)
+    expect work() == ["unmatched inv-1 101", "final_failure inv-1 101 0"]
+    expect process.exit_code() is none
+    process.signal(:term)
+  })
+}
