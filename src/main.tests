@@ -3,6 +3,7 @@ import csv
 import file_details
 import io
 import random
+import system
 import server/scenarios {
   CommandResult, becomes_true, read_file, read_file_bytes, remove_file, run_command, start_command,
   wait, write_file,
@@ -1425,5 +1426,73 @@ test "a worklist that was made read-only doesn't go on offering a closed account
     expect work() == ["unmatched inv-1 101", "final_failure inv-1 101 0"]
     expect process.exit_code() is none
     process.signal(:term)
+  })
+}
+
+type Start = already_watching | to_watch | once
+
+test "whatever has become of a sheet, however the matcher is run, it's replaced by one I can use"
+    with scenarios {
+  with_files(() => {
+    _ = run_once()
+    write_file("mine/notes", "my own")
+    path: Path = "drop/{each("worklist.csv", "decided.csv")}"
+    (start, oddity) = (each(Start.all), each(Oddity.all))
+    if start is :already_watching { _ = start_command("drop") }
+    wait(5s)
+
+    mode = if oddity is :link { 0 } else { each(0, 0o200, 0o444, 0o464, 0o755) }
+    target = if oddity is :link { each("nowhere", "../mine", "../mine/notes") } else { "" }
+    scenarios.main_host().run_function(() => {
+      if oddity is :text { return file_details.chmod(path, mode) }
+      io.remove(path)
+      if oddity is :link {
+        file_details.make_symlink(system.any_path(target), path)
+      } else {
+        make_oddity(path, oddity, mode)
+      }
+    })
+
+    deliver("drop/decisions/a.csv", "{named},decision\n{rulings}")
+    if start is :once { expect run_once().exit_code == 0 }
+    if start is :to_watch { _ = start_command("drop") }
+    wait(5s)
+    expect work() == ["presented_again rent 1 0"] and outcomes().size == 3
+    expect is_usable(path) and snapshot("mine") == [("notes", copy "my own".bytes)]
+    expect read_file("drop/nowhere") is none
+    expect run_once().stderr.contains("another matcher") == (start is not :once)
+  })
+}
+
+fn is_usable(path: Path) -> Bool {
+  found = scenarios.main_host().run_function(() => file_details.metadata(path, follow: false))
+  found is some(file) and file.kind is :file and (file.mode & 0o600) == 0o600
+}
+
+test "a read-only worklist is replaced once, even if no file comes, and other permissions are kept"
+    with scenarios {
+  with_files(() => {
+    process = start_command("drop")
+    wait(5s)
+    mode = each(0o444, 0o600)
+    scenarios.main_host().run_function(() => file_details.chmod("drop/worklist.csv", mode))
+    wait(5s)
+    expect is_usable("drop/worklist.csv") and work() == before_retry and is_quiet_for(process, 1m)
+
+    deliver("drop/batches/tuesday.csv", retry)
+    expect becomes_true(3s, () => work() == after_retry)
+    found = scenarios.main_host()
+      .run_function(() => { file_details.metadata("drop/worklist.csv", follow: false) })
+
+    expect found?.mode == if mode == 0o444 { 0o644 } else { mode }
+    process.signal(:term)
+  })
+}
+
+test "a folder in the worklist's place stops the matcher if it has anything in it" with scenarios {
+  with_files(() => {
+    write_file("drop/worklist.csv/notes", "my own")
+    expect start_command(each("drop", "drop --once")).wait_for_exit(5s) == 1
+    expect read_file("drop/worklist.csv/notes") == "my own"
   })
 }
