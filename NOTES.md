@@ -36,14 +36,15 @@
 - A `no_retry` row takes no line but its payment's own, so another row may still take an `unmatched` or `refused` line that it names. Nor does it close a line that an earlier row of its file took, though the payment gives up its retries.
 - A `void` row names a closed line once the like lines that were open have been taken. A void line can't be named again.
 - If a payment id or a reason could be read with or without its `'`, the reading that names a line is used, then one whose payment has an original. If both do, the `'` is taken for the worklist's.
-- decided.csv has amounts with two places, reasons in upper case and decisions in lower case. Its text is marked with `'` as the worklist's is. Changing it has no effect, and lasts until the worklist is next written. One that can't be saved over is removed first.
+- decided.csv has amounts with two places, reasons in upper case and decisions in lower case. Its text is marked with `'` as the worklist's is. Changing it has no effect, and lasts until the worklist is next written.
 - A payment has one line, which shows its returned presentation with the highest trace number, where a longer one counts as higher. Lines are in order of status, and then of trace number as text.
 - Only one matcher runs on a folder. One on another machine is only kept out while .lock is left in place.
 - The matcher won't start if the ledger can't be read, doesn't agree with its checksum, or is missing or out of date. It goes by the tally for that, so it can't tell if the tally was put back from the same backup. With no tally, it only notices a missing ledger while done/ has files.
 - A ledger from before there were checksums is read, and saved again at once with one. Damage that it already had may go unnoticed, and the older matcher can't read it afterward.
 - batches/, returns/, decisions/, done/ and rejected/ may be cleared away at any moment, even in the middle of a round. They're made again.
 - The matcher only ever changes the folder that it started in. If that's moved, or its path comes to lead to another, it finishes the round there and exits with 1.
-- The drop folder may be reached through a link, but the ledger, the worklist and the folders in it may not be links.
-- The watching matcher goes by the worklist's bytes, so touching it isn't a change, and removing it is. A link, a pipe or a file that it may not read or save over is removed, and the new worklist has the usual permissions. A folder there that has anything in it stops the matcher.
+- The drop folder may be reached through a link, but the ledger and the folders in it may not be links.
+- The watching matcher goes by the worklist's bytes, so touching it isn't a change. Removing it is, and so is making it read-only or unreadable.
+- Whenever the worklist or decided.csv is written, a link, a pipe or an empty folder in its place is removed. So is a file that its owner may not both read and write, even if the matcher is root, or that the matcher may not save over. The new one has the usual permissions, and any other keeps its own.
 - `--once` leaves a file that's still being written, logs that, and exits with 0.
 - The log is written before the ledger is saved, so after a crash it may repeat some lines.

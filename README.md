@@ -28,7 +28,7 @@ All three kinds are CSV in UTF-8, with a header. Other columns are ignored, and 
 | returns/ | Put return files here, with `trace`, `amount` and `reason`. R01 and R09 allow two retries in all. Every other code is final. A reason of fewer than three characters rejects its file. |
 | decisions/ | Put your decisions here, as a copy of the worklist with a `decision` column and perhaps a `comment`. They go in after the batches and returns that are waiting with them, and before any that come once they've been collected, even if the matcher is stopped. |
 | decided.csv | Every decision, oldest first, with its outcome: `applied` or `ignored`. It's written whenever the worklist is. |
-| worklist.csv | The worklist. It's rewritten as files come. If anyone else changes it, the watching matcher writes it afresh within five seconds, and logs that. So sort it and keep your notes in a copy elsewhere. |
+| worklist.csv | The worklist. It's rewritten as files come. If anyone else changes it, the watching matcher writes it afresh within five seconds, and logs that. So sort it and keep your notes in a copy elsewhere. One that's read-only, unreadable, a link or a pipe is replaced, at a start and with `--once` too, and what a link leads to is never changed. A folder there with anything in it stops the matcher. |
 | rejected/ | Files that couldn't be read. Nothing in them was taken in. |
 | done/ | Files that were taken in, with the time (UTC) before each name. Don't rename them. You may remove them once the ledger has been backed up. |
 | ledger, tally, working/ | The matcher's own. Back the ledger up. |
@@ -137,7 +137,7 @@ Whether a row is applied, which line or payment it means, and that it closes or 
 - That a recovery gives the lines and outcomes that you'd have had without the damage, for generated histories.
 - That a second matcher is kept out, and that nothing is changed in a folder that takes the drop folder's place.
 - That a ledger is refused if it has a changed bit, is cut short or can't be opened, that a missing or out-of-date one is noticed, and that one from before checksums, decisions or `not_sent` is still read.
-- That a changed worklist is written afresh, and that an idle matcher writes nothing.
+- That a changed or unusable worklist is written afresh, and that an idle matcher writes nothing.
 - Telling when a file is complete, watching and polling the folder, listing rejected files, and the log.
 
 ## What's checked as it runs

@@ -1,6 +1,7 @@
 // The drop folder, and the places that a file moves through. A power failure can leave a file in
 // two of them, but never in none.
 import crc
+import file_details
 import file_watch
 import io
 import time
@@ -73,9 +74,24 @@ pub fn DropFolder.worklist_checksum(self) -> u32? {
   sum
 }
 
-pub fn DropFolder.remove_worklist(self) { @top.remove(OwnFile.worklist.path) }
+// Whether something has its name that isn't a plain file which its owner may read and write.
+pub fn DropFolder.is_unusable(self, file: OwnFile) -> Bool {
+  found = file_details.metadata_in(@top, file.path) else return false
+  found.kind is not :file or (found.mode & 0o600) != 0o600
+}
 
-pub fn DropFolder.remove_decided(self) { @top.remove(OwnFile.decided.path) }
+// Whatever has been done to a sheet, it mustn't hold up the matching. A save keeps a file's
+// permissions, so we only remove one that's unusable or that we can't save over.
+pub fn DropFolder.save_sheet(self, sheet: OwnFile, contents: [u8]) {
+  proved require sheet is :worklist | :decided
+
+  if @is_unusable(sheet) { @top.remove(sheet.path) }
+  @save(sheet, contents) catch failure {
+    if failure.reason is not (:denied | :link | :not_file | :is_folder) { fail failure }
+    @top.remove(sheet.path)
+    @save(sheet, contents)
+  }
+}
 
 // Returns none if it's missing.
 pub fn DropFolder.load(self, file: OwnFile) -> List<u8>? {

@@ -14,7 +14,6 @@ claim never uses files except [
   DropFolder.lock,
   DropFolder.make_subfolders,
   DropFolder.collect_unchanged,
-  DropFolder.remove_worklist,
   matcher.load_books,
   Matcher.commit,
   Matcher.write_worklist,

@@ -272,16 +272,10 @@ fn Matcher.commit(self, files: [Handled]) {
 // Writes the worklist afresh if someone else has changed it.
 fn Matcher.check_worklist(edit self) {
   if not @is_watching { return }
-  found = @folder.worklist_checksum()
-  if found == @worklist_checksum { return }
+  is_same = @folder.worklist_checksum() == @worklist_checksum
+  if is_same and not @folder.is_unusable(:worklist) { return }
 
-  // A save keeps a file's permissions, so we only remove one that we can't read or can't save over.
-  if found is none { @folder.remove_worklist() }
-  @write_worklist() catch io.Error { reason: :denied, .. } {
-    @folder.remove_worklist()
-    @write_worklist()
-  }
-
+  @write_worklist()
   logging.warn("someone else changed the worklist, so it was written afresh", [])
 }
 
@@ -308,16 +302,9 @@ fn Matcher.write_worklist(edit self) {
   note = "it's a folder, and the matcher has no permission to move it"
   stuck = @stuck.map(file => Row { status: :rejected_file, note, file })
   text = worklist.to_csv(rejected + stuck + Desk.rows())
-  @folder.save(:worklist, text)
+  @folder.save_sheet(:worklist, text)
   @worklist_checksum = crc.crc32(0, text)
-
-  // Whatever has been done to this sheet, it mustn't hold up the matching.
-  decided = Desk.decided_sheet()
-  @folder.save(:decided, decided) catch failure {
-    if failure.reason is not (:denied | :link | :not_file | :is_folder) { fail failure }
-    @folder.remove_decided()
-    @folder.save(:decided, decided)
-  }
+  @folder.save_sheet(:decided, Desk.decided_sheet())
 }
 
 // A rejected file may have returns in it, so it's listed until the clerk takes it away. It's read
