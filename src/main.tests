@@ -1496,3 +1496,59 @@ test "a folder in the worklist's place stops the matcher if it has anything in i
     expect read_file("drop/worklist.csv/notes") == "my own"
   })
 }
+
+fn decide_with_comments(name: Text, rows: List<Text>) {
+  send("drop", [Sent { kind: :decisions, name, rows: rows.join("\n") }])
+}
+
+test "a retry that's recorded after a doubt came counts once, and shows when the doubt is over"
+    with scenarios {
+  scenarios.run(main, autostart: false, () => {
+    send_batch("1.csv", "101,25.00,inv-1\n102,80.00,inv-2\n")
+    send_batch("2.csv", "101,25.00,inv-1\n")
+    send_returns("1.csv", "101,25.00,R01\n102,80.00,R09\n102,8.00,R02\n")
+    decide(
+      "1.csv",
+      "re_present,inv-1,101,25.00,R01,2,retried\nre_present,inv-2,102,80.00,R09,2,retried\n",
+    )
+    take_in("decision")
+    expect outcomes() == ["applied", "applied"]
+    expect work() == [
+      "needs_review inv-1 101 0",
+      "needs_review inv-2 102 0",
+      "unmatched inv-2 102",
+      "refused inv-1 101",
+    ]
+
+    decide_with_comments("2.csv", [
+      "re_present,inv-1,101,25.00,R01,2,retried,once more",
+      "refused,inv-1,101,25.00,,,void,",
+      "unmatched,inv-2,102,8.00,R02,,void,",
+    ])
+    take_in("ignored")
+    second = "presented_again inv-2 102 0 (1 of 2 came back)"
+    expect counted_work() == ["presented_again inv-1 101 0 (1 of 2 came back)", second]
+    expect outcomes()[2..] == ["ignored", "applied", "applied"]
+
+    send_batch("3.csv", "103,25.00,inv-1\n")
+    send_returns("2.csv", "103,25.00,R01\n")
+    take_in("matched")
+    expect counted_work() == ["re_present inv-1 103 1 (2 of 2 came back)", second]
+  })
+}
+
+test "a retried is ignored if it names the needs_review line, or one that was never offered"
+    with scenarios {
+  scenarios.run(main, autostart: false, () => {
+    send_batch("1.csv", "101,25.00,inv-1\n101,25.00,inv-1\n")
+    send_returns("1.csv", "101,25.00,R01\n")
+    decide(
+      "1.csv",
+      "needs_review,inv-1,101,25.00,R01,0,retried\nre_present,inv-1,101,25.00,R01,1,retried\n",
+    )
+    decide("2.csv", "refused,inv-1,101,25.00,,,void\n")
+    take_in("ignored")
+    expect counted_work() == ["re_present inv-1 101 2 (1 of 1 came back)"]
+    expect outcomes() == ["ignored", "ignored", "applied"]
+  })
+}
