@@ -388,3 +388,43 @@ test "any line can be named by a copy of the worklist, whatever its cells" (
     formats.parse(:decisions, "clerk", copied.take_text()).items else panic("they're decisions")
   expect carry_out(edit ledger, requests).size == 3 and listed(ledger) == []
 }
+
+// The ways for rent to come into doubt. In some, the refused original counts as one of its tries.
+type Upset = repeat | other_amount | other_payment | taken_number | final_code
+
+fn upset(edit ledger: Ledger, how: Upset) {
+  match how {
+    :repeat => _ = ledger.add_original(sent("1", 5))
+    :other_amount => _ = ledger.add_original(sent("1", 6))
+    :other_payment => _ = ledger.add_original(sent("1", 5, "gas"))
+    :taken_number => _ = ledger.add_original(sent("9", 5))
+    :final_code => _ = ledger.add_return(returned("1", 7, "R02"))
+  }
+}
+
+test "whatever doubts come first, a retry that I was offered and have sent counts once" (
+  upsets: List<Upset>,
+  is_last_retry: Bool,
+) {
+  var ledger = ledger_of([sent("1", 5), sent("9", 5, "gas")], [returned("1", 5)])
+  tries = 1 + Int(is_last_retry)
+  if is_last_retry {
+    _ = ledger.add_original(sent("2", 5))
+    _ = ledger.add_return(returned("2", 5))
+  }
+
+  row = "{listed(ledger)[0]},retried"
+  var in_time = copy ledger
+  expect decide(edit in_time, [row]) == "applied"
+  for how in upsets {
+    upset(edit ledger, how)
+    upset(edit in_time, how)
+  }
+
+  expect decide(edit ledger, [row, row]) == "applied ignored"
+  expect decide(edit ledger, [row]) == "ignored" and ledger == in_time
+
+  _ = decide(edit ledger, listed(ledger).map(line => "{line},void"))
+  expect listed(ledger) == ["presented_again,rent,{tries},5.00,R01,0"]
+  expect first_note(ledger) == "insufficient funds ({tries} of {tries + 1} came back)"
+}

@@ -8,7 +8,15 @@ import ./ledger { Ledger }
 import ./samples { requested, returned, sent }
 import ./worklist
 
-data Sent { original: Original, time: Int, is_closed: Bool = false, is_void: Bool = false }
+// A refused original is taken for a retry that's recorded later, so it counts from `put_off_to`.
+data Sent {
+  original: Original,
+  time: Int,
+  put_off_to: Int? = none,
+  is_closed: Bool = false,
+  is_void: Bool = false,
+}
+
 data Back { item: Return, time: Int, closed_at: Int? = none, is_void: Bool = false }
 
 data Model {
@@ -31,6 +39,7 @@ data Line {
   may_be_void: Bool = false,
   is_awaited: Bool = false,
   counts: Text = "",  // What its note has in parentheses.
+  but_for_doubt: List<Text>? = none,
 }
 
 fn Model.standing(self, trace: Str) -> Sent? {
@@ -77,7 +86,8 @@ fn Model.presentations(self, payment: Str) -> (Int, Bool) {
     }
 
     for each in @originals {
-      if each.time == time and each.original.payment == payment and @is_presentation(each) {
+      is_now = (each.put_off_to else each.time) == time
+      if is_now and each.original.payment == payment and @is_presentation(each) {
         if not is_awaited { count += 1 }
         is_awaited = false
       }
@@ -129,12 +139,29 @@ fn Model.payment_line(self, payment: Str) -> Line? {
 
 const ids: List<Text> = ["rent", "gas", "water"]
 
+fn Model.is_refused(self, each: Sent) -> Bool { @standing(each.original.trace)?.time != each.time }
+
+// The same history, if nothing that can cause a doubt had counted.
+fn Model.without_doubts(self) -> Model {
+  Model {
+    ..self,
+    originals: @originals.map(each => Sent { ..each, is_void: @is_refused(each) }),
+    returns: @returns.map(back => Back { ..back, is_void: not @is_right_amount(back.item) }),
+  }
+}
+
 // The open lines and the closed ones. Like lines are in the order that they came.
 fn Model.lines(self) -> List<Line> {
   var all = ids.filter_map(payment => @payment_line(payment))
+  for edit line in all {
+    if line.cells[0] == "needs_review" {
+      line.but_for_doubt = @without_doubts().payment_line(line.cells[1])?.cells
+    }
+  }
+
   for at, each in @originals {
     Original { trace, amount, payment, file } = each.original
-    if each.is_void or @standing(trace)?.time == each.time { continue }
+    if each.is_void or not @is_refused(each) { continue }
     cells: List<Text> = ["refused", payment, trace, "{amount}", "", ""]
     all.push(Line {
       cells,
@@ -169,6 +196,7 @@ fn Model.decide(edit self, edit left: List<Line>, cells: [Text], decision: Str) 
 
   found = left.find_where(line => line.cells == cells and line.is_open)
     else left.find_where(line => line.cells == cells and decision is "void" | "not_sent")
+    else left.find_where(line => line.but_for_doubt == copy cells and decision == "retried")
   at = found else return gives_up
   is_suited = match decision {
     "retried" => cells[0] == "re_present"
@@ -180,7 +208,7 @@ fn Model.decide(edit self, edit left: List<Line>, cells: [Text], decision: Str) 
 
   if not is_suited { return gives_up }
   match left.remove(at).about {
-    :payment if decision == "retried" => @retries.push((payment, @now))
+    :payment if decision == "retried" => @record_retry(payment)
     :payment if decision == "not_sent" => @take_back(payment)
     :payment => @closed_at[payment] = @now
     :original(which) if decision == "void" => @originals[which].is_void = true
@@ -190,6 +218,15 @@ fn Model.decide(edit self, edit left: List<Line>, cells: [Text], decision: Str) 
   }
 
   true
+}
+
+fn Model.record_retry(edit self, payment: Str) {
+  @retries.push((payment, @now))
+  for at in 0..@originals.size {
+    if @originals[at].original.payment == payment and @is_refused(@originals[at]) {
+      @originals[at].put_off_to = @now
+    }
+  }
 }
 
 // It's as if the retry had never been recorded, and the line never closed.
@@ -203,7 +240,8 @@ fn Model.take_back(edit self, payment: Str) {
 fn counts_in(note: Str) -> Text { note.cut('(').1?.trim_suffix(")") else "" }
 
 // Each item has a file of its own, which tells like lines apart. Rows name lines that are there
-// now, open or closed, or that were there earlier. The last of the words has to be no_retry.
+// now, open or closed, or that were there earlier, or would be but for a doubt. The last of the
+// words has to be no_retry.
 fn compare_with_model(seed: u64, words: [Str], max_rows: Size) {
   var rng = random.new(seed), ledger = Ledger.new(), model = Model {}, seen = List<Line>()
   numbers = 2 + rng.below(8)
@@ -231,8 +269,9 @@ fn compare_with_model(seed: u64, words: [Str], max_rows: Size) {
 
         // no_retry ends a payment's story.
         decision = words[rng.below(words.size - Int(time < 25))]
-        rows.push("{line.cells.join(",")},{decision}")
-        expected.push(model.decide(edit left, line.cells, decision))
+        cells = if rng.below(2) == 0 { line.but_for_doubt else line.cells } else { line.cells }
+        rows.push("{cells.join(",")},{decision}")
+        expected.push(model.decide(edit left, cells, decision))
       }
 
       judged = judging.carry_out(edit ledger, requested(rows))
