@@ -1,7 +1,7 @@
 # Notes
 
 ## Open questions
-- **Can `not_sent` take back a retry that's in a batch?** We take it that it can't, so the row is ignored, though its line is `presented_again`. A batch says that the retry went out, and offering it again would allow a fourth try, against rule 3. So if billing lists a retry and then doesn't send it, the line stays `presented_again`.
+- **Is a `retried` applied if the doubt is a refused original that counts as a try,** such as `101,52.00,inv-1` after `101,25.00,inv-1`? We take it that it is: the line "but for the doubt" is the one that the payment would have if what causes the doubt were void. The refused original is taken for that retry, as it would be had it come after the decision, so the retry counts once. If the row were ignored, making the original void would offer a retry that's already out, against rule 9.
 
 ## Rules that must always hold
 1. A payment that we sent is never matched to more than one return, however the files interleave, and a match is never changed, even by a decision.
@@ -12,7 +12,7 @@
 6. I'm never told to present a payment that's in doubt, in whatever order its files came.
 7. A payment that isn't in doubt keeps every retry that its codes and its presentations leave it, unless I've marked it `no_retry`. Then it's never offered again.
 8. A return only leaves the worklist by my decision, and no decision hides one that comes after it.
-9. A retry that I've recorded counts exactly once, unless I've taken it back.
+9. A retry that I've recorded counts exactly once, even in doubt, unless I've taken it back.
 10. Taking back a retry changes no other line.
 11. Neither a stop nor a recovery changes a match, or what comes of a decision that was already collected.
 
@@ -29,6 +29,7 @@
 - If several trace numbers put a payment in doubt, its note names the first of them as text.
 - The first original with a trace number stands, and a later one is refused. That still counts as a presentation of its payment, unless it repeats the standing one's amount and payment, or is void.
 - A retry counts once it's recorded as `retried` or its batch has been taken in, whichever comes first. If the presentation that stood for a recorded retry is made void, the retry still counts, and the next one stands for it.
+- A `retried` that names the line which a doubt has replaced takes the payment's `needs_review` line, as if it had named that. No other decision can name the replaced line.
 - `not_sent` takes back a recorded retry that no presentation in a batch stands for, even if a void one did. The line is `re_present` again with the retries that it had before, and comes back if it was closed. No other decision can be undone.
 - A note that counts what came back also counts all the retries of that payment that were ever taken back, if there are any. A `needs_review` note counts neither.
 - "The right amount" is the standing original's. So a void refused original may leave a retry, even if a final code came back for its amount.

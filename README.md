@@ -54,13 +54,15 @@ A row names a line by its first six columns, from `status` to `retries_left`. Am
 
 | Decision | For a line that's | What it does |
 |-|-|-|
-| retried | `re_present` | The retry counts at once, so the line becomes `presented_again`. The payment's next presentation in a batch is that retry, and isn't counted again. |
+| retried | `re_present`, or would be but for a doubt | The retry counts at once, so the line becomes `presented_again`. The payment's next presentation in a batch is that retry, and isn't counted again. |
 | close | `final_failure`, `presented_again`, `unmatched` or `refused` | The line leaves, and nothing else changes. A doubt stays, and a held return is still held. |
 | void | `refused`, or `unmatched` for another amount than its original's | It was sent in error. The line leaves, and no longer counts as a presentation or toward a doubt. If no such line is open, the row may name a closed one. |
 | no_retry | any, or none, since it goes by `payment` alone | The payment gives up its retries for good, and its line is `final_failure` whenever it has one. If the row names that line, it's closed. It's only ignored if no original has that id. |
 | not_sent | `presented_again`, open or closed | The retry that you recorded never went out. It stops counting, and the line is `re_present` again, with the retries that it had before. The note counts it, as in `(1 of 1 came back, 1 not sent)`. It's ignored if the retry is in a batch. |
 
 Each row is judged against the worklist as it stood before its file. It takes the earliest line that it names and that no earlier row took, so two like lines need two rows. A row that finds no line, or whose decision doesn't suit it, is ignored, and the rest of its file still goes in.
+
+If a payment has come into doubt since you copied the worklist, your `retried` is still applied, so long as it names the `re_present` line that the payment would have if what causes the doubt were void. The line stays `needs_review` while the doubt lasts. A `retried` whose status is `needs_review` is ignored.
 
 A payment's closed line comes back when a later original has its id, or a later original or return has the trace number of any of its originals, even a void one. It also comes back when you take back its retry. A closed held return comes back when its original arrives. Other closed lines stay closed.
 
@@ -117,7 +119,7 @@ The proofs also say nothing about a run that panics or runs out of memory.
 
 Whether a row is applied, which line or payment it means, and that it closes or voids that line and no other, are only tested. These are proved:
 - No decision changes a match, or adds or removes an original or a return.
-- A `retried` that's applied counts as a try at once, and isn't counted again when the payment's next presentation comes. Only `not_sent` can take it back.
+- A `retried` that's applied counts as a try at once, even in doubt, and isn't counted again when the payment's next presentation comes. If the payment already has a refused original that counts as a try, that one is taken for the retry. Only `not_sent` can take it back.
 - A `not_sent` is only applied to a recorded retry that's in no batch. That retry stops counting, and the payment's number of retries not sent goes up by one. Nothing else changes that number.
 - A file that has only `not_sent` rows changes no other payment's recorded retries, and closes, voids or brings back no other line. That the payment's own line comes back, with the retries that it had before, is only tested.
 - Once a `no_retry` has been applied, the payment is never offered again, and its own line is `final_failure` with 0 left.
@@ -130,7 +132,7 @@ Whether a row is applied, which line or payment it means, and that it closes or 
 ## What's only tested
 - Reading the files, including that a reason which is cut short rejects its file.
 - The worklist's text. Its cells are read back and compared with a simple model, for generated interleavings of the two streams.
-- Judging decisions. Outcomes and worklists are compared with a slow model, for generated histories of originals, returns and decisions.
+- Judging decisions. Outcomes and worklists are compared with a slow model, for generated histories of originals, returns and decisions. A `retried` has the same effect before and after generated doubts.
 - That decisions go in after their round's other files and before any later ones, whatever stops the round, and the text of decided.csv.
 - That files are listed in the order that they were collected, and that files taken in at the same time act as if they came one after another.
 - That a kill, a power failure or a failing disk loses nothing and counts nothing twice.

@@ -1,6 +1,7 @@
 // Finds the payments whose files can't settle whether they may be tried again.
 import ./entries { Entry, Original, PaymentId, Trace }
 import ./ledger { Ledger }
+import ./payments { times_accepted, times_presented }
 import ./reasons { retry_limit }
 
 // A payment is in doubt if the trace number of any of its originals is, refused or not. What's void
@@ -16,6 +17,14 @@ spec fn is_doubtful(entry: Entry) -> Bool {
         and item.amount != entry.original?.amount
         and entry.return_mark(at) is not :void
     }
+}
+
+// Only a payment in doubt can have a refused original that counts as a try.
+pub proof fn tries_are_accepted(entries: [Entry], payment: Str) {
+  claim is_in_doubt(entries, payment)
+    or times_presented(entries, payment) == times_accepted(entries, payment)
+
+  if entries.size > 0 { tries_are_accepted(entries[..entries.size - 1], payment) }
 }
 
 pub table Cause | words: Str {

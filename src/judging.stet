@@ -5,7 +5,7 @@ import ./decisions { Choice, Decided, Name, Outcome, Request }
 import ./doubts { doubtful_payments }
 import ./entries { Entry, Mark, PaymentId, Standing }
 import ./ledger { Ledger }
-import ./payments { returned_payments, times_presented }
+import ./payments { Returned, returned_payments, times_accepted, times_presented }
 import ./worklist { Row, Status }
 
 // What a line of the worklist is about. Its name has the payment's id and the trace number.
@@ -27,8 +27,14 @@ table suits(choice: Choice, line: Line) -> Bool {
 data LikeLines { open: Deque<Line> = Deque(), closed: Deque<Line> = Deque() }
 
 // What a file is judged against. It only has the lines and the payments that the file may mean.
-// `awaited` has those with a recorded retry that no batch has yet.
-data Listing { lines: Map<Name, LikeLines>, payments: Set<PaymentId>, awaited: Set<PaymentId> }
+data Listing {
+  lines: Map<Name, LikeLines> = Map(),
+  payments: Set<PaymentId>,
+  // The payments with a recorded retry that no batch has yet.
+  awaited: Set<PaymentId> = Set(),
+  // For each `re_present` line that a doubt has replaced, the line that's shown instead.
+  replaced: Map<Name, Name> = Map(),
+}
 
 pub fn carry_out(edit ledger: Ledger, requests: [Request]) -> List<Decided> {
   // No decision changes a match, or adds or removes an original or a return.
@@ -36,11 +42,12 @@ pub fn carry_out(edit ledger: Ledger, requests: [Request]) -> List<Decided> {
   claim result.map(decided => decided.choice) == requests.map(request => request.choice)
 
   // A retry that's recorded is one more presentation than the batches have, so it counts once,
-  // until it's taken back.
+  // until it's taken back. A refused original is left out, so it's taken for that retry, just as
+  // if it had come afterward.
   claim every payment: PaymentId {
     ledger.retried.get(payment)
       == if has_applied(result, :retried, payment) {
-        times_presented(ledger.entries.values(), payment) + 1
+        times_accepted(ledger.entries.values(), payment) + 1
       } else if has_applied(result, :not_sent, payment) {
         none
       } else {
@@ -150,7 +157,7 @@ fn record_retries(edit ledger: Ledger, retried: Set<PaymentId>) {
   claim every payment: PaymentId {
     ledger.retried.get(payment)
       == if retried.has(payment) {
-        times_presented(ledger.entries.values(), payment) + 1
+        times_accepted(ledger.entries.values(), payment) + 1
       } else {
         (old ledger).retried.get(payment)
       }
@@ -159,14 +166,14 @@ fn record_retries(edit ledger: Ledger, retried: Set<PaymentId>) {
   if retried.is_empty() { return }
   histories = returned_payments(ledger)
   for payment in retried {
-    ledger.record_retry(payment, histories[payment].presentations + 1)
+    ledger.record_retry(payment, histories[payment].accepted + 1)
   }
 }
 
 fn Listing.of(ledger: Ledger, requests: [Request]) -> Listing {
   claim every payment in result.awaited { is_awaited(ledger, payment) }
 
-  var listing = Listing { lines: Map(), payments: known_payments(ledger, requests), awaited: Set() }
+  var listing = Listing { payments: known_payments(ledger, requests) }
   traces = Set.of(requests.map(request => copy request.name.trace))
   var unsent = Set<Text>()
   for request in requests {
@@ -183,6 +190,11 @@ fn Listing.of(ledger: Ledger, requests: [Request]) -> Listing {
     if (ledger.retried.get(payment) else 0) > returned.presentations {
       _ = listing.awaited.add(payment)
     }
+
+    if row.status is :needs_review {
+      usual = row_but_for_doubt(ledger, payment, returned)
+      if usual.status is :re_present { listing.replaced[name_of(usual)] = name_of(row) }
+    }
   }
 
   for trace in traces {
@@ -190,6 +202,12 @@ fn Listing.of(ledger: Ledger, requests: [Request]) -> Listing {
   }
 
   listing
+}
+
+// A refused original is part of the doubt, which lasts until it's void. So it isn't a try here.
+fn row_but_for_doubt(ledger: Ledger, payment: PaymentId, returned: Returned) -> Row {
+  undoubted = Returned { ..returned, presentations: returned.accepted }
+  worklist.payment_row(ledger, payment, undoubted, doubt: none)
 }
 
 fn Listing.add_entry(edit self, entry: Entry) {
@@ -229,6 +247,11 @@ fn Listing.take_line(edit self, name: Name, choice: Choice) -> Line? {
   // A retry that's in a batch has gone out, so offering it again would allow one try too many.
   if choice is :not_sent and not @awaited.has(name.payment) { return none }
 
+  // The retry may have gone out before the doubt came. The payment still has only one line to take.
+  if choice is :retried and @replaced.get(name) is some(shown) {
+    return @lines[shown].open.pop_front().map(_ => Line.payment(:re_present))
+  }
+
   edit like = @lines.get(name) else return none
   edit left = if like.open.is_empty() and choice is :void | :not_sent {
     like.closed
@@ -247,8 +270,11 @@ fn Listing.reading(self, name: Name) -> Name {
     reason: csv.unescape_formula(name.reason),
   }
 
-  fit = (@lines.has(name), @payments.has(name.payment))
-  if fit > (@lines.has(unmarked), @payments.has(unmarked.payment)) { name } else { unmarked }
+  if @fit(name) > @fit(unmarked) { name } else { unmarked }
+}
+
+fn Listing.fit(self, name: Name) -> (Bool, Bool) {
+  (@lines.has(name) or @replaced.has(name), @payments.has(name.payment))
 }
 
 // Of the ids that these rows may mean, those that an original has.

@@ -81,6 +81,7 @@ test "of two ids that differ only by a mark, a row means the one whose line it n
   var ledger =
     ledger_of([sent("1", 5, "007"), sent("2", 5, "'007")], [returned("1", 5), returned("2", 5)])
   (trace, id) = each(("1", "007"), ("2", "'007"))
+  if each(false, true) { _ = ledger.add_original(sent(trace, 5, id)) }  // This causes a doubt.
   expect decide(edit ledger, ["re_present,'007,{trace},5,R01,2,retried"]) == "applied"
   expect ledger.retried.keys() == [id]
 }
@@ -427,4 +428,16 @@ test "whatever doubts come first, a retry that I was offered and have sent count
   _ = decide(edit ledger, listed(ledger).map(line => "{line},void"))
   expect listed(ledger) == ["presented_again,rent,{tries},5.00,R01,0"]
   expect first_note(ledger) == "insufficient funds ({tries} of {tries + 1} came back)"
+}
+
+test "only retried can name the line that a doubt has replaced, and it takes the payment's line" {
+  var ledger = ledger_of([sent("1", 5), sent("1", 5)], [returned("1", 5)])
+  (shown, replaced) = ("needs_review,rent,1,5.00,R01,0", "re_present,rent,1,5.00,R01,2")
+  before = copy ledger
+  expect decide(edit ledger, ["close", "void", "not_sent"].map(word => "{replaced},{word}"))
+    == "ignored ignored ignored"
+  expect ledger == before
+
+  expect decide(edit ledger, ["{replaced},retried", "{shown},no_retry"]) == "applied applied"
+  expect listed(ledger) == ["refused,rent,1,5.00,,", "final_failure,rent,1,5.00,R01,0"]
 }

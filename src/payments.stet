@@ -10,6 +10,11 @@ pub spec fn times_presented(entries: [Entry], payment: Str) -> Int {
   entries.sum(entry => presentations_in(entry, payment))
 }
 
+// Its presentations that weren't refused.
+pub spec fn times_accepted(entries: [Entry], payment: Str) -> Int {
+  entries.count(entry => entry.original?.payment == payment)
+}
+
 pub spec fn times_returned(entries: [Entry], payment: Str) -> Int {
   entries.count(entry => is_returned(entry, payment))
 }
@@ -89,6 +94,7 @@ pub data Returned {
   codes: List<Code> = [],
   matches: Size = 0,
   presentations: Size = 0,
+  accepted: Size = 0,  // The presentations that weren't refused.
   is_open: Bool = false,
 }
 
@@ -100,6 +106,7 @@ pub fn returned_payments(ledger: Ledger) -> Map<PaymentId, Returned> {
 
   claim every payment, returned in result {
     returned.presentations == times_presented(entries, payment)
+      and returned.accepted == times_accepted(entries, payment)
       and returned.matches == times_returned(entries, payment)
       and returned.codes == codes_of(entries, payment)
       and is_match_of(entries, payment, returned.latest)
@@ -111,6 +118,7 @@ pub fn returned_payments(ledger: Ledger) -> Map<PaymentId, Returned> {
     invariant every payment: PaymentId {
       if payments.get(payment) is some(returned) {
         returned.presentations == 0
+          and returned.accepted == 0
           and not returned.is_open
           and returned.matches == times_returned(entries[..at], payment)
           and returned.matches > 0
@@ -131,6 +139,7 @@ pub fn returned_payments(ledger: Ledger) -> Map<PaymentId, Returned> {
         matched.get(payment),
         payments.get(payment),
         times_presented(entries[..at], payment),
+        times_accepted(entries[..at], payment),
         not is_closed(entries[..at], payment),
       )
     }
@@ -147,6 +156,7 @@ fn add_match(edit payments: Map<PaymentId, Returned>, entry: Entry) {
       payments.get(payment) is some(now)
         and now.matches == ((old payments).get(payment)?.matches else 0) + 1
         and now.presentations == ((old payments).get(payment)?.presentations else 0)
+        and now.accepted == ((old payments).get(payment)?.accepted else 0)
         and now.is_open == ((old payments).get(payment)?.is_open else false)
         and now.codes == ((old payments).get(payment)?.codes else []) + codes_in(entry, payment)
         and (entry.matched_return() == now.latest
@@ -166,6 +176,7 @@ fn Returned.add(edit self, entry: Entry, matched: Size) {
   proved require entry.matched == matched
   claim @matches == old @matches + 1
     and @presentations == old @presentations
+    and @accepted == old @accepted
     and @is_open == old @is_open
   claim entry.original is some(first) and @codes == old @codes + codes_in(entry, first.payment)
   claim @latest == old @latest or @latest == entry.returns[matched]
@@ -182,11 +193,13 @@ fn Returned.add(edit self, entry: Entry, matched: Size) {
   }
 }
 
-// Whether `now` is `was` with this many more presentations, and with its line open if `opens`.
-spec fn has_counted(was: Returned?, now: Returned?, more: Int, opens: Bool) -> Bool {
+// Whether `now` is `was` with this many more presentations, of which so many were accepted, and
+// with its line open if `opens`.
+spec fn has_counted(was: Returned?, now: Returned?, more: Int, accepted: Int, opens: Bool) -> Bool {
   before = was else return now is none
   now is some(after)
     and after.presentations == before.presentations + more
+    and after.accepted == before.accepted + accepted
     and after.is_open == (before.is_open or opens)
     and (after.latest, after.codes, after.matches) == (before.latest, before.codes, before.matches)
 }
@@ -197,12 +210,13 @@ fn count_presentations(edit payments: Map<PaymentId, Returned>, entry: Entry) {
       (old payments).get(payment),
       payments.get(payment),
       presentations_in(entry, payment),
+      Int(entry.original?.payment == payment),
       keeps_open(entry, payment),
     )
   }
 
   original = entry.original else return
-  add_original(edit payments, entry, original, is_presentation: true)
+  add_original(edit payments, entry, original, is_presentation: true, is_accepted: true)
 
   // Refusing an original doesn't stop the bank from trying it. So it counts against its payment,
   // unless it's only the same row sent again, or is void.
@@ -213,6 +227,7 @@ fn count_presentations(edit payments: Map<PaymentId, Returned>, entry: Entry) {
         payments.get(payment),
         Int(original.payment == payment)
           + range_list(0, at).count(each => is_refused_try(entry, each, payment)),
+        Int(original.payment == payment),
         not entry.has_closed(payment)
           and (original.payment == payment
             or entry.refused[..at].any(each => each.payment == payment)),
@@ -221,7 +236,7 @@ fn count_presentations(edit payments: Map<PaymentId, Returned>, entry: Entry) {
 
     is_repeat = other.payment == original.payment and other.amount == original.amount
     is_presentation = not is_repeat and entry.refusal_mark(at) is not :void
-    add_original(edit payments, entry, other, is_presentation)
+    add_original(edit payments, entry, other, is_presentation, is_accepted: false)
   }
 }
 
@@ -230,17 +245,20 @@ fn add_original(
   entry: Entry,
   original: Original,
   is_presentation: Bool,
+  is_accepted: Bool,
 ) {
   claim every payment: PaymentId {
     has_counted(
       (old payments).get(payment),
       payments.get(payment),
       Int(original.payment == payment and is_presentation),
+      Int(original.payment == payment and is_accepted),
       original.payment == payment and not entry.has_closed(payment),
     )
   }
 
   edit returned = payments.get(original.payment) else return
   if is_presentation { returned.presentations += 1 }
+  if is_accepted { returned.accepted += 1 }
   if not entry.has_closed(original.payment) { returned.is_open = true }
 }
