@@ -1552,3 +1552,41 @@ test "a retried is ignored if it names the needs_review line, or one that was ne
     expect outcomes() == ["ignored", "ignored", "applied"]
   })
 }
+
+test "an old not_sent row doesn't take back a later retry, and one with a new comment does"
+    with scenarios {
+  scenarios.run(main, autostart: false, () => {
+    (offered, out) = ("re_present,inv-1,101,25.00,R01,2", "presented_again,inv-1,101,25.00,R01,0")
+    send_batch("1.csv", "101,25.00,inv-1\n102,80.00,inv-2\n")
+    send_returns("1.csv", "101,25.00,R01\n102,80.00,R02\n")
+    decide_with_comments("1.csv", ["{offered},retried,"])
+    decide_with_comments("2.csv", ["{out},not_sent,wrong row"])
+    decide_with_comments("3.csv", ["{offered},retried,sent this time"])
+    decide_with_comments("4.csv", [
+      "{out},not_sent,wrong row",
+      "final_failure,inv-2,102,80.00,R02,0,close,",
+    ])
+    take_in("decision")
+    expect counted_work() == ["presented_again inv-1 101 0 (1 of 2 came back, 1 not sent)"]
+    expect outcomes() == ["applied", "applied", "applied", "ignored", "applied"]
+
+    decide_with_comments("5.csv", ["{out},not_sent,billing left it out"])
+    take_in("applied")
+    expect counted_work() == ["re_present inv-1 101 2 (1 of 1 came back, 2 not sent)"]
+    expect outcomes()[5..] == ["applied"]
+  })
+}
+
+// What the matcher saved while it still applied an old `not_sent` row. inv-1's retry was taken back
+// twice with no comment, and was then recorded a third time.
+const ledger_with_not_sent: [u8] = embed "golden/ledger-with-not-sent"
+
+test "a not_sent row in an older ledger keeps its outcome, and isn't applied again" with scenarios {
+  scenarios.run(main, autostart: false, () => {
+    write_file("drop/ledger", ledger_with_not_sent)
+    decide_with_comments("a.csv", ["presented_again,inv-1,'101,25,r01,0,NOT_SENT, "])
+    take_in("decision")
+    expect counted_work() == ["presented_again inv-1 101 0 (1 of 2 came back, 2 not sent)"]
+    expect outcomes() == List<Text>.filled(5, "applied") + ["ignored"]
+  })
+}
