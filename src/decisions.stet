@@ -22,6 +22,13 @@ pub type Outcome = applied | ignored
 // A decision that has been judged.
 pub data Decided { name: Name, choice: Choice, comment: Text, outcome: Outcome, file: Text }
 
+// Whether this is a `not_sent` for the same line, and with the same comment, as one of those.
+pub spec fn Decided.is_old_not_sent(self, earlier: [Decided]) -> Bool {
+  @choice is :not_sent and any each in earlier {
+    each.choice is :not_sent and each.name == @name and each.comment == @comment
+  }
+}
+
 // The text of decided.csv, which is marked for a spreadsheet as the worklist is.
 pub fn to_csv(all: [Decided]) -> Text {
   var sheet = csv.Writer.for_people(

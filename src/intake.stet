@@ -82,6 +82,15 @@ fn Books.add_decisions(edit self, requests: [Request]) -> List<Decided> {
   claim @decided == old @decided + result and @files == old @files
   claim @ledger.has_same_items(old @ledger)
 
+  // A retry that the clerk has recorded stays so, unless a `not_sent` row that's new takes it back.
+  claim every payment, _ in (old @ledger).retried {
+    @ledger.retried.has(payment) or any decided in result {
+      decided.choice is :not_sent
+        and decided.name.payment == payment
+        and not decided.is_old_not_sent(old @decided)
+    }
+  }
+
   judged = judging.carry_out(edit @ledger, requests)
   @decided.extend(judged)
   judged
