@@ -12,7 +12,7 @@
 6. I'm never told to present a payment that's in doubt, in whatever order its files came.
 7. A payment that isn't in doubt keeps every retry that its codes and its presentations leave it, unless I've marked it `no_retry`. Then it's never offered again.
 8. A return only leaves the worklist by my decision, and no decision hides one that comes after it.
-9. A retry that I've recorded counts exactly once, even in doubt, unless I've taken it back.
+9. A retry that I've recorded counts exactly once, even in doubt, and only a new `not_sent` row takes it back.
 10. Taking back a retry changes no other line.
 11. Neither a stop nor a recovery changes a match, or what comes of a decision that was already collected.
 
@@ -31,6 +31,7 @@
 - A retry counts once it's recorded as `retried` or its batch has been taken in, whichever comes first. If the presentation that stood for a recorded retry is made void, the retry still counts, and the next one stands for it.
 - A `retried` that names the line which a doubt has replaced takes the payment's `needs_review` line, as if it had named that. No other decision can name the replaced line.
 - `not_sent` takes back a recorded retry that no presentation in a batch stands for, even if a void one did. The line is `re_present` again with the retries that it had before, and comes back if it was closed. No other decision can be undone.
+- An old `not_sent` row takes no line, so a new one later in its file still can. Comments are compared as written, apart from blanks around them and a `'` that decided.csv added. The rows of a rejected file don't count as earlier ones.
 - A note that counts what came back also counts all the retries of that payment that were ever taken back, if there are any. A `needs_review` note counts neither.
 - "The right amount" is the standing original's. So a void refused original may leave a retry, even if a final code came back for its amount.
 - In a decisions file, only an unknown decision makes a row bad. A cell that can't be on the worklist, such as an amount that isn't a number, just names no line.

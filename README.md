@@ -58,11 +58,13 @@ A row names a line by its first six columns, from `status` to `retries_left`. Am
 | close | `final_failure`, `presented_again`, `unmatched` or `refused` | The line leaves, and nothing else changes. A doubt stays, and a held return is still held. |
 | void | `refused`, or `unmatched` for another amount than its original's | It was sent in error. The line leaves, and no longer counts as a presentation or toward a doubt. If no such line is open, the row may name a closed one. |
 | no_retry | any, or none, since it goes by `payment` alone | The payment gives up its retries for good, and its line is `final_failure` whenever it has one. If the row names that line, it's closed. It's only ignored if no original has that id. |
-| not_sent | `presented_again`, open or closed | The retry that you recorded never went out. It stops counting, and the line is `re_present` again, with the retries that it had before. The note counts it, as in `(1 of 1 came back, 1 not sent)`. It's ignored if the retry is in a batch. |
+| not_sent | `presented_again`, open or closed | The retry that you recorded never went out. It stops counting, and the line is `re_present` again, with the retries that it had before. The note counts it, as in `(1 of 1 came back, 1 not sent)`. It's ignored if the retry is in a batch, or if the row is an old one. |
 
 Each row is judged against the worklist as it stood before its file. It takes the earliest line that it names and that no earlier row took, so two like lines need two rows. A row that finds no line, or whose decision doesn't suit it, is ignored, and the rest of its file still goes in.
 
 If a payment has come into doubt since you copied the worklist, your `retried` is still applied, so long as it names the `re_present` line that the payment would have if what causes the doubt were void. The line stays `needs_review` while the doubt lasts. A `retried` whose status is `needs_review` is ignored.
+
+A `not_sent` row is old if an earlier file had a `not_sent` row for the same line with the same comment, whatever came of that. No comment is the same as a blank one. So to take a retry back a second time, or to try again after a row was ignored, change the comment. The other four decisions may be repeated.
 
 A payment's closed line comes back when a later original has its id, or a later original or return has the trace number of any of its originals, even a void one. It also comes back when you take back its retry. A closed held return comes back when its original arrives. Other closed lines stay closed.
 
@@ -80,13 +82,13 @@ Back the ledger up when you change to a new version of the matcher, since a reco
 
 The whole ledger is kept in memory, and saved whenever files come. With two million payments in it, starting and taking in one more file took about two seconds and 900 MB. A file of 200,000 decisions took four seconds and 1.2 GB, and one of 1.8 million took 14 seconds and 3.4 GB. Taking back 100,000 retries took four seconds and 1.3 GB, and a million took 15 seconds and 2.4 GB.
 
-A ledger from before there were decisions, or before `not_sent`, still opens, and a retry that's recorded in it can be taken back. Once this matcher has saved it, the older one may take it for damaged.
+A ledger from before there were decisions, or before `not_sent`, still opens, and a retry that's recorded in it can be taken back. The outcomes in an older ledger stay as they were, and its `not_sent` rows count as earlier ones. Once this matcher has saved it, the older one may take it for damaged.
 
 ## Limits
 - Files that are waiting in the inboxes together go in with the decisions last, whichever you dropped first. So while the matcher isn't running, a `close` can hide a return that came after it, and a `retried` can be ignored. Run it before more files come, or check decided.csv and the log afterward.
 - A held return can't stop a retry, even if its code is final. Until its original arrives, nothing says which payment it's for.
 - A retry in a file with the same bytes as an earlier one isn't seen, since that file is skipped.
-- A decisions file with the same bytes as an earlier one is skipped too. To close a line again after it has come back, or to record or take back a retry a second time, change something, such as the comment.
+- A decisions file with the same bytes as an earlier one is skipped too. To close a line again after it has come back, or to record a retry a second time, change something, such as the comment.
 - No decision but `retried` can be undone, and that only until the retry is in a batch. If billing lists a retry and then doesn't send it, the line stays `presented_again`.
 - An id or an amount that's cut short isn't seen either. If a transfer stops in such a cell at the end of a row, what came is taken for the whole.
 - The worklist isn't checked while files are being taken in and saved, only before and after. So if that takes over five seconds, a changed worklist stays until it's done. Two million payments at once took about three.
@@ -119,7 +121,7 @@ The proofs also say nothing about a run that panics or runs out of memory.
 
 Whether a row is applied, which line or payment it means, and that it closes or voids that line and no other, are only tested. These are proved:
 - No decision changes a match, or adds or removes an original or a return.
-- A `retried` that's applied counts as a try at once, even in doubt, and isn't counted again when the payment's next presentation comes. If the payment already has a refused original that counts as a try, that one is taken for the retry. Only `not_sent` can take it back.
+- A `retried` that's applied counts as a try at once, even in doubt, and isn't counted again when the payment's next presentation comes. If the payment already has a refused original that counts as a try, that one is taken for the retry. Only a `not_sent` row that isn't old can take it back. Telling that two rows name the same line when they spell it differently is only tested.
 - A `not_sent` is only applied to a recorded retry that's in no batch. That retry stops counting, and the payment's number of retries not sent goes up by one. Nothing else changes that number.
 - A file that has only `not_sent` rows changes no other payment's recorded retries, and closes, voids or brings back no other line. That the payment's own line comes back, with the retries that it had before, is only tested.
 - Once a `no_retry` has been applied, the payment is never offered again, and its own line is `final_failure` with 0 left.

@@ -91,7 +91,7 @@ fn Books.add_decisions(edit self, requests: [Request]) -> List<Decided> {
     }
   }
 
-  judged = judging.carry_out(edit @ledger, requests)
+  judged = judging.carry_out(edit @ledger, @decided, requests)
   @decided.extend(judged)
   judged
 }

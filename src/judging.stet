@@ -36,7 +36,8 @@ data Listing {
   replaced: Map<Name, Name> = Map(),
 }
 
-pub fn carry_out(edit ledger: Ledger, requests: [Request]) -> List<Decided> {
+// `earlier` has the rows of all the files before this one.
+pub fn carry_out(edit ledger: Ledger, earlier: [Decided], requests: [Request]) -> List<Decided> {
   // No decision changes a match, or adds or removes an original or a return.
   claim ledger.has_same_items(old ledger) and ledger.keeps(old ledger)
   claim result.map(decided => decided.choice) == requests.map(request => request.choice)
@@ -61,6 +62,7 @@ pub fn carry_out(edit ledger: Ledger, requests: [Request]) -> List<Decided> {
   }
 
   claim counts_not_sent(ledger, old ledger, result)
+  claim ignores_old_not_sent(result, earlier)
 
   // Taking back retries closes, voids and brings back no line but those payments' own.
   claim if requests.all(request => request.choice is :not_sent) {
@@ -73,9 +75,10 @@ pub fn carry_out(edit ledger: Ledger, requests: [Request]) -> List<Decided> {
   }
 
   var listing = Listing.of(ledger, requests)
+  seen = not_sent_rows(earlier, requests)
   var all = List<Decided>(), retried = Set<PaymentId>(), closed = Set<PaymentId>()
   for done, request in requests {
-    invariant counts_not_sent(ledger, old ledger, all)
+    invariant counts_not_sent(ledger, old ledger, all) and ignores_old_not_sent(all, earlier)
     invariant if requests[..done].all(each => each.choice is :not_sent) {
       closed.is_empty() and reopens_no_other(ledger, old ledger, all)
     }
@@ -97,7 +100,8 @@ pub fn carry_out(edit ledger: Ledger, requests: [Request]) -> List<Decided> {
 
     Request { choice, comment, file, .. } = request
     name = listing.reading(request.name)
-    taken = listing.take_line(name, choice)
+    is_old = choice is :not_sent and is_among(request, name, seen)
+    taken = if is_old { none } else { listing.take_line(name, choice) }
     is_applied = taken is not none or (choice is :no_retry and listing.payments.has(name.payment))
     if is_applied and choice is :no_retry { ledger.give_up(name.payment) }
 
@@ -141,6 +145,12 @@ spec fn counts_not_sent(ledger: Ledger, earlier: Ledger, all: [Decided]) -> Bool
   }
 }
 
+spec fn ignores_old_not_sent(all: [Decided], earlier: [Decided]) -> Bool {
+  every decided in all {
+    decided.outcome is :ignored or not decided.is_old_not_sent(earlier)
+  }
+}
+
 spec fn reopens_no_other(ledger: Ledger, earlier: Ledger, all: [Decided]) -> Bool {
   every trace, was in earlier.entries {
     ledger.entries.get(trace) is some(now)
@@ -149,6 +159,51 @@ spec fn reopens_no_other(ledger: Ledger, earlier: Ledger, all: [Decided]) -> Boo
         has_applied(all, :not_sent, payment) or now.has_closed(payment) == was.has_closed(payment)
       }
   }
+}
+
+// The name and the comment of each earlier `not_sent` that one of these rows may repeat. A retry
+// that's recorded again has the same line, so only the comment tells a new row from an old one.
+fn not_sent_rows(earlier: [Decided], requests: [Request]) -> Set<(Name, Text)> {
+  claim every decided in earlier {
+    if decided.choice is :not_sent and names_not_sent(requests, decided.name.trace) {
+      result.has((decided.name, decided.comment))
+    }
+  }
+
+  traces = not_sent_traces(requests)
+  var rows = Set<(Name, Text)>()
+  for decided in earlier {
+    if decided.choice is :not_sent and traces.has(decided.name.trace) {
+      _ = rows.add((decided.name, decided.comment))
+    }
+  }
+
+  rows
+}
+
+spec fn names_not_sent(requests: [Request], trace: Str) -> Bool {
+  any request in requests { request.choice is :not_sent and request.name.trace == trace }
+}
+
+fn not_sent_traces(requests: [Request]) -> Set<Text> {
+  claim every trace: Text { result.has(trace) == names_not_sent(requests, trace) }
+
+  var traces = Set<Text>()
+  for request in requests {
+    if request.choice is :not_sent { _ = traces.add(request.name.trace) }
+  }
+
+  traces
+}
+
+// The name may have been read either way the first time, and a copy of decided.csv has its comments
+// marked too.
+fn is_among(request: Request, name: Name, rows: Set<(Name, Text)>) -> Bool {
+  claim if rows.has((name, request.comment)) { result }
+
+  [name, unmarked(request.name)].any(each => {
+    rows.has((each, request.comment)) or rows.has((each, csv.unescape_formula(request.comment)))
+  })
 }
 
 fn record_retries(edit ledger: Ledger, retried: Set<PaymentId>) {
@@ -175,11 +230,7 @@ fn Listing.of(ledger: Ledger, requests: [Request]) -> Listing {
 
   var listing = Listing { payments: known_payments(ledger, requests) }
   traces = Set.of(requests.map(request => copy request.name.trace))
-  var unsent = Set<Text>()
-  for request in requests {
-    if request.choice is :not_sent { _ = unsent.add(request.name.trace) }
-  }
-
+  unsent = not_sent_traces(requests)
   doubtful = doubtful_payments(ledger)
   for payment, returned in returned_payments(ledger) {
     // Only `not_sent` may name a payment's closed line.
@@ -264,13 +315,18 @@ fn Listing.take_line(edit self, name: Name, choice: Choice) -> Line? {
 
 // A ' may be the worklist's or part of the cell, so we go by which of the two there is.
 fn Listing.reading(self, name: Name) -> Name {
-  unmarked = Name {
+  claim result.trace == name.trace
+
+  other = unmarked(name)
+  if @fit(name) > @fit(other) { name } else { other }
+}
+
+fn unmarked(name: Name) -> Name {
+  Name {
     ..name,
     payment: csv.unescape_formula(name.payment),
     reason: csv.unescape_formula(name.reason),
   }
-
-  if @fit(name) > @fit(unmarked) { name } else { unmarked }
 }
 
 fn Listing.fit(self, name: Name) -> (Bool, Bool) {

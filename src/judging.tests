@@ -4,9 +4,9 @@ import ./reasons { Code }
 import ./samples { ledger_of, requested, returned, sent }
 import ./worklist
 
-// Carries out a file with these rows, and returns their outcomes.
+// Carries out a file with these rows, and returns their outcomes. No row counts as an old one.
 fn decide(edit ledger: Ledger, rows: List<Text>) -> Text {
-  carry_out(edit ledger, requested(rows)).map(decided => decided.outcome.name).join(" ")
+  carry_out(edit ledger, [], requested(rows)).map(decided => decided.outcome.name).join(" ")
 }
 
 // The six cells of each line of the worklist.
@@ -387,7 +387,7 @@ test "any line can be named by a copy of the worklist, whatever its cells" (
 
   :decisions(requests) =
     formats.parse(:decisions, "clerk", copied.take_text()).items else panic("they're decisions")
-  expect carry_out(edit ledger, requests).size == 3 and listed(ledger) == []
+  expect carry_out(edit ledger, [], requests).size == 3 and listed(ledger) == []
 }
 
 // The ways for rent to come into doubt. In some, the refused original counts as one of its tries.
@@ -440,4 +440,19 @@ test "only retried can name the line that a doubt has replaced, and it takes the
 
   expect decide(edit ledger, ["{replaced},retried", "{shown},no_retry"]) == "applied applied"
   expect listed(ledger) == ["refused,rent,1,5.00,,", "final_failure,rent,1,5.00,R01,0"]
+}
+
+test "an ignored not_sent row is old too, even from decided.csv, and leaves its line for a new one" {
+  id: PaymentId = each("rent", "'007")
+  comment = each("", "=why", "'=why", "a, -b")
+  out = Request { ..requested(["presented_again,{id},1,5,R01,0,not_sent"])[0], comment }
+  var ledger = Ledger.new()
+  earlier = carry_out(edit ledger, [], [out])
+
+  ledger = ledger_of([sent("1", 5, id)], [returned("1", 5)])
+  expect decide(edit ledger, ["{listed(ledger)[0]},retried"]) == "applied"
+  :decisions(copied) = formats.parse(:decisions, "clerk", decisions.to_csv(earlier)).items
+    else panic("they're decisions")
+  judged = carry_out(edit ledger, earlier, [out, copied[0], Request { ..out, comment: "new" }])
+  expect judged.map(decided => decided.outcome) == [:ignored, :ignored, :applied]
 }

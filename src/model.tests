@@ -2,6 +2,7 @@
 // everything that has happened, and works each line out from that.
 import csv
 import random
+import ./decisions { Decided, Request }
 import ./entries { Original, Return }
 import ./judging
 import ./ledger { Ledger }
@@ -27,6 +28,7 @@ data Model {
   closed_at: Map<Text, Int> = Map(),
   given_up: List<Text> = [],
   taken_back: List<Text> = [],
+  not_sent_rows: List<(List<Text>, Text, Int)> = [],  // The cells, the comment and the time.
 }
 
 type About = payment | original(Int) | returned(Int)
@@ -189,7 +191,20 @@ fn Model.lines(self) -> List<Line> {
 }
 
 // Takes the row's line out of `left`, and returns whether the row was applied.
-fn Model.decide(edit self, edit left: List<Line>, cells: [Text], decision: Str) -> Bool {
+fn Model.decide(
+  edit self,
+  edit left: List<Line>,
+  cells: [Text],
+  decision: Str,
+  comment: Str,
+) -> Bool {
+  if decision == "not_sent" {
+    @not_sent_rows.push((cells, comment, @now))
+    if @not_sent_rows.any(row => row.0 == cells and row.1 == comment and row.2 < @now) {
+      return false
+    }
+  }
+
   payment = cells[1]
   gives_up = decision == "no_retry" and @originals.any(each => each.original.payment == payment)
   if gives_up { @given_up.push(payment) }
@@ -244,6 +259,7 @@ fn counts_in(note: Str) -> Text { note.cut('(').1?.trim_suffix(")") else "" }
 // words has to be no_retry.
 fn compare_with_model(seed: u64, words: [Str], max_rows: Size) {
   var rng = random.new(seed), ledger = Ledger.new(), model = Model {}, seen = List<Line>()
+  var earlier = List<Decided>()
   numbers = 2 + rng.below(8)
   for time in 1..=40 {
     model.now = time
@@ -263,18 +279,20 @@ fn compare_with_model(seed: u64, words: [Str], max_rows: Size) {
       model.returns.push(Back { item, time })
     } else {
       current = copy left
-      var rows = List<Text>(), expected = List<Bool>()
+      var requests = List<Request>(), expected = List<Bool>()
       for _ in 0..=rng.below(max_rows) {
         line = rng.choice(if rng.below(4) == 0 { seen } else { current }) else continue
 
         // no_retry ends a payment's story.
         decision = words[rng.below(words.size - Int(time < 25))]
         cells = if rng.below(2) == 0 { line.but_for_doubt else line.cells } else { line.cells }
-        rows.push("{cells.join(",")},{decision}")
-        expected.push(model.decide(edit left, cells, decision))
+        comment = ["", "oops", "Oops", "{time}"][rng.below(4)]
+        requests.push(Request { ..requested(["{cells.join(",")},{decision}"])[0], comment })
+        expected.push(model.decide(edit left, cells, decision, comment))
       }
 
-      judged = judging.carry_out(edit ledger, requested(rows))
+      judged = judging.carry_out(edit ledger, earlier, requests)
+      earlier.extend(judged)
       expect judged.map(decided => decided.outcome is :applied) == expected
     }
 
