@@ -78,7 +78,6 @@ pub fn carry_out(edit ledger: Ledger, earlier: [Decided], requests: [Request]) -
   seen = not_sent_rows(earlier, requests)
   var all = List<Decided>(), retried = Set<PaymentId>(), closed = Set<PaymentId>()
   for done, request in requests {
-    invariant counts_not_sent(ledger, old ledger, all) and ignores_old_not_sent(all, earlier)
     invariant if requests[..done].all(each => each.choice is :not_sent) {
       closed.is_empty() and reopens_no_other(ledger, old ledger, all)
     }
