@@ -80,12 +80,12 @@ It takes the files in again in the order that it first did, which their names re
 
 Back the ledger up when you change to a new version of the matcher, since a recovery reads and judges files by today's rules. An old file with a reason of fewer than three characters is rejected, and only needs correcting if the ledger doesn't have it.
 
-The whole ledger is kept in memory, and saved whenever files come. With two million payments in it, starting and taking in one more file took about two seconds and 900 MB. A file of 200,000 decisions took four seconds and 1.2 GB, and one of 1.8 million took 14 seconds and 3.4 GB. Taking back 100,000 retries took four seconds and 1.3 GB, and a million took 15 seconds and 2.4 GB.
+The whole ledger is kept in memory, and saved whenever files come. With two million payments in it, starting and taking in one more file took about two seconds and 900 MB. A file of 200,000 decisions took four seconds and 1.2 GB, and one of 1.8 million took 14 seconds and 3.4 GB. Taking back 100,000 retries took four seconds and 1.3 GB, and a million took 15 seconds and 2.4 GB. Recovering such a ledger with no backup took eight seconds and 1.3 GB, and each decisions file that it lacks adds a fraction of a second.
 
 A ledger from before there were decisions, or before `not_sent`, still opens, and a retry that's recorded in it can be taken back. The outcomes in an older ledger stay as they were, and its `not_sent` rows count as earlier ones. Once this matcher has saved it, the older one may take it for damaged.
 
 ## Limits
-- Files that are waiting in the inboxes together go in with the decisions last, whichever you dropped first. So while the matcher isn't running, a `close` can hide a return that came after it, and a `retried` can be ignored. Run it before more files come, or check decided.csv and the log afterward.
+- Files that are waiting in the inboxes together go in with the decisions last, whichever you dropped first. So while the matcher isn't running, a `close` can hide a return that came after it, and a `retried` can be ignored. To avoid that, run it as soon as you've dropped your decisions.
 - A held return can't stop a retry, even if its code is final. Until its original arrives, nothing says which payment it's for.
 - A retry in a file with the same bytes as an earlier one isn't seen, since that file is skipped.
 - A decisions file with the same bytes as an earlier one is skipped too. To close a line again after it has come back, or to record a retry a second time, change something, such as the comment.

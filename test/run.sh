@@ -51,6 +51,19 @@ cat old.csv > drop/worklist.csv
 wait_for cmp -s new.csv drop/worklist.csv
 wait_for grep -q 'someone else changed the worklist' log
 
+# So is one that's read-only, a link or a pipe, and what the link leads to is left alone.
+is_replaced() { ls -l drop/worklist.csv | grep -q '^-rw' && cmp -s new.csv drop/worklist.csv; }
+chmod 444 drop/worklist.csv
+wait_for is_replaced
+cp old.csv mine.csv
+ln -s ../mine.csv link
+mkfifo pipe
+for odd in link pipe; do
+  mv $odd drop/worklist.csv
+  wait_for is_replaced
+done
+cmp old.csv mine.csv
+
 # Neither a named pipe nor a name that isn't UTF-8 stops it.
 mkfifo drop/returns/pipe
 printf 'trace,amount,reason\n77,1.00,R01\n' > "drop/returns/$(printf 'caf\351.csv')"
