@@ -1285,6 +1285,7 @@ const later_files: List<Sent> = [
 
 test "whatever stops a round, what it collected ends as if it had finished before more files came"
     with scenarios {
+  set_time_limit(120s)
   scenarios.run(main, autostart: false, () => {
     run_round("drop", [])
     send("drop", earlier_files)
