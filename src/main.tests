@@ -19,14 +19,20 @@ const retry = "trace,amount,payment\n4,10.00,rent\n"
 const before_retry: List<Text> = ["re_present rent 1 2", "unmatched 4", "final_failure gas 2 0"]
 const after_retry: List<Text> = ["re_present rent 4 1", "final_failure gas 2 0"]
 
+// Runs a scene on a machine that has the matcher, and no files yet.
+fn with_empty_disk(scene: fn()) { scenarios.run(main, autostart: false, scene) }
+
 // Runs a scene on a machine that starts with `monday` and `bounces` in the drop folder.
 fn with_files(scene: fn()) {
-  scenarios.run(main, autostart: false, () => {
+  with_empty_disk(() => {
     write_file("drop/batches/monday.csv", monday)
     write_file("drop/returns/bank.csv", bounces)
     scene()
   })
 }
+
+// Runs `action` as another program on the matcher's machine would.
+fn on_host<R>(action: fn() -> R) -> R { scenarios.main_host().run_function(action) }
 
 fn run_once() -> CommandResult { run_command("drop --once") }
 
@@ -83,7 +89,7 @@ test "files are taken by name, so the first original stands and the first return
 
 // Runs the matcher once on files with these rows, and then the scene.
 fn after_taking_in(batches: [Str], returns: [Str], scene: fn(CommandResult)) {
-  scenarios.run(main, autostart: false, () => {
+  with_empty_disk(() => {
     for at, rows in batches {
       write_file("drop/batches/{at}.csv", "trace,amount,payment\n{rows}")
     }
@@ -159,9 +165,7 @@ fn decide(name: Str, rows: Str) {
   write_file("drop/decisions/{name}", "{named},decision\n{rows}")
 }
 
-fn count_files(path: Path) -> Int {
-  scenarios.main_host().run_function(() => io.list_names(path)).size
-}
+fn names_in(folder: Path) -> List<Text> { on_host(() => io.list_names(folder)) }
 
 test "decisions go in after their round's other files, and are put away or skipped like them"
     with scenarios {
@@ -170,7 +174,7 @@ test "decisions go in after their round's other files, and are put away or skipp
     decide("b.csv", ",rent,,,,,no_retry\n")
     result = run_once()
     expect result.stderr.count("applied") == 1 and result.stderr.count("skipped a file") == 1
-    expect count_files("drop/decisions") == 0 and count_files("drop/done/decisions") == 2
+    expect names_in("drop/decisions").size == 0 and names_in("drop/done/decisions").size == 2
     expect run_once().exit_code == 0
     expect work() == ["unmatched 4", "final_failure rent 1 0", "final_failure gas 2 0"]
   })
@@ -217,7 +221,7 @@ test "whatever has taken the place of decided.csv, it's written with the worklis
     _ = run_once()
     oddity = each(Oddity.all)
     mode = each(0, 0o444, 0o755)
-    scenarios.main_host().run_function(() => {
+    on_host(() => {
       io.remove("drop/decided.csv")
       make_oddity("drop/decided.csv", oddity, mode)
     })
@@ -264,7 +268,7 @@ test "a file that stops in its last reason is rejected, and the whole one is the
 test "a file that the matcher may not read doesn't hold up the others" with scenarios {
   with_files(() => {
     write_file("drop/returns/private.csv", bounces)
-    scenarios.main_host().run_function(() => { file_details.chmod("drop/returns/private.csv", 0) })
+    on_host(() => file_details.chmod("drop/returns/private.csv", 0))
     expect run_once().exit_code == 0
     expect sheet()[0][6] == "the matcher has no permission to read it"
     expect work()[1..] == before_retry
@@ -274,7 +278,7 @@ test "a file that the matcher may not read doesn't hold up the others" with scen
 test "a folder that the matcher may not move doesn't hold up the files" with scenarios {
   with_files(() => {
     write_file("drop/returns/archive/old.csv", bounces)
-    scenarios.main_host().run_function(() => file_details.chmod("drop/returns/archive", 0o555))
+    on_host(() => file_details.chmod("drop/returns/archive", 0o555))
     expect run_once().exit_code == 0
     expect work()[0] == "rejected_file" and work()[1..] == before_retry
     expect sheet()[0][7] == "returns/archive"
@@ -302,7 +306,7 @@ test "whatever lands in an inbox, with any permissions, it's listed until it's t
     inbox = each("batches", "returns", "decisions")
     oddity = each(Oddity.all)
     mode = each(0, 0o111, 0o444, 0o555, 0o755)
-    scenarios.main_host().run_function(() => make_oddity("drop/{inbox}/odd", oddity, mode))
+    on_host(() => make_oddity("drop/{inbox}/odd", oddity, mode))
     wait(5s)
     expect work() == ["rejected_file"] + before_retry
     deliver("drop/batches/tuesday.csv", retry)
@@ -310,7 +314,7 @@ test "whatever lands in an inbox, with any permissions, it's listed until it's t
     expect work() == ["rejected_file"] + after_retry
 
     listed = sheet()[0][7]
-    scenarios.main_host().run_function(() => io.Folder.open_to_edit("drop").remove(listed))
+    on_host(() => io.Folder.open_to_edit("drop").remove(listed))
     expect becomes_true(3s, () => work() == after_retry)
     expect process.stderr().count("odd") == 1
     process.signal(:term)
@@ -319,7 +323,7 @@ test "whatever lands in an inbox, with any permissions, it's listed until it's t
 
 test "an inbox that the matcher may not change stops it" with scenarios {
   with_files(() => {
-    scenarios.main_host().run_function(() => file_details.chmod("drop/returns", 0o555))
+    on_host(() => file_details.chmod("drop/returns", 0o555))
     result = run_once()
     expect result.exit_code == 1 and result.stderr.contains("access is denied")
   })
@@ -340,7 +344,7 @@ test "a damaged or missing ledger stops the matcher, and nothing is overwritten"
 test "a ledger that can't be opened isn't taken for a missing one" with scenarios {
   with_files(() => {
     _ = run_once()
-    scenarios.main_host().run_function(() => {
+    on_host(() => {
       io.remove_tree("drop/done")
       file_details.chmod("drop/ledger", 0)
     })
@@ -376,7 +380,7 @@ const ledger_without_checksum: [u8] = embed "golden/ledger-without-checksum"
 const ledger_with_checksum: [u8] = embed "golden/ledger-with-checksum"
 
 test "a ledger that was saved earlier is read, and has a checksum from then on" with scenarios {
-  scenarios.run(main, autostart: false, () => {
+  with_empty_disk(() => {
     write_file("drop/ledger", each(ledger_without_checksum, ledger_with_checksum))
     expect run_once().exit_code == 0 and work() == before_retry
     expect_changed_code_is_refused()
@@ -387,7 +391,7 @@ test "a ledger that was saved earlier is read, and has a checksum from then on" 
 const ledger_with_short_code: [u8] = embed "golden/ledger-with-short-code"
 
 test "a short code that's already in the ledger is still final" with scenarios {
-  scenarios.run(main, autostart: false, () => {
+  with_empty_disk(() => {
     write_file("drop/ledger", ledger_with_short_code)
     write_file("drop/returns/whole.csv", "trace,amount,reason\n101,25.00,R01")
     expect run_once().exit_code == 0
@@ -396,7 +400,7 @@ test "a short code that's already in the ledger is still final" with scenarios {
 }
 
 test "whatever fails while a ledger is given its checksum, nothing is lost" with scenarios {
-  scenarios.run(main, autostart: false, () => {
+  with_empty_disk(() => {
     write_file("drop/ledger", ledger_without_checksum)
     _ = simulate(run_once)
     expect run_once().exit_code == 0 and work() == before_retry
@@ -406,7 +410,7 @@ test "whatever fails while a ledger is given its checksum, nothing is lost" with
 test "a missing ledger is noticed even if the clerk has emptied done/" with scenarios {
   with_files(() => {
     _ = run_once()
-    scenarios.main_host().run_function(() => io.remove_tree("drop/done"))
+    on_host(() => io.remove_tree("drop/done"))
     remove_file("drop/ledger")
     result = run_once()
     expect result.exit_code == 1 and result.stderr.contains("the ledger is missing")
@@ -427,7 +431,7 @@ test "a ledger from an old backup doesn't offer a retry that has been made" with
 
 test "whichever earlier ledger is put back, the matcher only starts if no file is missing from it"
     with scenarios {
-  scenarios.run(main, autostart: false, () => {
+  with_empty_disk(() => {
     var backups: List<List<u8>?> = [none]
     for (kind, contents) in [("batches", monday), ("returns", bounces), ("batches", retry)] {
       write_file("drop/{kind}/file.csv", contents)
@@ -436,7 +440,7 @@ test "whichever earlier ledger is put back, the matcher only starts if no file i
     }
 
     cleared = each("done", "rejected", "worklist.csv", "tally")
-    scenarios.main_host().run_function(() => io.remove_tree("drop/{cleared}"))
+    on_host(() => io.remove_tree("drop/{cleared}"))
     if cleared == "tally" { _ = run_once() }  // As in an older folder, one run makes it.
     backup = backups[each(0..backups.size)]
     if backup is some(saved) {
@@ -480,7 +484,7 @@ test "whatever fails, an earlier ledger is refused once a later file has been pu
     backup = saved_ledger()
     write_file("drop/batches/tuesday.csv", retry)
     _ = simulate(run_once)
-    done = scenarios.main_host().run_function(() => io.list_names("drop/done/batches"))
+    done = names_in("drop/done/batches")
     write_file("drop/ledger", backup)
     result = run_once()
     if done.size == 2 { expect result.exit_code == 1 }
@@ -518,9 +522,7 @@ test "whatever fails, a return that was being held is still matched" with scenar
 }
 
 // Writes a file as another program would, so that the watch reports it.
-fn deliver(path: Path, contents: Str) {
-  scenarios.main_host().run_function(() => io.save(path, contents))
-}
+fn deliver(path: Path, contents: Str) { on_host(() => io.save(path, contents)) }
 
 test "a file is taken in within seconds of landing" with scenarios {
   with_files(() => {
@@ -599,9 +601,9 @@ test "the worklist is kept up when the clerk removes it, or the rejected files" 
     write_file("drop/returns/empty.csv", "")
     process = start_command("drop")
     expect becomes_true(3s, () => work().first() == "rejected_file")
-    scenarios.main_host().run_function(() => io.remove_tree("drop/rejected"))
+    on_host(() => io.remove_tree("drop/rejected"))
     expect becomes_true(3s, () => work() == before_retry)
-    scenarios.main_host().run_function(() => io.remove("drop/worklist.csv"))
+    on_host(() => io.remove("drop/worklist.csv"))
     expect becomes_true(3s, () => work() == before_retry)
     process.signal(:term)
   })
@@ -642,7 +644,7 @@ fn tamper_with_worklist(how: Tampering) {
   path: Path = "drop/worklist.csv"
   wrong = saved_worklist().replace("R02,0", "R01,2")
   if how is :unreported { return deliver_unreported("drop/worklist.csv", wrong) }
-  scenarios.main_host().run_function(() => {
+  on_host(() => {
     written = (io.stat(path) else panic("it has been written")).modified
     if how is :removed | :link | :pipe { io.remove(path) }
     match how {
@@ -737,11 +739,11 @@ test "the clerk may clear done/ or rejected/ away at any point in a round" with 
     wait(delay)
     if delay == 600ms { expect not work().is_empty() }  // So the delays cover the whole round.
     stage = each("done", "rejected")
-    scenarios.main_host().run_function(() => io.remove_tree("drop/{stage}") catch _ {})
+    on_host(() => io.remove_tree("drop/{stage}") catch _ {})
     wait(2s)
 
     // The empty file may have been set aside before rejected/ was cleared, or after.
-    rejected = scenarios.main_host().run_function(() => io.list_names("drop/rejected/returns"))
+    rejected = names_in("drop/rejected/returns")
     expect work() == rejected.map(_ => copy "rejected_file") + before_retry
     expect process.exit_code() is none
     process.signal(:term)
@@ -755,7 +757,7 @@ test "any inbox may be removed at any point in a round" with scenarios {
     wait(delay)
     if delay == 700ms { expect not work().is_empty() }  // So the delays cover the whole round.
     inbox = each("batches", "returns", "decisions")
-    scenarios.main_host().run_function(() => io.remove_tree("drop/{inbox}") catch _ {})
+    on_host(() => io.remove_tree("drop/{inbox}") catch _ {})
     wait(2s)
     expect process.exit_code() is none
     deliver("drop/batches/monday.csv", monday)
@@ -769,7 +771,7 @@ test "an inbox that's removed while its files are settling is made again" with s
   with_files(() => {
     process = start_command("drop")
     wait(500ms)
-    scenarios.main_host().run_function(() => io.remove_tree("drop/returns"))
+    on_host(() => io.remove_tree("drop/returns"))
     wait(5s)
     deliver("drop/returns/bank.csv", bounces)
     expect becomes_true(3s, () => work() == before_retry)
@@ -782,7 +784,7 @@ test "the matcher stops if its folder is moved, and leaves alone one that takes 
   with_files(() => {
     process = start_command("drop")
     wait(5s)
-    scenarios.main_host().run_function(() => io.rename("drop", "moved"))
+    on_host(() => io.rename("drop", "moved"))
     write_file("drop/batches/tuesday.csv", retry)
     expect process.wait_for_exit(3s) == 1
     expect process.stderr().ends_with("matcher: the drop folder has been moved or removed\n")
@@ -804,7 +806,7 @@ test "a folder that takes its place while files are settling keeps its ledger" w
     make_other_folder("other")
     process = start_command("drop")
     wait(500ms)
-    scenarios.main_host().run_function(() => {
+    on_host(() => {
       io.rename("drop", "moved")
       io.rename("other", "drop")
     })
@@ -816,7 +818,7 @@ test "a folder that takes its place while files are settling keeps its ledger" w
 
 // The name of everything in a folder, and each file's bytes.
 fn snapshot(path: Path) -> List<(Text, List<u8>)> {
-  scenarios.main_host().run_function(() => {
+  on_host(() => {
     folder = io.Folder.open_to_read(path)
     folder.walk("", _ => true).map(entry => {
       (entry.name, if entry.stat.kind is :file { folder.read(entry.name) } else { [] })
@@ -831,7 +833,7 @@ test "whenever its path comes to lead elsewhere, the matcher stops and changes n
     untouched = snapshot("other")
     is_link = each(false, true)
     if is_link {
-      scenarios.main_host().run_function(() => {
+      on_host(() => {
         io.rename("drop", "moved")
         file_details.make_symlink("moved", "drop")
       })
@@ -841,10 +843,10 @@ test "whenever its path comes to lead elsewhere, the matcher stops and changes n
     delay = if each(true, false) { each(8..15) * 1ms } else { each(1..=40) * 15ms }
     wait(delay)
     if delay == 600ms {  // So the delays cover the whole round.
-      expect scenarios.main_host().run_function(() => io.exists("drop/worklist.csv"))
+      expect on_host(() => io.exists("drop/worklist.csv"))
     }
 
-    scenarios.main_host().run_function(() => {
+    on_host(() => {
       if is_link { io.remove("drop") } else { io.rename("drop", "moved") }
       file_details.make_symlink("other", "drop")
     })
@@ -854,7 +856,7 @@ test "whenever its path comes to lead elsewhere, the matcher stops and changes n
     expect process.stderr().ends_with("matcher: the drop folder has been moved or removed\n")
 
     // Nothing is lost from the folder that it began in, either.
-    scenarios.main_host().run_function(() => {
+    on_host(() => {
       io.remove("drop")
       io.rename("moved", "drop")
     })
@@ -888,9 +890,9 @@ test "whatever is removed from its folder, a running matcher keeps a second one 
   with_files(() => {
     process = start_command("drop")
     wait(5s)
-    names = scenarios.main_host().run_function(() => io.list_names("drop"))
+    names = names_in("drop")
     name = names[each(0..names.size)]
-    scenarios.main_host().run_function(() => io.remove_tree("drop/{name}"))
+    on_host(() => io.remove_tree("drop/{name}"))
     expect run_once()
       == CommandResult { exit_code: 1, stderr: "matcher: another matcher is using this folder\n" }
     process.signal(:term)
@@ -900,7 +902,7 @@ test "whatever is removed from its folder, a running matcher keeps a second one 
 test "a matcher on another machine, which may only see the lock file, keeps this one out"
     with scenarios {
   with_files(() => {
-    _lock = scenarios.main_host().run_function(() => io.lock("drop/.lock"))
+    _lock = on_host(() => io.lock("drop/.lock"))
     expect run_once().stderr == "matcher: another matcher is using this folder\n"
   })
 }
@@ -927,7 +929,7 @@ fn send_returns(name: Str, rows: Str) {
 }
 
 test "lines that were decided leave the worklist, and come back with later files" with scenarios {
-  scenarios.run(main, autostart: false, () => {
+  with_empty_disk(() => {
     send_batch("1.csv", "101,25.00,inv-1\n102,80.00,inv-2\n103,10.00,inv-3\n")
     send_returns("1.csv", "101,25.00,R01\n102,80.00,R02\n103,10.00,R01\n109,9.99,R01\n")
     write_file(
@@ -970,7 +972,7 @@ test "lines that were decided leave the worklist, and come back with later files
 
 test "a batch that was sent again is made void, from a spreadsheet's copy of the worklist"
     with scenarios {
-  scenarios.run(main, autostart: false, () => {
+  with_empty_disk(() => {
     (first, second) = ("091000010000001", "091000010000002")
     batch = "trace,amount,payment\n{first},25.00,inv-1\n{second},10.00,inv-2\n"
     write_file("drop/batches/1.csv", batch)
@@ -996,7 +998,7 @@ test "a batch that was sent again is made void, from a spreadsheet's copy of the
 }
 
 test "void clears one final code for another amount, and none for the right amount" with scenarios {
-  scenarios.run(main, autostart: false, () => {
+  with_empty_disk(() => {
     send_batch("1.csv", "101,25.00,inv-1\n102,80.00,inv-2\n")
     send_returns(
       "1.csv",
@@ -1015,7 +1017,7 @@ test "void clears one final code for another amount, and none for the right amou
 }
 
 test "an unknown decision rejects its whole file" with scenarios {
-  scenarios.run(main, autostart: false, () => {
+  with_empty_disk(() => {
     send_batch("1.csv", "101,25.00,inv-1\n102,80.00,inv-2\n")
     send_returns("1.csv", "101,25.00,R01\n102,80.00,R02\n")
     decide(
@@ -1037,7 +1039,7 @@ const rulings = """
   """
 
 test "a ledger from before there were decisions takes them, and keeps them" with scenarios {
-  scenarios.run(main, autostart: false, () => {
+  with_empty_disk(() => {
     write_file("drop/ledger", each(ledger_without_checksum, ledger_with_checksum))
     decide("a.csv", rulings)
     for _ in 0..2 {
@@ -1095,7 +1097,7 @@ fn counted_work() -> List<Text> {
 
 test "a retry that never went out is taken back, and is then recorded again or comes in a batch"
     with scenarios {
-  scenarios.run(main, autostart: false, () => {
+  with_empty_disk(() => {
     send_batch("1.csv", "101,25.00,inv-1\n102,80.00,inv-2\n")
     send_returns("1.csv", "101,25.00,R01\n102,80.00,R09\n")
     decide(
@@ -1156,7 +1158,7 @@ test "a retry that never went out is taken back, and is then recorded again or c
 }
 
 test "a retry can't be taken back in the file that records it" with scenarios {
-  scenarios.run(main, autostart: false, () => {
+  with_empty_disk(() => {
     send_batch("1.csv", "101,25.00,inv-1\n")
     send_returns("1.csv", "101,25.00,R01\n")
     decide(
@@ -1180,7 +1182,7 @@ const unsent = """
   """
 
 test "whatever fails, a retry in a ledger from before not_sent is taken back once" with scenarios {
-  scenarios.run(main, autostart: false, () => {
+  with_empty_disk(() => {
     write_file("drop/ledger", ledger_with_retries)
     decide("a.csv", unsent)
     _ = simulate(run_once)
@@ -1195,7 +1197,7 @@ test "whatever fails, a retry in a ledger from before not_sent is taken back onc
 }
 
 test "a retry whose batch comes in the same round isn't taken back" with scenarios {
-  scenarios.run(main, autostart: false, () => {
+  with_empty_disk(() => {
     write_file("drop/ledger", ledger_with_retries)
     decide("a.csv", unsent)
     send_batch("b.csv", "105,25.00,inv-1\n106,80.00,inv-2\n")
@@ -1207,7 +1209,7 @@ test "a retry whose batch comes in the same round isn't taken back" with scenari
 
 test "a decision that was collected before a kill doesn't hide a return that came after it"
     with scenarios {
-  scenarios.run(main, autostart: false, () => {
+  with_empty_disk(() => {
     send_batch("1.csv", "101,25.00,inv-1\n201,80.00,inv-2\n202,80.00,inv-2\n")
     send_returns("1.csv", "101,25.00,R01\n202,80.00,R02\n")
     take_in("matched")
@@ -1263,7 +1265,7 @@ fn shown(folder: Str) -> List<Text> {
 
 fn was_collected(file: Sent) -> Bool {
   ["working", "done"].any(stage => {
-    names = scenarios.main_host().run_function(() => io.list_names("drop/{stage}/{file.kind.name}"))
+    names = names_in("drop/{stage}/{file.kind.name}")
     names.any(name => name.ends_with("-{file.name}"))
   })
 }
@@ -1286,7 +1288,7 @@ const later_files: List<Sent> = [
 test "whatever stops a round, what it collected ends as if it had finished before more files came"
     with scenarios {
   set_time_limit(120s)
-  scenarios.run(main, autostart: false, () => {
+  with_empty_disk(() => {
     run_round("drop", [])
     send("drop", earlier_files)
     _ = simulate(() => run_command("drop --once --settle 1ms"))
@@ -1306,7 +1308,7 @@ test "whatever stops a round, what it collected ends as if it had finished befor
 
 // Follows the steps in README.md.
 fn recover(backup: List<u8>?) {
-  scenarios.main_host().run_function(() => {
+  on_host(() => {
     for kind in Kind.all {
       for name in io.list_names("drop/done/{kind.name}") {
         io.rename("drop/done/{kind.name}/{name}", "drop/working/{kind.name}/{name}")
@@ -1385,7 +1387,7 @@ fn draw_files(edit rng: random.Rng, folder: Str) -> List<Sent> {
 test "whenever the ledger is lost, recovering it gives the lines and outcomes that I'd have had"
     with scenarios {
   var rng = random.new(u64(each(0..40)))
-  scenarios.run(main, autostart: false, () => {
+  with_empty_disk(() => {
     var rounds = List<(List<Sent>, List<Text>)>()
     for _ in 0..10 {
       files = draw_files(edit rng, "unbroken")
@@ -1409,7 +1411,7 @@ test "whenever the ledger is lost, recovering it gives the lines and outcomes th
       if rng.below(5) == 0 {
         backup = saved_ledger()
         if rng.below(2) == 0 {
-          scenarios.main_host().run_function(() => io.remove_tree("drop/done"))
+          on_host(() => io.remove_tree("drop/done"))
           run_round("drop", [])
         }
       }
@@ -1421,7 +1423,7 @@ test "a worklist that was made read-only doesn't go on offering a closed account
   after_taking_in(["101,25.00,inv-1\n"], ["101,25.00,R01\n"], _ => {
     process = start_command("drop")
     wait(5s)
-    scenarios.main_host().run_function(() => file_details.chmod("drop/worklist.csv", 0o444))
+    on_host(() => file_details.chmod("drop/worklist.csv", 0o444))
     deliver("drop/returns/later.csv", "trace,amount,reason\n101,25.00,R02\n")
     wait(5s)
     expect work() == ["unmatched inv-1 101", "final_failure inv-1 101 0"]
@@ -1444,7 +1446,7 @@ test "whatever has become of a sheet, however the matcher is run, it's replaced 
 
     mode = if oddity is :link { 0 } else { each(0, 0o200, 0o444, 0o464, 0o755) }
     target = if oddity is :link { each("nowhere", "../mine", "../mine/notes") } else { "" }
-    scenarios.main_host().run_function(() => {
+    on_host(() => {
       if oddity is :text { return file_details.chmod(path, mode) }
       io.remove(path)
       if oddity is :link {
@@ -1466,7 +1468,7 @@ test "whatever has become of a sheet, however the matcher is run, it's replaced 
 }
 
 fn is_usable(path: Path) -> Bool {
-  found = scenarios.main_host().run_function(() => file_details.metadata(path, follow: false))
+  found = on_host(() => file_details.metadata(path, follow: false))
   found is some(file) and file.kind is :file and (file.mode & 0o600) == 0o600
 }
 
@@ -1476,15 +1478,13 @@ test "a read-only worklist is replaced once, even if no file comes, and other pe
     process = start_command("drop")
     wait(5s)
     mode = each(0o444, 0o600)
-    scenarios.main_host().run_function(() => file_details.chmod("drop/worklist.csv", mode))
+    on_host(() => file_details.chmod("drop/worklist.csv", mode))
     wait(5s)
     expect is_usable("drop/worklist.csv") and work() == before_retry and is_quiet_for(process, 1m)
 
     deliver("drop/batches/tuesday.csv", retry)
     expect becomes_true(3s, () => work() == after_retry)
-    found = scenarios.main_host()
-      .run_function(() => { file_details.metadata("drop/worklist.csv", follow: false) })
-
+    found = on_host(() => file_details.metadata("drop/worklist.csv", follow: false))
     expect found?.mode == if mode == 0o444 { 0o644 } else { mode }
     process.signal(:term)
   })
@@ -1504,7 +1504,7 @@ fn decide_with_comments(name: Text, rows: List<Text>) {
 
 test "a retry that's recorded after a doubt came counts once, and shows when the doubt is over"
     with scenarios {
-  scenarios.run(main, autostart: false, () => {
+  with_empty_disk(() => {
     send_batch("1.csv", "101,25.00,inv-1\n102,80.00,inv-2\n")
     send_batch("2.csv", "101,25.00,inv-1\n")
     send_returns("1.csv", "101,25.00,R01\n102,80.00,R09\n102,8.00,R02\n")
@@ -1540,7 +1540,7 @@ test "a retry that's recorded after a doubt came counts once, and shows when the
 
 test "a retried is ignored if it names the needs_review line, or one that was never offered"
     with scenarios {
-  scenarios.run(main, autostart: false, () => {
+  with_empty_disk(() => {
     send_batch("1.csv", "101,25.00,inv-1\n101,25.00,inv-1\n")
     send_returns("1.csv", "101,25.00,R01\n")
     decide(
@@ -1556,7 +1556,7 @@ test "a retried is ignored if it names the needs_review line, or one that was ne
 
 test "an old not_sent row doesn't take back a later retry, and one with a new comment does"
     with scenarios {
-  scenarios.run(main, autostart: false, () => {
+  with_empty_disk(() => {
     (offered, out) = ("re_present,inv-1,101,25.00,R01,2", "presented_again,inv-1,101,25.00,R01,0")
     send_batch("1.csv", "101,25.00,inv-1\n102,80.00,inv-2\n")
     send_returns("1.csv", "101,25.00,R01\n102,80.00,R02\n")
@@ -1583,7 +1583,7 @@ test "an old not_sent row doesn't take back a later retry, and one with a new co
 const ledger_with_not_sent: [u8] = embed "golden/ledger-with-not-sent"
 
 test "a not_sent row in an older ledger keeps its outcome, and isn't applied again" with scenarios {
-  scenarios.run(main, autostart: false, () => {
+  with_empty_disk(() => {
     write_file("drop/ledger", ledger_with_not_sent)
     decide_with_comments("a.csv", ["presented_again,inv-1,'101,25,r01,0,NOT_SENT, "])
     take_in("decision")
