@@ -34,7 +34,33 @@ fn with_files(scene: fn()) {
 // Runs `action` as another program on the matcher's machine would.
 fn on_host<R>(action: fn() -> R) -> R { scenarios.main_host().run_function(action) }
 
-fn run_once() -> CommandResult { run_command("drop --once") }
+// The headings of the cells that name a line of the worklist.
+const named = "status,payment,trace,amount,reason,retries_left"
+
+table Layout          | inbox: Kind | header: Text {
+  batch               | :batches    | "trace,amount,payment"
+  returns             | :returns    | "trace,amount,reason"
+  decisions           | :decisions  | "{named},decision"
+  commented_decisions | :decisions  | "{named},decision,comment"
+}
+
+// Puts a file with these rows in its inbox.
+fn send(layout: Layout, name: Str, rows: List<Text>, folder: Str = "drop") {
+  lines = [layout.header] + rows
+  write_file("{folder}/{layout.inbox.name}/{name}", lines.join("\n") + "\n")
+}
+
+// Runs one round. With no `settle`, the matcher uses its own default.
+fn run_once(folder: Str = "drop", settle: Duration? = none) -> CommandResult {
+  option = if settle is some(time) { " --settle {time}" } else { "" }
+  run_command("{folder} --once{option}")
+}
+
+// What a run logged. It has to have succeeded, and printed nothing else.
+fn log_of(result: CommandResult) -> Text {
+  expect result.exit_code == 0 and result.stdout == ""
+  result.stderr
+}
 
 // The worklist's cells, without its header.
 fn sheet() -> List<List<Text>> { cells_of("drop/worklist.csv") }
@@ -73,8 +99,8 @@ test "a file that's sent twice counts once, whatever its name" with scenarios {
 test "files are taken by name, so the first original stands and the first return is matched"
     with scenarios {
   with_files(() => {
-    write_file("drop/batches/tuesday.csv", "trace,amount,payment\n1,10.00,water\n")
-    write_file("drop/returns/later.csv", "trace,amount,reason\n1,10.00,R09\n")
+    send(:batch, "tuesday.csv", ["1,10.00,water"])
+    send(:returns, "later.csv", ["1,10.00,R09"])
     expect run_once().exit_code == 0
 
     // Each line about trace number 1, with the file that it came from.
@@ -87,27 +113,13 @@ test "files are taken by name, so the first original stands and the first return
   })
 }
 
-// Runs the matcher once on files with these rows, and then the scene.
-fn after_taking_in(batches: [Str], returns: [Str], scene: fn(CommandResult)) {
-  with_empty_disk(() => {
-    for at, rows in batches {
-      write_file("drop/batches/{at}.csv", "trace,amount,payment\n{rows}")
-    }
-
-    for at, rows in returns {
-      write_file("drop/returns/{at}.csv", "trace,amount,reason\n{rows}")
-    }
-
-    result = run_command("drop --once --settle 10ms")
-    expect result.exit_code == 0 and result.stdout == ""
-    scene(result)
-  })
-}
-
 test "a payment that went out again under its old trace number needs review" with scenarios {
-  batches = ["101,25.00,inv-1\n102,10.00,inv-2\n", "101,25.00,inv-1\n"]
-  after_taking_in(batches, ["101,25.00,R01\n102,10.00,R01\n", "101,25.00,R01\n"], result => {
-    expect result.stderr.contains("refused")
+  with_empty_disk(() => {
+    send(:batch, "1.csv", ["101,25.00,inv-1", "102,10.00,inv-2"])
+    send(:batch, "2.csv", ["101,25.00,inv-1"])
+    send(:returns, "1.csv", ["101,25.00,R01", "102,10.00,R01"])
+    send(:returns, "2.csv", ["101,25.00,R01"])
+    expect log_of(run_once(settle: 10ms)).contains("refused")
     expect work() == [
       "re_present inv-2 102 2",
       "needs_review inv-1 101 0",
@@ -118,32 +130,41 @@ test "a payment that went out again under its old trace number needs review" wit
 }
 
 test "a payment that shares its trace number with another needs review" with scenarios {
-  after_taking_in(["101,9.99,inv-1\n", "101,9.99,inv-2\n"], ["101,9.99,R01\n"], result => {
-    expect result.stderr.contains("refused")
+  with_empty_disk(() => {
+    send(:batch, "1.csv", ["101,9.99,inv-1"])
+    send(:batch, "2.csv", ["101,9.99,inv-2"])
+    send(:returns, "1.csv", ["101,9.99,R01"])
+    expect log_of(run_once(settle: 10ms)).contains("refused")
     expect work() == ["needs_review inv-1 101 0", "refused inv-2 101"]
   })
 }
 
 test "a payment whose retry was refused needs review, and its note names that number"
     with scenarios {
-  batches = ["101,5.00,inv-1\n102,7.00,inv-2\n", "102,5.00,inv-1\n"]
-  after_taking_in(batches, ["101,5.00,R01\n102,5.00,R02\n"], result => {
-    expect result.stderr.contains("refused")
+  with_empty_disk(() => {
+    send(:batch, "1.csv", ["101,5.00,inv-1", "102,7.00,inv-2"])
+    send(:batch, "2.csv", ["102,5.00,inv-1"])
+    send(:returns, "1.csv", ["101,5.00,R01", "102,5.00,R02"])
+    expect log_of(run_once(settle: 10ms)).contains("refused")
     expect work() == ["needs_review inv-1 101 0", "unmatched inv-2 102", "refused inv-1 102"]
     expect sheet()[0][6] == "trace number 102 is on more than one original"
   })
 }
 
 test "a final failure stays one, even if its trace number was used twice" with scenarios {
-  after_taking_in(["101,25.00,inv-1\n101,25.00,inv-1\n"], ["101,25.00,R02\n"], result => {
-    expect result.stderr.contains("matched")
+  with_empty_disk(() => {
+    send(:batch, "1.csv", ["101,25.00,inv-1", "101,25.00,inv-1"])
+    send(:returns, "1.csv", ["101,25.00,R02"])
+    expect log_of(run_once(settle: 10ms)).contains("matched")
     expect work() == ["refused inv-1 101", "final_failure inv-1 101 0"]
   })
 }
 
 test "a payment that came back closed for another amount needs review" with scenarios {
-  after_taking_in(["101,25.00,inv-1\n"], ["101,25.00,R01\n101,52.00,R02\n"], result => {
-    expect result.stderr.contains("refused")
+  with_empty_disk(() => {
+    send(:batch, "1.csv", ["101,25.00,inv-1"])
+    send(:returns, "1.csv", ["101,25.00,R01", "101,52.00,R02"])
+    expect log_of(run_once(settle: 10ms)).contains("refused")
     expect work() == ["needs_review inv-1 101 0", "unmatched inv-1 101"]
     expect sheet()[0][4] == "R01"
     expect sheet()[0][6] == "trace number 101 has a return with a final code for another amount"
@@ -151,18 +172,13 @@ test "a payment that came back closed for another amount needs review" with scen
 }
 
 test "a lack of funds that's reported twice, or for another amount, costs no retry" with scenarios {
-  returns = ["101,52.00,R01\n101,25.00,R01\n", "101,25.00,R01\n"]
-  after_taking_in(["101,25.00,inv-1\n"], returns, result => {
-    expect result.stderr.contains("matched")
+  with_empty_disk(() => {
+    send(:batch, "1.csv", ["101,25.00,inv-1"])
+    send(:returns, "1.csv", ["101,52.00,R01", "101,25.00,R01"])
+    send(:returns, "2.csv", ["101,25.00,R01"])
+    expect log_of(run_once(settle: 10ms)).contains("matched")
     expect work() == ["re_present inv-1 101 2", "unmatched inv-1 101", "unmatched inv-1 101"]
   })
-}
-
-const named = "status,payment,trace,amount,reason,retries_left"
-
-// Puts a file with these rows in decisions/.
-fn decide(name: Str, rows: Str) {
-  write_file("drop/decisions/{name}", "{named},decision\n{rows}")
 }
 
 fn names_in(folder: Path) -> List<Text> { on_host(() => io.list_names(folder)) }
@@ -170,8 +186,8 @@ fn names_in(folder: Path) -> List<Text> { on_host(() => io.list_names(folder)) }
 test "decisions go in after their round's other files, and are put away or skipped like them"
     with scenarios {
   with_files(() => {
-    decide("a.csv", ",rent,,,,,no_retry\n")
-    decide("b.csv", ",rent,,,,,no_retry\n")
+    send(:decisions, "a.csv", [",rent,,,,,no_retry"])
+    send(:decisions, "b.csv", [",rent,,,,,no_retry"])
     result = run_once()
     expect result.stderr.count("applied") == 1 and result.stderr.count("skipped a file") == 1
     expect names_in("drop/decisions").size == 0 and names_in("drop/done/decisions").size == 2
@@ -183,7 +199,7 @@ test "decisions go in after their round's other files, and are put away or skipp
 test "a retry whose batch comes in the same round as its decision counts once" with scenarios {
   with_files(() => {
     _ = run_once()
-    decide("a.csv", "re_present,rent,1,10.00,R01,2,retried\n")
+    send(:decisions, "a.csv", ["re_present,rent,1,10.00,R01,2,retried"])
     is_together = each(false, true)
     if not is_together {
       expect run_once().exit_code == 0 and work().has("presented_again rent 1 0")
@@ -201,9 +217,9 @@ test "decided.csv lists every decision, oldest first, in later runs too" with sc
   with_files(() => {
     _ = run_once()
     expect read_file("drop/decided.csv") == "\u{feff}{named},decision,comment,outcome,file\n"
-    decide("z.csv", "re_present,rent,1,10,r01,2,NO_RETRY\n")
+    send(:decisions, "z.csv", ["re_present,rent,1,10,r01,2,NO_RETRY"])
     _ = run_once()
-    write_file("drop/decisions/a.csv", "{named},decision,comment\n,'=x,'007,,,,no_retry,=why\n")
+    send(:commented_decisions, "a.csv", [",'=x,'007,,,,no_retry,=why"])
     _ = run_once()
     remove_file("drop/decided.csv")
     expect run_once().exit_code == 0
@@ -226,7 +242,7 @@ test "whatever has taken the place of decided.csv, it's written with the worklis
       make_oddity("drop/decided.csv", oddity, mode)
     })
 
-    decide("a.csv", ",rent,,,,,no_retry\n")
+    send(:decisions, "a.csv", [",rent,,,,,no_retry"])
     expect run_once().exit_code == 0 and outcomes() == ["applied"]
   })
 }
@@ -256,11 +272,13 @@ test "a bad file is set aside whole, and listed until it's put right" with scena
 
 test "a file that stops in its last reason is rejected, and the whole one is then taken in"
     with scenarios {
-  after_taking_in(["101,25.00,inv-1\n"], ["101,25.00,R0"], result => {
-    expect work() == ["rejected_file"] and result.stderr.contains("rejected")
+  with_empty_disk(() => {
+    send(:batch, "1.csv", ["101,25.00,inv-1"])
+    write_file("drop/returns/1.csv", "trace,amount,reason\n101,25.00,R0")
+    expect log_of(run_once(settle: 10ms)).contains("rejected")
+    expect work() == ["rejected_file"]
     write_file("drop/returns/whole.csv", "trace,amount,reason\n101,25.00,R01")
-    next = run_once()
-    expect next.exit_code == 0 and next.stdout == "" and next.stderr.contains("matched")
+    expect log_of(run_once()).contains("matched")
     expect work() == ["rejected_file", "re_present inv-1 101 2"]
   })
 }
@@ -402,7 +420,7 @@ test "a short code that's already in the ledger is still final" with scenarios {
 test "whatever fails while a ledger is given its checksum, nothing is lost" with scenarios {
   with_empty_disk(() => {
     write_file("drop/ledger", ledger_without_checksum)
-    _ = simulate(run_once)
+    _ = simulate(() => run_once())
     expect run_once().exit_code == 0 and work() == before_retry
   })
 }
@@ -483,7 +501,7 @@ test "whatever fails, an earlier ledger is refused once a later file has been pu
     _ = run_once()
     backup = saved_ledger()
     write_file("drop/batches/tuesday.csv", retry)
-    _ = simulate(run_once)
+    _ = simulate(() => run_once())
     done = names_in("drop/done/batches")
     write_file("drop/ledger", backup)
     result = run_once()
@@ -507,7 +525,7 @@ test "a missing ledger is noticed even if only one kind of file has come" with s
 
 test "whatever fails, the next run loses nothing and counts nothing twice" with scenarios {
   with_files(() => {
-    _ = simulate(run_once)
+    _ = simulate(() => run_once())
     expect run_once().exit_code == 0 and work() == before_retry
   })
 }
@@ -516,7 +534,7 @@ test "whatever fails, a return that was being held is still matched" with scenar
   with_files(() => {
     _ = run_once()
     write_file("drop/batches/tuesday.csv", retry)
-    _ = simulate(run_once)
+    _ = simulate(() => run_once())
     expect run_once().exit_code == 0 and work() == after_retry
   })
 }
@@ -588,7 +606,7 @@ test "--once takes in a complete file, even if another of its name has only just
   with_files(() => {
     for contents in [monday, "trace,amount,payment\n7,70.00,water\n", retry] {
       write_file("drop/batches/monday.csv", contents)
-      expect run_command("drop --once --settle 1ms").exit_code == 0
+      expect run_once(settle: 1ms).exit_code == 0
       expect read_file("drop/batches/monday.csv") is none
     }
 
@@ -792,12 +810,10 @@ test "the matcher stops if its folder is moved, and leaves alone one that takes 
   })
 }
 
-const stray = "trace,amount,reason\n9,90.00,R01\n"
-
 // Makes a drop folder whose ledger holds one return, and which has a file waiting in it.
 fn make_other_folder(path: Str) {
-  write_file("{path}/returns/stray.csv", stray)
-  expect run_command("{path} --once").exit_code == 0
+  send(:returns, "stray.csv", ["9,90.00,R01"], path)
+  expect run_once(path).exit_code == 0
   write_file("{path}/batches/tuesday.csv", retry)
 }
 
@@ -914,57 +930,38 @@ test "a wrong command line exits with 2" with scenarios {
   })
 }
 
-// Runs the matcher once, and expects this word in its log.
-fn take_in(logged: Str) {
-  result = run_command("drop --once --settle 10ms")
-  expect result.exit_code == 0 and result.stdout == "" and result.stderr.contains(logged)
-}
-
-fn send_batch(name: Str, rows: Str) {
-  write_file("drop/batches/{name}", "trace,amount,payment\n{rows}")
-}
-
-fn send_returns(name: Str, rows: Str) {
-  write_file("drop/returns/{name}", "trace,amount,reason\n{rows}")
-}
-
 test "lines that were decided leave the worklist, and come back with later files" with scenarios {
   with_empty_disk(() => {
-    send_batch("1.csv", "101,25.00,inv-1\n102,80.00,inv-2\n103,10.00,inv-3\n")
-    send_returns("1.csv", "101,25.00,R01\n102,80.00,R02\n103,10.00,R01\n109,9.99,R01\n")
-    write_file(
-      "drop/decisions/1.csv",
-      """
-        {named},decision,comment
-        re_present,inv-1,101,25.00,R01,2,retried,
-        final_failure,inv-2,102,80.00,R02,0,close,
-        re_present,inv-3,103,10.00,R01,2,no_retry,"paid by card, 7 Jan"
-        unmatched,,109,9.99,R01,,close,
-
-        """,
-    )
-    take_in("applied")
+    send(:batch, "1.csv", ["101,25.00,inv-1", "102,80.00,inv-2", "103,10.00,inv-3"])
+    send(:returns, "1.csv", ["101,25.00,R01", "102,80.00,R02", "103,10.00,R01", "109,9.99,R01"])
+    send(:commented_decisions, "1.csv", [
+      "re_present,inv-1,101,25.00,R01,2,retried,",
+      "final_failure,inv-2,102,80.00,R02,0,close,",
+      "re_present,inv-3,103,10.00,R01,2,no_retry,\"paid by card, 7 Jan\"",
+      "unmatched,,109,9.99,R01,,close,",
+    ])
+    expect log_of(run_once(settle: 10ms)).contains("applied")
     expect work() == ["presented_again inv-1 101 0"]
     expect outcomes() == List.filled(4, "applied")
     expect cells_of("drop/decided.csv")[2][7] == "paid by card, 7 Jan"
 
-    send_batch("2.csv", "104,25.00,inv-1\n105,10.00,inv-3\n109,9.99,inv-4\n")
-    send_returns("2.csv", "104,25.00,R01\n")
-    take_in("matched")
+    send(:batch, "2.csv", ["104,25.00,inv-1", "105,10.00,inv-3", "109,9.99,inv-4"])
+    send(:returns, "2.csv", ["104,25.00,R01"])
+    expect log_of(run_once(settle: 10ms)).contains("matched")
     second = work()
     expect second
       == ["re_present inv-1 104 1", "re_present inv-4 109 2", "final_failure inv-3 103 0"]
     expect sheet()[2][4] == "R01"
 
-    decide(
-      "2.csv",
-      "re_present,inv-1,101,25.00,R01,2,retried\nre_present,inv-4,109,9.99,R01,2,close\n",
-    )
-    take_in("ignored")
+    send(:decisions, "2.csv", [
+      "re_present,inv-1,101,25.00,R01,2,retried",
+      "re_present,inv-4,109,9.99,R01,2,close",
+    ])
+    expect log_of(run_once(settle: 10ms)).contains("ignored")
     expect work() == second and outcomes()[4..] == ["ignored", "ignored"]
 
-    decide("3.csv", "re_present,inv-1,101,25.00,R01,2,no_retry\n")
-    take_in("applied")
+    send(:decisions, "3.csv", ["re_present,inv-1,101,25.00,R01,2,no_retry"])
+    expect log_of(run_once(settle: 10ms)).contains("applied")
     expect work()
       == ["re_present inv-4 109 2", "final_failure inv-3 103 0", "final_failure inv-1 104 0"]
   })
@@ -977,7 +974,7 @@ test "a batch that was sent again is made void, from a spreadsheet's copy of the
     batch = "trace,amount,payment\n{first},25.00,inv-1\n{second},10.00,inv-2\n"
     write_file("drop/batches/1.csv", batch)
     write_file("drop/batches/2.csv", batch.replace("\n", "\r\n"))
-    send_returns("1.csv", "{first},25.00,R01\n{second},10.00,R09\n")
+    send(:returns, "1.csv", ["{first},25.00,R01", "{second},10.00,R09"])
     copied = """
       \u{feff}{named},note,file,decision
       needs_review,inv-1,'{first},25,R01,0,trace number {first} is on more than one original,1.csv,
@@ -987,25 +984,31 @@ test "a batch that was sent again is made void, from a spreadsheet's copy of the
 
       """
     write_file("drop/decisions/1.csv", copied.replace("\n", "\r\n"))
-    take_in("applied")
+    expect log_of(run_once(settle: 10ms)).contains("applied")
     expect work() == ["re_present inv-1 '{first} 2", "needs_review inv-2 '{second} 0"]
     expect outcomes() == ["applied", "applied"]
 
-    decide("2.csv", "refused,inv-2,{second},10.00,,,void\n")
-    take_in("applied")
+    send(:decisions, "2.csv", ["refused,inv-2,{second},10.00,,,void"])
+    expect log_of(run_once(settle: 10ms)).contains("applied")
     expect work() == ["re_present inv-1 '{first} 2", "re_present inv-2 '{second} 2"]
   })
 }
 
 test "void clears one final code for another amount, and none for the right amount" with scenarios {
   with_empty_disk(() => {
-    send_batch("1.csv", "101,25.00,inv-1\n102,80.00,inv-2\n")
-    send_returns(
-      "1.csv",
-      "101,25.00,R01\n101,52.00,R02\n101,52.00,R02\n102,80.00,R01\n102,80.00,R02\n",
-    )
-    decide("1.csv", "unmatched,inv-1,101,52.00,R02,,void\nunmatched,inv-2,102,80.00,R02,,void\n")
-    take_in("ignored")
+    send(:batch, "1.csv", ["101,25.00,inv-1", "102,80.00,inv-2"])
+    send(:returns, "1.csv", [
+      "101,25.00,R01",
+      "101,52.00,R02",
+      "101,52.00,R02",
+      "102,80.00,R01",
+      "102,80.00,R02",
+    ])
+    send(:decisions, "1.csv", [
+      "unmatched,inv-1,101,52.00,R02,,void",
+      "unmatched,inv-2,102,80.00,R02,,void",
+    ])
+    expect log_of(run_once(settle: 10ms)).contains("ignored")
     expect work() == [
       "needs_review inv-1 101 0",
       "unmatched inv-1 101",
@@ -1018,13 +1021,13 @@ test "void clears one final code for another amount, and none for the right amou
 
 test "an unknown decision rejects its whole file" with scenarios {
   with_empty_disk(() => {
-    send_batch("1.csv", "101,25.00,inv-1\n102,80.00,inv-2\n")
-    send_returns("1.csv", "101,25.00,R01\n102,80.00,R02\n")
-    decide(
-      "1.csv",
-      "re_present,inv-1,101,25.00,R01,2,retried\nfinal_failure,inv-2,102,80.00,R02,0,done\n",
-    )
-    take_in("rejected")
+    send(:batch, "1.csv", ["101,25.00,inv-1", "102,80.00,inv-2"])
+    send(:returns, "1.csv", ["101,25.00,R01", "102,80.00,R02"])
+    send(:decisions, "1.csv", [
+      "re_present,inv-1,101,25.00,R01,2,retried",
+      "final_failure,inv-2,102,80.00,R02,0,done",
+    ])
+    expect log_of(run_once(settle: 10ms)).contains("rejected")
     expect work() == ["rejected_file", "re_present inv-1 101 2", "final_failure inv-2 102 0"]
     expect sheet()[0][7].starts_with("rejected/decisions/")
     expect read_file("drop/decided.csv") == "\u{feff}{named},decision,comment,outcome,file\n"
@@ -1032,16 +1035,16 @@ test "an unknown decision rejects its whole file" with scenarios {
 }
 
 // Decisions on each of the lines in `before_retry`.
-const rulings = """
-  re_present,rent,1,10.00,R01,2,retried
-  unmatched,,4,10.00,R01,,close
-  final_failure,gas,2,20.00,R02,0,close
-  """
+const rulings: List<Text> = [
+  "re_present,rent,1,10.00,R01,2,retried",
+  "unmatched,,4,10.00,R01,,close",
+  "final_failure,gas,2,20.00,R02,0,close",
+]
 
 test "a ledger from before there were decisions takes them, and keeps them" with scenarios {
   with_empty_disk(() => {
     write_file("drop/ledger", each(ledger_without_checksum, ledger_with_checksum))
-    decide("a.csv", rulings)
+    send(:decisions, "a.csv", rulings)
     for _ in 0..2 {
       expect run_once().exit_code == 0 and work() == ["presented_again rent 1 0"]
     }
@@ -1050,8 +1053,8 @@ test "a ledger from before there were decisions takes them, and keeps them" with
 
 test "whatever fails, each decision is made once, and after its round's files" with scenarios {
   with_files(() => {
-    decide("a.csv", rulings)
-    _ = simulate(run_once)
+    send(:decisions, "a.csv", rulings)
+    _ = simulate(() => run_once())
     expect run_once().exit_code == 0 and work() == ["presented_again rent 1 0"]
     expect outcomes() == List.filled(3, "applied")
     write_file("drop/batches/tuesday.csv", retry)
@@ -1064,7 +1067,7 @@ test "a watching matcher takes decisions in, and writes decided.csv with the wor
   with_files(() => {
     process = start_command("drop")
     wait(5s)
-    deliver("drop/decisions/a.csv", "{named},decision\n{rulings}")
+    deliver("drop/decisions/a.csv", "{named},decision\n{rulings.join("\n")}")
     expect becomes_true(3s, () => work() == ["presented_again rent 1 0"] and outcomes().size == 3)
     deliver("drop/decided.csv", "{named}\n")
     deliver("drop/worklist.csv", "{named}\n")
@@ -1075,9 +1078,9 @@ test "a watching matcher takes decisions in, and writes decided.csv with the wor
 
 test "a lost ledger's decisions are made again from done/, as README.md says" with scenarios {
   with_files(() => {
-    decide("a.csv", rulings)
+    send(:decisions, "a.csv", rulings)
     _ = run_once()
-    send_returns("later.csv", "2,20.00,R02\n")  // This brings a closed line back.
+    send(:returns, "later.csv", ["2,20.00,R02"])  // This brings a closed line back.
     _ = run_once()
     before = work()
     expect before.has("final_failure gas 2 0")
@@ -1098,17 +1101,15 @@ fn counted_work() -> List<Text> {
 test "a retry that never went out is taken back, and is then recorded again or comes in a batch"
     with scenarios {
   with_empty_disk(() => {
-    send_batch("1.csv", "101,25.00,inv-1\n102,80.00,inv-2\n")
-    send_returns("1.csv", "101,25.00,R01\n102,80.00,R09\n")
-    decide(
-      "1.csv",
-      "re_present,inv-1,101,25.00,R01,2,retried\nre_present,inv-2,102,80.00,R09,2,retried\n",
-    )
-    write_file(
-      "drop/decisions/2.csv",
-      "{named},decision,comment\npresented_again,inv-1,101,25,R01,0,NOT_SENT,wrong row\n",
-    )
-    take_in(`applied a decision trace="101" payment="inv-1" decision=not_sent`)
+    send(:batch, "1.csv", ["101,25.00,inv-1", "102,80.00,inv-2"])
+    send(:returns, "1.csv", ["101,25.00,R01", "102,80.00,R09"])
+    send(:decisions, "1.csv", [
+      "re_present,inv-1,101,25.00,R01,2,retried",
+      "re_present,inv-2,102,80.00,R09,2,retried",
+    ])
+    send(:commented_decisions, "2.csv", ["presented_again,inv-1,101,25,R01,0,NOT_SENT,wrong row"])
+    expect log_of(run_once(settle: 10ms))
+      .contains(`applied a decision trace="101" payment="inv-1" decision=not_sent`)
     first = counted_work()
     expect first == [
       "re_present inv-1 101 2 (1 of 1 came back, 1 not sent)",
@@ -1120,52 +1121,49 @@ test "a retry that never went out is taken back, and is then recorded again or c
       "presented_again,inv-1,101,25.00,R01,0,not_sent,wrong row,applied",
     ]
 
-    decide(
-      "3.csv",
-      "presented_again,inv-1,101,25.00,R01,0,not_sent\nre_present,inv-1,101,25.00,R01,2,not_sent\n",
-    )
-    take_in("ignored")
+    send(:decisions, "3.csv", [
+      "presented_again,inv-1,101,25.00,R01,0,not_sent",
+      "re_present,inv-1,101,25.00,R01,2,not_sent",
+    ])
+    expect log_of(run_once(settle: 10ms)).contains("ignored")
     expect counted_work() == first and outcomes()[3..] == ["ignored", "ignored"]
 
-    decide(
-      "4.csv",
-      "re_present,inv-1,101,25.00,R01,2,retried\npresented_again,inv-2,102,80.00,R09,0,close\n",
-    )
-    take_in("applied")
+    send(:decisions, "4.csv", [
+      "re_present,inv-1,101,25.00,R01,2,retried",
+      "presented_again,inv-2,102,80.00,R09,0,close",
+    ])
+    expect log_of(run_once(settle: 10ms)).contains("applied")
     expect counted_work() == ["presented_again inv-1 101 0 (1 of 2 came back, 1 not sent)"]
 
-    send_batch("2.csv", "103,25.00,inv-1\n")
-    send_returns("2.csv", "103,25.00,R01\n")
-    take_in("matched")
+    send(:batch, "2.csv", ["103,25.00,inv-1"])
+    send(:returns, "2.csv", ["103,25.00,R01"])
+    expect log_of(run_once(settle: 10ms)).contains("matched")
     expect counted_work() == ["re_present inv-1 103 1 (2 of 2 came back, 1 not sent)"]
 
-    decide("5.csv", "re_present,inv-1,103,25.00,R01,1,retried\n")
-    decide(
-      "6.csv",
-      """
-        presented_again,inv-1,103,25.00,R01,0,not_sent
-        presented_again,inv-2,102,80.00,R09,0,not_sent
-        """,
-    )
-    take_in("not_sent")
+    send(:decisions, "5.csv", ["re_present,inv-1,103,25.00,R01,1,retried"])
+    send(:decisions, "6.csv", [
+      "presented_again,inv-1,103,25.00,R01,0,not_sent",
+      "presented_again,inv-2,102,80.00,R09,0,not_sent",
+    ])
+    expect log_of(run_once(settle: 10ms)).contains("not_sent")
     twice = "re_present inv-1 103 1 (2 of 2 came back, 2 not sent)"
     expect counted_work() == ["re_present inv-2 102 2 (1 of 1 came back, 1 not sent)", twice]
 
-    send_batch("3.csv", "104,80.00,inv-2\n")
-    take_in("")
+    send(:batch, "3.csv", ["104,80.00,inv-2"])
+    _ = log_of(run_once(settle: 10ms))
     expect counted_work() == [twice, "presented_again inv-2 102 0 (1 of 2 came back, 1 not sent)"]
   })
 }
 
 test "a retry can't be taken back in the file that records it" with scenarios {
   with_empty_disk(() => {
-    send_batch("1.csv", "101,25.00,inv-1\n")
-    send_returns("1.csv", "101,25.00,R01\n")
-    decide(
-      "1.csv",
-      "re_present,inv-1,101,25.00,R01,2,retried\npresented_again,inv-1,101,25.00,R01,0,not_sent\n",
-    )
-    take_in("ignored")
+    send(:batch, "1.csv", ["101,25.00,inv-1"])
+    send(:returns, "1.csv", ["101,25.00,R01"])
+    send(:decisions, "1.csv", [
+      "re_present,inv-1,101,25.00,R01,2,retried",
+      "presented_again,inv-1,101,25.00,R01,0,not_sent",
+    ])
+    expect log_of(run_once(settle: 10ms)).contains("ignored")
     expect counted_work() == ["presented_again inv-1 101 0 (1 of 2 came back)"]
     expect outcomes() == ["applied", "ignored"]
   })
@@ -1175,17 +1173,17 @@ test "a retry can't be taken back in the file that records it" with scenarios {
 // payments. inv-2's line is closed, and inv-3's retry is in a batch.
 const ledger_with_retries: [u8] = embed "golden/ledger-with-retries"
 
-const unsent = """
-  presented_again,inv-1,101,25.00,R01,0,not_sent
-  presented_again,inv-2,102,80.00,R09,0,not_sent
-  presented_again,inv-3,103,10.00,R01,0,not_sent
-  """
+const unsent: List<Text> = [
+  "presented_again,inv-1,101,25.00,R01,0,not_sent",
+  "presented_again,inv-2,102,80.00,R09,0,not_sent",
+  "presented_again,inv-3,103,10.00,R01,0,not_sent",
+]
 
 test "whatever fails, a retry in a ledger from before not_sent is taken back once" with scenarios {
   with_empty_disk(() => {
     write_file("drop/ledger", ledger_with_retries)
-    decide("a.csv", unsent)
-    _ = simulate(run_once)
+    send(:decisions, "a.csv", unsent)
+    _ = simulate(() => run_once())
     expect run_once().exit_code == 0
     expect counted_work() == [
       "re_present inv-1 101 2 (1 of 1 came back, 1 not sent)",
@@ -1199,9 +1197,9 @@ test "whatever fails, a retry in a ledger from before not_sent is taken back onc
 test "a retry whose batch comes in the same round isn't taken back" with scenarios {
   with_empty_disk(() => {
     write_file("drop/ledger", ledger_with_retries)
-    decide("a.csv", unsent)
-    send_batch("b.csv", "105,25.00,inv-1\n106,80.00,inv-2\n")
-    take_in("ignored")
+    send(:decisions, "a.csv", unsent)
+    send(:batch, "b.csv", ["105,25.00,inv-1", "106,80.00,inv-2"])
+    expect log_of(run_once(settle: 10ms)).contains("ignored")
     expect outcomes()[4..] == List.filled(3, "ignored")
     expect sheet().map(row => row[0]) == List.filled(3, "presented_again")
   })
@@ -1210,9 +1208,9 @@ test "a retry whose batch comes in the same round isn't taken back" with scenari
 test "a decision that was collected before a kill doesn't hide a return that came after it"
     with scenarios {
   with_empty_disk(() => {
-    send_batch("1.csv", "101,25.00,inv-1\n201,80.00,inv-2\n202,80.00,inv-2\n")
-    send_returns("1.csv", "101,25.00,R01\n202,80.00,R02\n")
-    take_in("matched")
+    send(:batch, "1.csv", ["101,25.00,inv-1", "201,80.00,inv-2", "202,80.00,inv-2"])
+    send(:returns, "1.csv", ["101,25.00,R01", "202,80.00,R02"])
+    expect log_of(run_once(settle: 10ms)).contains("matched")
     expect counted_work() == [
       "re_present inv-1 101 2 (1 of 1 came back)",
       "final_failure inv-2 202 0 (1 of 2 came back)",
@@ -1226,8 +1224,8 @@ test "a decision that was collected before a kill doesn't hide a return that cam
         final_failure,inv-2,202,80.00,R02,0,close,
         """,
     )
-    send_returns("2.csv", "201,80.00,R10\n")
-    take_in("applied")
+    send(:returns, "2.csv", ["201,80.00,R10"])
+    expect log_of(run_once(settle: 10ms)).contains("applied")
     expect counted_work() == [
       "final_failure inv-2 202 0 (2 of 2 came back)",
       "presented_again inv-1 101 0 (1 of 2 came back)",
@@ -1236,24 +1234,8 @@ test "a decision that was collected before a kill doesn't hide a return that cam
   })
 }
 
-data Sent { kind: Kind, name: Text, rows: Text }
-
-table header(kind: Kind) -> Str {
-  :batches   => "trace,amount,payment"
-  :returns   => "trace,amount,reason"
-  :decisions => "status,payment,trace,amount,reason,retries_left,decision,comment"
-}
-
-fn send(folder: Str, files: [Sent]) {
-  for file in files {
-    write_file("{folder}/{file.kind.name}/{file.name}", "{header(file.kind)}\n{file.rows}")
-  }
-}
-
-fn run_round(folder: Str, files: [Sent]) {
-  send(folder, files)
-  expect run_command("{folder} --once --settle 1ms").exit_code == 0
-}
+// A file that's sent to more than one drop folder, so that they can be compared.
+data Sample { layout: Layout, name: Text, rows: List<Text> }
 
 // The lines of the worklist and of decided.csv, without the times in their files' names.
 fn shown(folder: Str) -> List<Text> {
@@ -1263,45 +1245,50 @@ fn shown(folder: Str) -> List<Text> {
   })
 }
 
-fn was_collected(file: Sent) -> Bool {
+fn was_collected(file: Sample) -> Bool {
   ["working", "done"].any(stage => {
-    names = names_in("drop/{stage}/{file.kind.name}")
+    names = names_in("drop/{stage}/{file.layout.inbox.name}")
     names.any(name => name.ends_with("-{file.name}"))
   })
 }
 
 // Each of these gives other lines if it goes in after the later files, and the decisions also do if
 // they go in before the files that they waited with.
-const earlier_files: List<Sent> = [
-  Sent { kind: :batches, name: "m", rows: "1,5,rent\n2,5,gas" },
-  Sent { kind: :returns, name: "m", rows: "1,5,R02\n2,5,R01" },
-  Sent { kind: :decisions, name: "m", rows: "final_failure,rent,1,5,R02,0,close," },
-  Sent { kind: :decisions, name: "n", rows: "re_present,gas,2,5,R01,2,retried," },
+const earlier_files: List<Sample> = [
+  Sample { layout: :batch, name: "m", rows: ["1,5,rent", "2,5,gas"] },
+  Sample { layout: :returns, name: "m", rows: ["1,5,R02", "2,5,R01"] },
+  Sample { layout: :commented_decisions, name: "m", rows: ["final_failure,rent,1,5,R02,0,close,"] },
+  Sample { layout: :commented_decisions, name: "n", rows: ["re_present,gas,2,5,R01,2,retried,"] },
 ]
 
-const later_files: List<Sent> = [
-  Sent { kind: :batches, name: "a", rows: "1,5,water\n3,5,gas" },
-  Sent { kind: :returns, name: "a", rows: "1,5,R10" },
-  Sent { kind: :decisions, name: "a", rows: ",gas,,,,,no_retry," },
+const later_files: List<Sample> = [
+  Sample { layout: :batch, name: "a", rows: ["1,5,water", "3,5,gas"] },
+  Sample { layout: :returns, name: "a", rows: ["1,5,R10"] },
+  Sample { layout: :commented_decisions, name: "a", rows: [",gas,,,,,no_retry,"] },
 ]
 
 test "whatever stops a round, what it collected ends as if it had finished before more files came"
     with scenarios {
   set_time_limit(120s)
   with_empty_disk(() => {
-    run_round("drop", [])
-    send("drop", earlier_files)
-    _ = simulate(() => run_command("drop --once --settle 1ms"))
-    was_deciding = earlier_files.any(file => file.kind is :decisions and was_collected(file))
+    expect run_once(settle: 1ms).exit_code == 0
+    for file in earlier_files { send(file.layout, file.name, file.rows) }
+    _ = simulate(() => run_once(settle: 1ms))
+    was_deciding =
+      earlier_files.any(file => file.layout.inbox is :decisions and was_collected(file))
     first = earlier_files.filter(file => {
-      was_collected(file) or (was_deciding and file.kind is not :decisions)
+      was_collected(file) or (was_deciding and file.layout.inbox is not :decisions)
     })
 
     scenarios.move_clock(each(1m, -1h))
-    run_round("drop", later_files)
+    for file in later_files { send(file.layout, file.name, file.rows) }
+    expect run_once(settle: 1ms).exit_code == 0
 
-    run_round("unbroken", first)
-    run_round("unbroken", earlier_files.filter(file => not first.has(file)) + later_files)
+    for files in [first, earlier_files.filter(file => not first.has(file)) + later_files] {
+      for file in files { send(file.layout, file.name, file.rows, "unbroken") }
+      expect run_once("unbroken", settle: 1ms).exit_code == 0
+    }
+
     expect shown("drop") == shown("unbroken")
   })
 }
@@ -1318,7 +1305,7 @@ fn recover(backup: List<u8>?) {
 
   if backup is some(saved) { write_file("drop/ledger", saved) } else { remove_file("drop/ledger") }
   remove_file("drop/tally")
-  run_round("drop", [])
+  expect run_once(settle: 1ms).exit_code == 0
 }
 
 test "a batch that waited while the ledger was damaged doesn't take a recovered match"
@@ -1326,11 +1313,11 @@ test "a batch that waited while the ledger was damaged doesn't take a recovered 
   with_files(() => {
     _ = run_once()
     backup = saved_ledger()
-    send_batch("2027-01-07.csv", "101,25.00,inv-1\n")
-    send_returns("bank.csv", "101,25.00,R02\n")
+    send(:batch, "2027-01-07.csv", ["101,25.00,inv-1"])
+    send(:returns, "bank.csv", ["101,25.00,R02"])
     _ = run_once()
     write_file("drop/ledger", "nonsense")
-    send_batch("2027-01-08.csv", "101,25.00,inv-2\n")
+    send(:batch, "2027-01-08.csv", ["101,25.00,inv-2"])
     expect run_once().exit_code == 1
 
     recover(backup)
@@ -1344,10 +1331,10 @@ test "a return that waited while the ledger was damaged isn't hidden by a recove
   with_files(() => {
     _ = run_once()
     backup = saved_ledger()
-    decide("a.csv", rulings)
+    send(:decisions, "a.csv", rulings)
     _ = run_once()
     write_file("drop/ledger", "nonsense")
-    send_returns("later.csv", "2,20.00,R10\n")
+    send(:returns, "later.csv", ["2,20.00,R10"])
     expect run_once().exit_code == 1
 
     recover(backup)
@@ -1357,28 +1344,27 @@ test "a return that waited while the ledger was damaged isn't hidden by a recove
 }
 
 // A few files that compete for three trace numbers. The decisions are about the folder's worklist.
-fn draw_files(edit rng: random.Rng, folder: Str) -> List<Sent> {
-  var files = Map<(Kind, Text), Sent>()
+fn draw_files(edit rng: random.Rng, folder: Str) -> List<Sample> {
+  var files = Map<(Layout, Text), Sample>()
   for _ in 0..=rng.below(3) {
-    (kind, name, trace) = (Kind.all[rng.below(3)], "{rng.below(3)}", rng.below(3))
-    rows = match kind {
-      :batches => "{trace},5,inv-{rng.below(3)}"
-      :returns => "{trace},5,R0{1 + rng.below(2)}"
-      :decisions => cells_of("{folder}/worklist.csv")
-        .map(cells => {
-          word = match cells[0] {
-            "re_present" => "retried"
-            "presented_again" => "not_sent"
-            "refused" => "void"
-            else => "close"
-          }
+    layout = [Layout.batch, :returns, :commented_decisions][rng.below(3)]
+    (name, trace) = ("{rng.below(3)}", rng.below(3))
+    rows: List<Text> = match layout.inbox {
+      :batches => ["{trace},5,inv-{rng.below(3)}"]
+      :returns => ["{trace},5,R0{1 + rng.below(2)}"]
+      :decisions => cells_of("{folder}/worklist.csv").map(cells => {
+        word = match cells[0] {
+          "re_present" => "retried"
+          "presented_again" => "not_sent"
+          "refused" => "void"
+          else => "close"
+        }
 
-          "{cells[..6].join(",")},{word},{rng.below(9)}"
-        })
-        .join("\n")
+        "{cells[..6].join(",")},{word},{rng.below(9)}"
+      })
     }
 
-    files[(kind, name)] = Sent { kind, name, rows }
+    files[(layout, name)] = Sample { layout, name, rows }
   }
 
   files.values()
@@ -1388,23 +1374,24 @@ test "whenever the ledger is lost, recovering it gives the lines and outcomes th
     with scenarios {
   var rng = random.new(u64(each(0..40)))
   with_empty_disk(() => {
-    var rounds = List<(List<Sent>, List<Text>)>()
+    var rounds = List<(List<Sample>, List<Text>)>()
     for _ in 0..10 {
       files = draw_files(edit rng, "unbroken")
-      run_round("unbroken", files)
+      for file in files { send(file.layout, file.name, file.rows, "unbroken") }
+      expect run_once("unbroken", settle: 1ms).exit_code == 0
       rounds.push((files, shown("unbroken")))
     }
 
-    run_round("drop", [])
+    expect run_once(settle: 1ms).exit_code == 0
     var backup: List<u8>? = none
     for (files, expected) in rounds {
       scenarios.move_clock([0s, 0s, 1m, -1h][rng.below(4)])
+      for file in files { send(file.layout, file.name, file.rows) }
       if rng.below(3) == 0 {
         write_file("drop/ledger", "nonsense")
-        send("drop", files)
         recover(backup)
       } else {
-        run_round("drop", files)
+        expect run_once(settle: 1ms).exit_code == 0
       }
 
       expect shown("drop") == expected
@@ -1412,7 +1399,7 @@ test "whenever the ledger is lost, recovering it gives the lines and outcomes th
         backup = saved_ledger()
         if rng.below(2) == 0 {
           on_host(() => io.remove_tree("drop/done"))
-          run_round("drop", [])
+          expect run_once(settle: 1ms).exit_code == 0
         }
       }
     }
@@ -1420,7 +1407,10 @@ test "whenever the ledger is lost, recovering it gives the lines and outcomes th
 }
 
 test "a worklist that was made read-only doesn't go on offering a closed account" with scenarios {
-  after_taking_in(["101,25.00,inv-1\n"], ["101,25.00,R01\n"], _ => {
+  with_empty_disk(() => {
+    send(:batch, "1.csv", ["101,25.00,inv-1"])
+    send(:returns, "1.csv", ["101,25.00,R01"])
+    _ = log_of(run_once(settle: 10ms))
     process = start_command("drop")
     wait(5s)
     on_host(() => file_details.chmod("drop/worklist.csv", 0o444))
@@ -1456,7 +1446,7 @@ test "whatever has become of a sheet, however the matcher is run, it's replaced 
       }
     })
 
-    deliver("drop/decisions/a.csv", "{named},decision\n{rulings}")
+    deliver("drop/decisions/a.csv", "{named},decision\n{rulings.join("\n")}")
     if start is :once { expect run_once().exit_code == 0 }
     if start is :to_watch { _ = start_command("drop") }
     wait(5s)
@@ -1498,21 +1488,17 @@ test "a folder in the worklist's place stops the matcher if it has anything in i
   })
 }
 
-fn decide_with_comments(name: Text, rows: List<Text>) {
-  send("drop", [Sent { kind: :decisions, name, rows: rows.join("\n") }])
-}
-
 test "a retry that's recorded after a doubt came counts once, and shows when the doubt is over"
     with scenarios {
   with_empty_disk(() => {
-    send_batch("1.csv", "101,25.00,inv-1\n102,80.00,inv-2\n")
-    send_batch("2.csv", "101,25.00,inv-1\n")
-    send_returns("1.csv", "101,25.00,R01\n102,80.00,R09\n102,8.00,R02\n")
-    decide(
-      "1.csv",
-      "re_present,inv-1,101,25.00,R01,2,retried\nre_present,inv-2,102,80.00,R09,2,retried\n",
-    )
-    take_in("decision")
+    send(:batch, "1.csv", ["101,25.00,inv-1", "102,80.00,inv-2"])
+    send(:batch, "2.csv", ["101,25.00,inv-1"])
+    send(:returns, "1.csv", ["101,25.00,R01", "102,80.00,R09", "102,8.00,R02"])
+    send(:decisions, "1.csv", [
+      "re_present,inv-1,101,25.00,R01,2,retried",
+      "re_present,inv-2,102,80.00,R09,2,retried",
+    ])
+    expect log_of(run_once(settle: 10ms)).contains("decision")
     expect outcomes() == ["applied", "applied"]
     expect work() == [
       "needs_review inv-1 101 0",
@@ -1521,19 +1507,19 @@ test "a retry that's recorded after a doubt came counts once, and shows when the
       "refused inv-1 101",
     ]
 
-    decide_with_comments("2.csv", [
+    send(:commented_decisions, "2.csv", [
       "re_present,inv-1,101,25.00,R01,2,retried,once more",
       "refused,inv-1,101,25.00,,,void,",
       "unmatched,inv-2,102,8.00,R02,,void,",
     ])
-    take_in("ignored")
+    expect log_of(run_once(settle: 10ms)).contains("ignored")
     second = "presented_again inv-2 102 0 (1 of 2 came back)"
     expect counted_work() == ["presented_again inv-1 101 0 (1 of 2 came back)", second]
     expect outcomes()[2..] == ["ignored", "applied", "applied"]
 
-    send_batch("3.csv", "103,25.00,inv-1\n")
-    send_returns("2.csv", "103,25.00,R01\n")
-    take_in("matched")
+    send(:batch, "3.csv", ["103,25.00,inv-1"])
+    send(:returns, "2.csv", ["103,25.00,R01"])
+    expect log_of(run_once(settle: 10ms)).contains("matched")
     expect counted_work() == ["re_present inv-1 103 1 (2 of 2 came back)", second]
   })
 }
@@ -1541,14 +1527,14 @@ test "a retry that's recorded after a doubt came counts once, and shows when the
 test "a retried is ignored if it names the needs_review line, or one that was never offered"
     with scenarios {
   with_empty_disk(() => {
-    send_batch("1.csv", "101,25.00,inv-1\n101,25.00,inv-1\n")
-    send_returns("1.csv", "101,25.00,R01\n")
-    decide(
-      "1.csv",
-      "needs_review,inv-1,101,25.00,R01,0,retried\nre_present,inv-1,101,25.00,R01,1,retried\n",
-    )
-    decide("2.csv", "refused,inv-1,101,25.00,,,void\n")
-    take_in("ignored")
+    send(:batch, "1.csv", ["101,25.00,inv-1", "101,25.00,inv-1"])
+    send(:returns, "1.csv", ["101,25.00,R01"])
+    send(:decisions, "1.csv", [
+      "needs_review,inv-1,101,25.00,R01,0,retried",
+      "re_present,inv-1,101,25.00,R01,1,retried",
+    ])
+    send(:decisions, "2.csv", ["refused,inv-1,101,25.00,,,void"])
+    expect log_of(run_once(settle: 10ms)).contains("ignored")
     expect counted_work() == ["re_present inv-1 101 2 (1 of 1 came back)"]
     expect outcomes() == ["ignored", "ignored", "applied"]
   })
@@ -1558,21 +1544,21 @@ test "an old not_sent row doesn't take back a later retry, and one with a new co
     with scenarios {
   with_empty_disk(() => {
     (offered, out) = ("re_present,inv-1,101,25.00,R01,2", "presented_again,inv-1,101,25.00,R01,0")
-    send_batch("1.csv", "101,25.00,inv-1\n102,80.00,inv-2\n")
-    send_returns("1.csv", "101,25.00,R01\n102,80.00,R02\n")
-    decide_with_comments("1.csv", ["{offered},retried,"])
-    decide_with_comments("2.csv", ["{out},not_sent,wrong row"])
-    decide_with_comments("3.csv", ["{offered},retried,sent this time"])
-    decide_with_comments("4.csv", [
+    send(:batch, "1.csv", ["101,25.00,inv-1", "102,80.00,inv-2"])
+    send(:returns, "1.csv", ["101,25.00,R01", "102,80.00,R02"])
+    send(:commented_decisions, "1.csv", ["{offered},retried,"])
+    send(:commented_decisions, "2.csv", ["{out},not_sent,wrong row"])
+    send(:commented_decisions, "3.csv", ["{offered},retried,sent this time"])
+    send(:commented_decisions, "4.csv", [
       "{out},not_sent,wrong row",
       "final_failure,inv-2,102,80.00,R02,0,close,",
     ])
-    take_in("decision")
+    expect log_of(run_once(settle: 10ms)).contains("decision")
     expect counted_work() == ["presented_again inv-1 101 0 (1 of 2 came back, 1 not sent)"]
     expect outcomes() == ["applied", "applied", "applied", "ignored", "applied"]
 
-    decide_with_comments("5.csv", ["{out},not_sent,billing left it out"])
-    take_in("applied")
+    send(:commented_decisions, "5.csv", ["{out},not_sent,billing left it out"])
+    expect log_of(run_once(settle: 10ms)).contains("applied")
     expect counted_work() == ["re_present inv-1 101 2 (1 of 1 came back, 2 not sent)"]
     expect outcomes()[5..] == ["applied"]
   })
@@ -1585,8 +1571,8 @@ const ledger_with_not_sent: [u8] = embed "golden/ledger-with-not-sent"
 test "a not_sent row in an older ledger keeps its outcome, and isn't applied again" with scenarios {
   with_empty_disk(() => {
     write_file("drop/ledger", ledger_with_not_sent)
-    decide_with_comments("a.csv", ["presented_again,inv-1,'101,25,r01,0,NOT_SENT, "])
-    take_in("decision")
+    send(:commented_decisions, "a.csv", ["presented_again,inv-1,'101,25,r01,0,NOT_SENT, "])
+    expect log_of(run_once(settle: 10ms)).contains("decision")
     expect counted_work() == ["presented_again inv-1 101 0 (1 of 2 came back, 2 not sent)"]
     expect outcomes() == List<Text>.filled(5, "applied") + ["ignored"]
   })
