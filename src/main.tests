@@ -235,13 +235,7 @@ test "decided.csv lists every decision, oldest first, in later runs too" with sc
 test "whatever has taken the place of decided.csv, it's written with the worklist" with scenarios {
   with_files(() => {
     _ = run_once()
-    oddity = each(Oddity.all)
-    mode = each(0, 0o444, 0o755)
-    on_host(() => {
-      io.remove("drop/decided.csv")
-      make_oddity("drop/decided.csv", oddity, mode)
-    })
-
+    spoil("drop/decided.csv", each_kind_of_file(mode: each(0, 0o444, 0o755)))
     send(:decisions, "a.csv", [",rent,,,,,no_retry"])
     expect run_once().exit_code == 0 and outcomes() == ["applied"]
   })
@@ -286,7 +280,7 @@ test "a file that stops in its last reason is rejected, and the whole one is the
 test "a file that the matcher may not read doesn't hold up the others" with scenarios {
   with_files(() => {
     write_file("drop/returns/private.csv", bounces)
-    on_host(() => file_details.chmod("drop/returns/private.csv", 0))
+    spoil("drop/returns/private.csv", :permissions(0))
     expect run_once().exit_code == 0
     expect sheet()[0][6] == "the matcher has no permission to read it"
     expect work()[1..] == before_retry
@@ -296,24 +290,53 @@ test "a file that the matcher may not read doesn't hold up the others" with scen
 test "a folder that the matcher may not move doesn't hold up the files" with scenarios {
   with_files(() => {
     write_file("drop/returns/archive/old.csv", bounces)
-    on_host(() => file_details.chmod("drop/returns/archive", 0o555))
+    spoil("drop/returns/archive", :permissions(0o555))
     expect run_once().exit_code == 0
     expect work()[0] == "rejected_file" and work()[1..] == before_retry
     expect sheet()[0][7] == "returns/archive"
   })
 }
 
-type Oddity = text | folder | pipe | link
+// What someone else may leave at a path that the matcher uses.
+type Oddity =
+  | nothing
+  | text(Text, mode: Int)
+  | same_size_and_time(Text)  // It's written in place, and the file's time is put back.
+  | unreported(Text)
+  | emptied
+  | permissions(mode: Int)  // The bytes stay as they are.
+  | folder(mode: Int)
+  | pipe(mode: Int)
+  | link(target: Text)
 
-fn make_oddity(path: Path, oddity: Oddity, mode: Int) {
-  match oddity {
-    :text => io.save(path, "nonsense")
-    :folder => io.make_folders(path)
-    :pipe => file_details.make_pipe(path, mode)
-    :link => file_details.make_symlink("nowhere", path)
-  }
+// One of each kind of thing that a disk can have.
+fn each_kind_of_file(mode: Int) -> Oddity {
+  each<Oddity>(:text("nonsense", mode), :folder(mode), :pipe(mode), :link("nowhere"))
+}
 
-  if oddity is not :link { file_details.chmod(path, mode) }
+fn spoil(name: Str, oddity: Oddity) {
+  if oddity is :unreported(contents) { return deliver_unreported(name, contents) }
+  path = system.any_path(name)
+  on_host(() => {
+    if oddity is :nothing | :folder(_) | :pipe(_) | :link(_) { io.remove(path) }
+    match oddity {
+      :nothing | :unreported(_) | :permissions(_) => {}
+      :text(contents, _) => io.save(path, contents)
+      :same_size_and_time(contents) => {
+        written = (io.stat(path) else panic("it has been written")).modified
+        io.open_to_write(path).write_at(0, contents)
+        file_details.set_times(path, written, written)
+      }
+      :emptied => io.open_to_write(path).resize(0)
+      :folder(_) => io.make_folders(path)
+      :pipe(mode) => file_details.make_pipe(path, mode)
+      :link(target) => file_details.make_symlink(system.any_path(target), path)
+    }
+
+    if oddity is :text(_, mode) | :permissions(mode) | :folder(mode) | :pipe(mode) {
+      file_details.chmod(path, mode)
+    }
+  })
 }
 
 test "whatever lands in an inbox, with any permissions, it's listed until it's taken away"
@@ -322,9 +345,7 @@ test "whatever lands in an inbox, with any permissions, it's listed until it's t
     process = start_command("drop")
     wait(5s)
     inbox = each("batches", "returns", "decisions")
-    oddity = each(Oddity.all)
-    mode = each(0, 0o111, 0o444, 0o555, 0o755)
-    on_host(() => make_oddity("drop/{inbox}/odd", oddity, mode))
+    spoil("drop/{inbox}/odd", each_kind_of_file(mode: each(0, 0o111, 0o444, 0o555, 0o755)))
     wait(5s)
     expect work() == ["rejected_file"] + before_retry
     deliver("drop/batches/tuesday.csv", retry)
@@ -341,7 +362,7 @@ test "whatever lands in an inbox, with any permissions, it's listed until it's t
 
 test "an inbox that the matcher may not change stops it" with scenarios {
   with_files(() => {
-    on_host(() => file_details.chmod("drop/returns", 0o555))
+    spoil("drop/returns", :permissions(0o555))
     result = run_once()
     expect result.exit_code == 1 and result.stderr.contains("access is denied")
   })
@@ -362,11 +383,8 @@ test "a damaged or missing ledger stops the matcher, and nothing is overwritten"
 test "a ledger that can't be opened isn't taken for a missing one" with scenarios {
   with_files(() => {
     _ = run_once()
-    on_host(() => {
-      io.remove_tree("drop/done")
-      file_details.chmod("drop/ledger", 0)
-    })
-
+    on_host(() => io.remove_tree("drop/done"))
+    spoil("drop/ledger", :permissions(0))
     result = run_once()
     expect result.exit_code == 1 and result.stderr.contains("drop/ledger")
     expect work() == before_retry
@@ -647,42 +665,6 @@ test "an old copy that's saved over the worklist is replaced, and that's logged"
   })
 }
 
-type Tampering =
-  | replaced
-  | emptied
-  | same_size_and_time
-  | unreported
-  | removed
-  | read_only
-  | unreadable
-  | link
-  | pipe
-
-fn tamper_with_worklist(how: Tampering) {
-  path: Path = "drop/worklist.csv"
-  wrong = saved_worklist().replace("R02,0", "R01,2")
-  if how is :unreported { return deliver_unreported("drop/worklist.csv", wrong) }
-  on_host(() => {
-    written = (io.stat(path) else panic("it has been written")).modified
-    if how is :removed | :link | :pipe { io.remove(path) }
-    match how {
-      :unreported | :removed => {}
-      :replaced => io.save(path, wrong)
-      :emptied => io.open_to_write(path).resize(0)
-      :same_size_and_time => {
-        io.open_to_write(path).write_at(0, wrong)
-        file_details.set_times(path, written, written)
-      }
-      :read_only | :unreadable => {
-        io.save(path, wrong)
-        file_details.chmod(path, if how is :read_only { 0o444 } else { 0o200 })
-      }
-      :link => file_details.make_symlink("ledger", path)
-      :pipe => file_details.make_pipe(path, 0o644)
-    }
-  })
-}
-
 // Whether the program neither writes to the disk nor logs anything for this long.
 fn is_quiet_for(process: scenarios.HostProcess, time: Duration) -> Bool {
   before = (scenarios.count_writes_containing(""), process.stderr())
@@ -703,9 +685,21 @@ test "however and whenever the worklist is changed, it's right again within five
     wait(2s)
     if activity is :settling { deliver("drop/batches/tuesday.csv", retry) }
 
-    how = each(Tampering.all)
+    wrong = right.replace("R02,0", "R01,2")
+    oddity = each<Oddity>(
+      :text(wrong, 0o644),
+      :text(wrong, 0o444),
+      :text(wrong, 0o200),
+      :same_size_and_time(wrong),
+      :unreported(wrong),
+      :emptied,
+      :nothing,
+      :link("ledger"),
+      :pipe(0o644),
+    )
+
     for times in 1..=2 {
-      tamper_with_worklist(how)
+      spoil("drop/worklist.csv", oddity)
       wait(5s)
       expect saved_worklist() == right and saved_ledger() == ledger
       expect process.stderr().count(rewrite_notice) == times
@@ -1413,7 +1407,7 @@ test "a worklist that was made read-only doesn't go on offering a closed account
     _ = log_of(run_once(settle: 10ms))
     process = start_command("drop")
     wait(5s)
-    on_host(() => file_details.chmod("drop/worklist.csv", 0o444))
+    spoil("drop/worklist.csv", :permissions(0o444))
     deliver("drop/returns/later.csv", "trace,amount,reason\n101,25.00,R02\n")
     wait(5s)
     expect work() == ["unmatched inv-1 101", "final_failure inv-1 101 0"]
@@ -1429,29 +1423,22 @@ test "whatever has become of a sheet, however the matcher is run, it's replaced 
   with_files(() => {
     _ = run_once()
     write_file("mine/notes", "my own")
-    path: Path = "drop/{each("worklist.csv", "decided.csv")}"
-    (start, oddity) = (each(Start.all), each(Oddity.all))
+    name = each("worklist.csv", "decided.csv")
+    start = each(Start.all)
     if start is :already_watching { _ = start_command("drop") }
     wait(5s)
 
-    mode = if oddity is :link { 0 } else { each(0, 0o200, 0o444, 0o464, 0o755) }
-    target = if oddity is :link { each("nowhere", "../mine", "../mine/notes") } else { "" }
-    on_host(() => {
-      if oddity is :text { return file_details.chmod(path, mode) }
-      io.remove(path)
-      if oddity is :link {
-        file_details.make_symlink(system.any_path(target), path)
-      } else {
-        make_oddity(path, oddity, mode)
-      }
-    })
+    modes = [0, 0o200, 0o444, 0o464, 0o755]
+    oddities = modes.flat_map(mode => [Oddity.permissions(mode), :folder(mode), :pipe(mode)])
+      + ["nowhere", "../mine", "../mine/notes"].map(target => Oddity.link(target))
+    spoil("drop/{name}", each(oddities))
 
     deliver("drop/decisions/a.csv", "{named},decision\n{rulings.join("\n")}")
     if start is :once { expect run_once().exit_code == 0 }
     if start is :to_watch { _ = start_command("drop") }
     wait(5s)
     expect work() == ["presented_again rent 1 0"] and outcomes().size == 3
-    expect is_usable(path) and snapshot("mine") == [("notes", copy "my own".bytes)]
+    expect is_usable("drop/{name}") and snapshot("mine") == [("notes", copy "my own".bytes)]
     expect read_file("drop/nowhere") is none
     expect run_once().stderr.contains("another matcher") == (start is not :once)
   })
@@ -1468,7 +1455,7 @@ test "a read-only worklist is replaced once, even if no file comes, and other pe
     process = start_command("drop")
     wait(5s)
     mode = each(0o444, 0o600)
-    on_host(() => file_details.chmod("drop/worklist.csv", mode))
+    spoil("drop/worklist.csv", :permissions(mode))
     wait(5s)
     expect is_usable("drop/worklist.csv") and work() == before_retry and is_quiet_for(process, 1m)
 
