@@ -1,80 +1,21 @@
 // These tests run the real main on a simulated machine.
-import csv
 import file_details
 import io
 import random
-import system
 import server/scenarios {
   CommandResult, becomes_true, read_file, read_file_bytes, remove_file, run_command, start_command,
   wait, write_file,
 }
-
 import ./formats { Kind }
-
-const monday = "trace,amount,payment\n1,10.00,rent\n2,20.00,gas\n3,30.00,power\n"
-const bounces = "trace,amount,reason\n1,10.00,R01\n2,20.00,R02\n4,10.00,R01\n"
-const retry = "trace,amount,payment\n4,10.00,rent\n"
-
-// What the worklist has after `monday` and `bounces`, and then after `retry` too.
-const before_retry: List<Text> = ["re_present rent 1 2", "unmatched 4", "final_failure gas 2 0"]
-const after_retry: List<Text> = ["re_present rent 4 1", "final_failure gas 2 0"]
+import ./end_to_end/helpers {
+  Layout, Oddity, Sample, after_retry, before_retry, bounces, cells_of, counted_work, deliver,
+  deliver_unreported, each_kind_of_file, expect_changed_code_is_refused, log_of, monday, named,
+  names_in, on_host, outcomes, retry, rulings, run_once, saved_ledger, send, sheet, shown, snapshot,
+  spoil, with_files, work,
+}
 
 // Runs a scene on a machine that has the matcher, and no files yet.
-fn with_empty_disk(scene: fn()) { scenarios.run(main, autostart: false, scene) }
-
-// Runs a scene on a machine that starts with `monday` and `bounces` in the drop folder.
-fn with_files(scene: fn()) {
-  with_empty_disk(() => {
-    write_file("drop/batches/monday.csv", monday)
-    write_file("drop/returns/bank.csv", bounces)
-    scene()
-  })
-}
-
-// Runs `action` as another program on the matcher's machine would.
-fn on_host<R>(action: fn() -> R) -> R { scenarios.main_host().run_function(action) }
-
-// The headings of the cells that name a line of the worklist.
-const named = "status,payment,trace,amount,reason,retries_left"
-
-table Layout          | inbox: Kind | header: Text {
-  batch               | :batches    | "trace,amount,payment"
-  returns             | :returns    | "trace,amount,reason"
-  decisions           | :decisions  | "{named},decision"
-  commented_decisions | :decisions  | "{named},decision,comment"
-}
-
-// Puts a file with these rows in its inbox.
-fn send(layout: Layout, name: Str, rows: List<Text>, folder: Str = "drop") {
-  lines = [layout.header] + rows
-  write_file("{folder}/{layout.inbox.name}/{name}", lines.join("\n") + "\n")
-}
-
-// Runs one round. With no `settle`, the matcher uses its own default.
-fn run_once(folder: Str = "drop", settle: Duration? = none) -> CommandResult {
-  option = if settle is some(time) { " --settle {time}" } else { "" }
-  run_command("{folder} --once{option}")
-}
-
-// What a run logged. It has to have succeeded, and printed nothing else.
-fn log_of(result: CommandResult) -> Text {
-  expect result.exit_code == 0 and result.stdout == ""
-  result.stderr
-}
-
-// The worklist's cells, without its header.
-fn sheet() -> List<List<Text>> { cells_of("drop/worklist.csv") }
-
-fn cells_of(path: Str) -> List<List<Text>> {
-  text = read_file(path) else return []
-  rows = csv.rows(text, ',') catch e { panic("{path} isn't CSV: {e}") }
-  copy rows[1..]
-}
-
-// The status, payment, trace number and allowance on each line of the worklist.
-fn work() -> List<Text> {
-  sheet().map(row => [row[0], row[1], row[2], row[5]].filter(cell => cell != "").join(" "))
-}
+pub fn with_empty_disk(scene: fn()) { scenarios.run(main, autostart: false, scene) }
 
 test "a held return is matched in a later run, and counts against its payment" with scenarios {
   with_files(() => {
@@ -181,8 +122,6 @@ test "a lack of funds that's reported twice, or for another amount, costs no ret
   })
 }
 
-fn names_in(folder: Path) -> List<Text> { on_host(() => io.list_names(folder)) }
-
 test "decisions go in after their round's other files, and are put away or skipped like them"
     with scenarios {
   with_files(() => {
@@ -210,8 +149,6 @@ test "a retry whose batch comes in the same round as its decision counts once" w
     expect outcomes() == [if is_together { "ignored" } else { "applied" }]
   })
 }
-
-fn outcomes() -> List<Text> { cells_of("drop/decided.csv").map(cells => cells[8]) }
 
 test "decided.csv lists every decision, oldest first, in later runs too" with scenarios {
   with_files(() => {
@@ -297,48 +234,6 @@ test "a folder that the matcher may not move doesn't hold up the files" with sce
   })
 }
 
-// What someone else may leave at a path that the matcher uses.
-type Oddity =
-  | nothing
-  | text(Text, mode: Int)
-  | same_size_and_time(Text)  // It's written in place, and the file's time is put back.
-  | unreported(Text)
-  | emptied
-  | permissions(mode: Int)  // The bytes stay as they are.
-  | folder(mode: Int)
-  | pipe(mode: Int)
-  | link(target: Text)
-
-// One of each kind of thing that a disk can have.
-fn each_kind_of_file(mode: Int) -> Oddity {
-  each<Oddity>(:text("nonsense", mode), :folder(mode), :pipe(mode), :link("nowhere"))
-}
-
-fn spoil(name: Str, oddity: Oddity) {
-  if oddity is :unreported(contents) { return deliver_unreported(name, contents) }
-  path = system.any_path(name)
-  on_host(() => {
-    if oddity is :nothing | :folder(_) | :pipe(_) | :link(_) { io.remove(path) }
-    match oddity {
-      :nothing | :unreported(_) | :permissions(_) => {}
-      :text(contents, _) => io.save(path, contents)
-      :same_size_and_time(contents) => {
-        written = (io.stat(path) else panic("it has been written")).modified
-        io.open_to_write(path).write_at(0, contents)
-        file_details.set_times(path, written, written)
-      }
-      :emptied => io.open_to_write(path).resize(0)
-      :folder(_) => io.make_folders(path)
-      :pipe(mode) => file_details.make_pipe(path, mode)
-      :link(target) => file_details.make_symlink(system.any_path(target), path)
-    }
-
-    if oddity is :text(_, mode) | :permissions(mode) | :folder(mode) | :pipe(mode) {
-      file_details.chmod(path, mode)
-    }
-  })
-}
-
 test "whatever lands in an inbox, with any permissions, it's listed until it's taken away"
     with scenarios {
   with_files(() => {
@@ -389,19 +284,6 @@ test "a ledger that can't be opened isn't taken for a missing one" with scenario
     expect result.exit_code == 1 and result.stderr.contains("drop/ledger")
     expect work() == before_retry
   })
-}
-
-fn saved_ledger() -> List<u8> {
-  read_file_bytes("drop/ledger") else panic("it has been saved")
-}
-
-// Changes the closed account's code to one that allows retries, and expects that to be noticed.
-fn expect_changed_code_is_refused() {
-  damaged = saved_ledger().replace("R02", "R01")
-  write_file("drop/ledger", damaged)
-  listed = work()
-  expect run_once() == CommandResult { exit_code: 1, stderr: "matcher: the ledger is damaged\n" }
-  expect work() == listed and saved_ledger() == damaged
 }
 
 test "a code that has changed in the saved ledger stops the matcher" with scenarios {
@@ -557,9 +439,6 @@ test "whatever fails, a return that was being held is still matched" with scenar
   })
 }
 
-// Writes a file as another program would, so that the watch reports it.
-fn deliver(path: Path, contents: Str) { on_host(() => io.save(path, contents)) }
-
 test "a file is taken in within seconds of landing" with scenarios {
   with_files(() => {
     process = start_command("drop")
@@ -572,11 +451,6 @@ test "a file is taken in within seconds of landing" with scenarios {
     expect becomes_true(3s, () => work().has("final_failure power 3 0"))
     process.signal(:term)
   })
-}
-
-// Writes a file as another machine would on a shared disk, so that the watch doesn't report it.
-fn deliver_unreported(path: Str, contents: Str) {
-  scenarios.main_host().edit_disk(disk => { disk.files[path] = copy contents.bytes })
 }
 
 test "a file that the watch doesn't report is taken in within about half a minute" with scenarios {
@@ -826,16 +700,6 @@ test "a folder that takes its place while files are settling keeps its ledger" w
   })
 }
 
-// The name of everything in a folder, and each file's bytes.
-fn snapshot(path: Path) -> List<(Text, List<u8>)> {
-  on_host(() => {
-    folder = io.Folder.open_to_read(path)
-    folder.walk("", _ => true).map(entry => {
-      (entry.name, if entry.stat.kind is :file { folder.read(entry.name) } else { [] })
-    })
-  })
-}
-
 test "whenever its path comes to lead elsewhere, the matcher stops and changes nothing there"
     with scenarios {
   with_files(() => {
@@ -1028,13 +892,6 @@ test "an unknown decision rejects its whole file" with scenarios {
   })
 }
 
-// Decisions on each of the lines in `before_retry`.
-const rulings: List<Text> = [
-  "re_present,rent,1,10.00,R01,2,retried",
-  "unmatched,,4,10.00,R01,,close",
-  "final_failure,gas,2,20.00,R02,0,close",
-]
-
 test "a ledger from before there were decisions takes them, and keeps them" with scenarios {
   with_empty_disk(() => {
     write_file("drop/ledger", each(ledger_without_checksum, ledger_with_checksum))
@@ -1081,14 +938,6 @@ test "a lost ledger's decisions are made again from done/, as README.md says" wi
 
     recover(none)
     expect work() == before
-  })
-}
-
-// Each payment's line as `work` gives it, with the counts in its note.
-fn counted_work() -> List<Text> {
-  sheet().map(row => {
-    counts = row[6].find('(') else panic("the note has counts")
-    "{row[..3].join(" ")} {row[5]} {row[6][counts..]}"
   })
 }
 
@@ -1225,17 +1074,6 @@ test "a decision that was collected before a kill doesn't hide a return that cam
       "presented_again inv-1 101 0 (1 of 2 came back)",
     ]
     expect outcomes() == ["applied", "applied"]
-  })
-}
-
-// A file that's sent to more than one drop folder, so that they can be compared.
-data Sample { layout: Layout, name: Text, rows: List<Text> }
-
-// The lines of the worklist and of decided.csv, without the times in their files' names.
-fn shown(folder: Str) -> List<Text> {
-  (cells_of("{folder}/worklist.csv") + cells_of("{folder}/decided.csv")).map(cells => {
-    file = cells.size - 1
-    "{cells[..file].join(",")},{cells[file].cut_last('-').1 else ""}"
   })
 }
 
