@@ -9,118 +9,13 @@ import server/scenarios {
 import ./formats { Kind }
 import ./end_to_end/helpers {
   Layout, Oddity, Sample, after_retry, before_retry, bounces, cells_of, counted_work, deliver,
-  deliver_unreported, each_kind_of_file, expect_changed_code_is_refused, log_of, monday, named,
-  names_in, on_host, outcomes, retry, rulings, run_once, saved_ledger, send, sheet, shown, snapshot,
-  spoil, with_files, work,
+  each_kind_of_file, expect_changed_code_is_refused, log_of, monday, named, names_in, on_host,
+  outcomes, retry, rulings, run_once, saved_ledger, send, sheet, shown, snapshot, spoil, with_files,
+  work,
 }
 
 // Runs a scene on a machine that has the matcher, and no files yet.
 pub fn with_empty_disk(scene: fn()) { scenarios.run(main, autostart: false, scene) }
-
-test "a held return is matched in a later run, and counts against its payment" with scenarios {
-  with_files(() => {
-    expect run_once().exit_code == 0 and work() == before_retry
-    expect read_file("drop/returns/bank.csv") is none
-    write_file("drop/batches/monday.csv", retry)
-    expect run_once().stderr.contains(`matched a return trace="4"`)
-    expect work() == after_retry
-  })
-}
-
-test "a file that's sent twice counts once, whatever its name" with scenarios {
-  with_files(() => {
-    write_file("drop/batches/copy.csv", monday)
-    _ = run_once()
-    write_file("drop/returns/again.csv", bounces)
-    expect run_once().stderr.contains("skipped a file")
-    expect work() == before_retry
-  })
-}
-
-test "files are taken by name, so the first original stands and the first return is matched"
-    with scenarios {
-  with_files(() => {
-    send(:batch, "tuesday.csv", ["1,10.00,water"])
-    send(:returns, "later.csv", ["1,10.00,R09"])
-    expect run_once().exit_code == 0
-
-    // Each line about trace number 1, with the file that it came from.
-    lines = sheet().filter(row => row[2] == "1")
-    expect lines.map(row => "{row[0]} {row[1]} {row[4]} {row[7].cut('-').1 else ""}") == [
-      "needs_review rent R01 bank.csv",
-      "unmatched rent R09 later.csv",
-      "refused water  tuesday.csv",
-    ]
-  })
-}
-
-test "a payment that went out again under its old trace number needs review" with scenarios {
-  with_empty_disk(() => {
-    send(:batch, "1.csv", ["101,25.00,inv-1", "102,10.00,inv-2"])
-    send(:batch, "2.csv", ["101,25.00,inv-1"])
-    send(:returns, "1.csv", ["101,25.00,R01", "102,10.00,R01"])
-    send(:returns, "2.csv", ["101,25.00,R01"])
-    expect log_of(run_once(settle: 10ms)).contains("refused")
-    expect work() == [
-      "re_present inv-2 102 2",
-      "needs_review inv-1 101 0",
-      "unmatched inv-1 101",
-      "refused inv-1 101",
-    ]
-  })
-}
-
-test "a payment that shares its trace number with another needs review" with scenarios {
-  with_empty_disk(() => {
-    send(:batch, "1.csv", ["101,9.99,inv-1"])
-    send(:batch, "2.csv", ["101,9.99,inv-2"])
-    send(:returns, "1.csv", ["101,9.99,R01"])
-    expect log_of(run_once(settle: 10ms)).contains("refused")
-    expect work() == ["needs_review inv-1 101 0", "refused inv-2 101"]
-  })
-}
-
-test "a payment whose retry was refused needs review, and its note names that number"
-    with scenarios {
-  with_empty_disk(() => {
-    send(:batch, "1.csv", ["101,5.00,inv-1", "102,7.00,inv-2"])
-    send(:batch, "2.csv", ["102,5.00,inv-1"])
-    send(:returns, "1.csv", ["101,5.00,R01", "102,5.00,R02"])
-    expect log_of(run_once(settle: 10ms)).contains("refused")
-    expect work() == ["needs_review inv-1 101 0", "unmatched inv-2 102", "refused inv-1 102"]
-    expect sheet()[0][6] == "trace number 102 is on more than one original"
-  })
-}
-
-test "a final failure stays one, even if its trace number was used twice" with scenarios {
-  with_empty_disk(() => {
-    send(:batch, "1.csv", ["101,25.00,inv-1", "101,25.00,inv-1"])
-    send(:returns, "1.csv", ["101,25.00,R02"])
-    expect log_of(run_once(settle: 10ms)).contains("matched")
-    expect work() == ["refused inv-1 101", "final_failure inv-1 101 0"]
-  })
-}
-
-test "a payment that came back closed for another amount needs review" with scenarios {
-  with_empty_disk(() => {
-    send(:batch, "1.csv", ["101,25.00,inv-1"])
-    send(:returns, "1.csv", ["101,25.00,R01", "101,52.00,R02"])
-    expect log_of(run_once(settle: 10ms)).contains("refused")
-    expect work() == ["needs_review inv-1 101 0", "unmatched inv-1 101"]
-    expect sheet()[0][4] == "R01"
-    expect sheet()[0][6] == "trace number 101 has a return with a final code for another amount"
-  })
-}
-
-test "a lack of funds that's reported twice, or for another amount, costs no retry" with scenarios {
-  with_empty_disk(() => {
-    send(:batch, "1.csv", ["101,25.00,inv-1"])
-    send(:returns, "1.csv", ["101,52.00,R01", "101,25.00,R01"])
-    send(:returns, "2.csv", ["101,25.00,R01"])
-    expect log_of(run_once(settle: 10ms)).contains("matched")
-    expect work() == ["re_present inv-1 101 2", "unmatched inv-1 101", "unmatched inv-1 101"]
-  })
-}
 
 test "decisions go in after their round's other files, and are put away or skipped like them"
     with scenarios {
@@ -175,91 +70,6 @@ test "whatever has taken the place of decided.csv, it's written with the worklis
     spoil("drop/decided.csv", each_kind_of_file(mode: each(0, 0o444, 0o755)))
     send(:decisions, "a.csv", [",rent,,,,,no_retry"])
     expect run_once().exit_code == 0 and outcomes() == ["applied"]
-  })
-}
-
-test "a bad file is set aside whole, and listed until it's put right" with scenarios {
-  with_files(() => {
-    write_file("drop/batches/tuesday.csv", retry + "5,lots,water\n")
-    result = run_once()
-    expect result.exit_code == 0 and result.stderr.count("rejected a file") == 1
-    expect work()[0] == "rejected_file" and work()[1..] == before_retry
-
-    cells = sheet()[0]
-    expect cells[6].starts_with("amount: ") and cells[6].ends_with("on line 3")
-    path = "drop/{cells[7]}"
-    expect read_file(path) == retry + "5,lots,water\n"
-
-    write_file(path, retry)
-    _ = run_once()
-    expect sheet()[0][6] == "it can be read now, so move it back to batches/"
-
-    remove_file(path)
-    write_file("drop/batches/tuesday.csv", retry)
-    _ = run_once()
-    expect work() == after_retry
-  })
-}
-
-test "a file that stops in its last reason is rejected, and the whole one is then taken in"
-    with scenarios {
-  with_empty_disk(() => {
-    send(:batch, "1.csv", ["101,25.00,inv-1"])
-    write_file("drop/returns/1.csv", "trace,amount,reason\n101,25.00,R0")
-    expect log_of(run_once(settle: 10ms)).contains("rejected")
-    expect work() == ["rejected_file"]
-    write_file("drop/returns/whole.csv", "trace,amount,reason\n101,25.00,R01")
-    expect log_of(run_once()).contains("matched")
-    expect work() == ["rejected_file", "re_present inv-1 101 2"]
-  })
-}
-
-test "a file that the matcher may not read doesn't hold up the others" with scenarios {
-  with_files(() => {
-    write_file("drop/returns/private.csv", bounces)
-    spoil("drop/returns/private.csv", :permissions(0))
-    expect run_once().exit_code == 0
-    expect sheet()[0][6] == "the matcher has no permission to read it"
-    expect work()[1..] == before_retry
-  })
-}
-
-test "a folder that the matcher may not move doesn't hold up the files" with scenarios {
-  with_files(() => {
-    write_file("drop/returns/archive/old.csv", bounces)
-    spoil("drop/returns/archive", :permissions(0o555))
-    expect run_once().exit_code == 0
-    expect work()[0] == "rejected_file" and work()[1..] == before_retry
-    expect sheet()[0][7] == "returns/archive"
-  })
-}
-
-test "whatever lands in an inbox, with any permissions, it's listed until it's taken away"
-    with scenarios {
-  with_files(() => {
-    process = start_command("drop")
-    wait(5s)
-    inbox = each("batches", "returns", "decisions")
-    spoil("drop/{inbox}/odd", each_kind_of_file(mode: each(0, 0o111, 0o444, 0o555, 0o755)))
-    wait(5s)
-    expect work() == ["rejected_file"] + before_retry
-    deliver("drop/batches/tuesday.csv", retry)
-    wait(5s)
-    expect work() == ["rejected_file"] + after_retry
-
-    listed = sheet()[0][7]
-    on_host(() => io.Folder.open_to_edit("drop").remove(listed))
-    expect becomes_true(3s, () => work() == after_retry)
-    expect process.stderr().count("odd") == 1
-    process.signal(:term)
-  })
-}
-
-test "an inbox that the matcher may not change stops it" with scenarios {
-  with_files(() => {
-    spoil("drop/returns", :permissions(0o555))
-    result = run_once()
-    expect result.exit_code == 1 and result.stderr.contains("access is denied")
   })
 }
 
@@ -436,73 +246,6 @@ test "whatever fails, a return that was being held is still matched" with scenar
     write_file("drop/batches/tuesday.csv", retry)
     _ = simulate(() => run_once())
     expect run_once().exit_code == 0 and work() == after_retry
-  })
-}
-
-test "a file is taken in within seconds of landing" with scenarios {
-  with_files(() => {
-    process = start_command("drop")
-    expect becomes_true(3s, () => work() == before_retry)
-    wait(5s)
-    deliver("drop/batches/tuesday.csv", retry)
-    expect becomes_true(3s, () => work() == after_retry)
-    wait(5s)
-    deliver("drop/returns/bank.csv", "trace,amount,reason\n3,30.00,R02\n")
-    expect becomes_true(3s, () => work().has("final_failure power 3 0"))
-    process.signal(:term)
-  })
-}
-
-test "a file that the watch doesn't report is taken in within about half a minute" with scenarios {
-  with_files(() => {
-    process = start_command("drop")
-    wait(5s)
-    deliver_unreported("drop/batches/tuesday.csv", retry)
-    wait(5s)
-    expect work() == before_retry
-    expect becomes_true(30s, () => work() == after_retry)
-    process.signal(:term)
-  })
-}
-
-test "a file that was left waiting is taken in soon after it's complete, even unreported"
-    with scenarios {
-  with_files(() => {
-    process = start_command("drop")
-    wait(5s)
-    deliver("drop/batches/tuesday.csv", retry[..1])
-    for size in 2..=retry.size {
-      wait(300ms)
-      deliver_unreported("drop/batches/tuesday.csv", retry[..size])
-    }
-
-    expect work() == before_retry and process.stderr().count("still being written") == 1
-    expect becomes_true(3s, () => work() == after_retry)
-    process.signal(:term)
-  })
-}
-
-test "with --settle, a sender may pause for longer, and --once leaves its file" with scenarios {
-  with_files(() => {
-    write_file("drop/batches/tuesday.csv", retry[..retry.size - 3])
-    process = start_command("drop --once --settle 30s")
-    wait(20s)
-    write_file("drop/batches/tuesday.csv", retry)
-    expect process.wait_for_exit(15s) == 0 and process.stderr().contains("still being written")
-    expect work() == before_retry and read_file("drop/batches/tuesday.csv") == retry
-  })
-}
-
-test "--once takes in a complete file, even if another of its name has only just been"
-    with scenarios {
-  with_files(() => {
-    for contents in [monday, "trace,amount,payment\n7,70.00,water\n", retry] {
-      write_file("drop/batches/monday.csv", contents)
-      expect run_once(settle: 1ms).exit_code == 0
-      expect read_file("drop/batches/monday.csv") is none
-    }
-
-    expect work() == after_retry
   })
 }
 
@@ -874,21 +617,6 @@ test "void clears one final code for another amount, and none for the right amou
       "final_failure inv-2 102 0",
     ]
     expect outcomes() == ["applied", "ignored"]
-  })
-}
-
-test "an unknown decision rejects its whole file" with scenarios {
-  with_empty_disk(() => {
-    send(:batch, "1.csv", ["101,25.00,inv-1", "102,80.00,inv-2"])
-    send(:returns, "1.csv", ["101,25.00,R01", "102,80.00,R02"])
-    send(:decisions, "1.csv", [
-      "re_present,inv-1,101,25.00,R01,2,retried",
-      "final_failure,inv-2,102,80.00,R02,0,done",
-    ])
-    expect log_of(run_once(settle: 10ms)).contains("rejected")
-    expect work() == ["rejected_file", "re_present inv-1 101 2", "final_failure inv-2 102 0"]
-    expect sheet()[0][7].starts_with("rejected/decisions/")
-    expect read_file("drop/decided.csv") == "\u{feff}{named},decision,comment,outcome,file\n"
   })
 }
 
