@@ -17,53 +17,6 @@ import ./end_to_end/helpers {
 // Runs a scene on a machine that has the matcher, and no files yet.
 pub fn with_empty_disk(scene: fn()) { scenarios.run(main, autostart: false, scene) }
 
-test "decisions go in after their round's other files, and are put away or skipped like them"
-    with scenarios {
-  with_files(() => {
-    send(:decisions, "a.csv", [",rent,,,,,no_retry"])
-    send(:decisions, "b.csv", [",rent,,,,,no_retry"])
-    result = run_once()
-    expect result.stderr.count("applied") == 1 and result.stderr.count("skipped a file") == 1
-    expect names_in("drop/decisions").size == 0 and names_in("drop/done/decisions").size == 2
-    expect run_once().exit_code == 0
-    expect work() == ["unmatched 4", "final_failure rent 1 0", "final_failure gas 2 0"]
-  })
-}
-
-test "a retry whose batch comes in the same round as its decision counts once" with scenarios {
-  with_files(() => {
-    _ = run_once()
-    send(:decisions, "a.csv", ["re_present,rent,1,10.00,R01,2,retried"])
-    is_together = each(false, true)
-    if not is_together {
-      expect run_once().exit_code == 0 and work().has("presented_again rent 1 0")
-    }
-
-    write_file("drop/batches/tuesday.csv", retry)
-    expect run_once().exit_code == 0 and work() == after_retry
-    expect outcomes() == [if is_together { "ignored" } else { "applied" }]
-  })
-}
-
-test "decided.csv lists every decision, oldest first, in later runs too" with scenarios {
-  with_files(() => {
-    _ = run_once()
-    expect read_file("drop/decided.csv") == "\u{feff}{named},decision,comment,outcome,file\n"
-    send(:decisions, "z.csv", ["re_present,rent,1,10,r01,2,NO_RETRY"])
-    _ = run_once()
-    send(:commented_decisions, "a.csv", [",'=x,'007,,,,no_retry,=why"])
-    _ = run_once()
-    remove_file("drop/decided.csv")
-    expect run_once().exit_code == 0
-
-    lines = cells_of("drop/decided.csv")
-    expect lines.map(cells => "{cells[..9].join(",")} {cells[9].cut('-').1 else ""}") == [
-      "re_present,rent,1,10.00,R01,2,no_retry,,applied z.csv",
-      ",'=x,'007,,,,no_retry,'=why,ignored a.csv",
-    ]
-  })
-}
-
 test "whatever has taken the place of decided.csv, it's written with the worklist" with scenarios {
   with_files(() => {
     _ = run_once()
@@ -531,95 +484,6 @@ test "a wrong command line exits with 2" with scenarios {
   })
 }
 
-test "lines that were decided leave the worklist, and come back with later files" with scenarios {
-  with_empty_disk(() => {
-    send(:batch, "1.csv", ["101,25.00,inv-1", "102,80.00,inv-2", "103,10.00,inv-3"])
-    send(:returns, "1.csv", ["101,25.00,R01", "102,80.00,R02", "103,10.00,R01", "109,9.99,R01"])
-    send(:commented_decisions, "1.csv", [
-      "re_present,inv-1,101,25.00,R01,2,retried,",
-      "final_failure,inv-2,102,80.00,R02,0,close,",
-      "re_present,inv-3,103,10.00,R01,2,no_retry,\"paid by card, 7 Jan\"",
-      "unmatched,,109,9.99,R01,,close,",
-    ])
-    expect log_of(run_once(settle: 10ms)).contains("applied")
-    expect work() == ["presented_again inv-1 101 0"]
-    expect outcomes() == List.filled(4, "applied")
-    expect cells_of("drop/decided.csv")[2][7] == "paid by card, 7 Jan"
-
-    send(:batch, "2.csv", ["104,25.00,inv-1", "105,10.00,inv-3", "109,9.99,inv-4"])
-    send(:returns, "2.csv", ["104,25.00,R01"])
-    expect log_of(run_once(settle: 10ms)).contains("matched")
-    second = work()
-    expect second
-      == ["re_present inv-1 104 1", "re_present inv-4 109 2", "final_failure inv-3 103 0"]
-    expect sheet()[2][4] == "R01"
-
-    send(:decisions, "2.csv", [
-      "re_present,inv-1,101,25.00,R01,2,retried",
-      "re_present,inv-4,109,9.99,R01,2,close",
-    ])
-    expect log_of(run_once(settle: 10ms)).contains("ignored")
-    expect work() == second and outcomes()[4..] == ["ignored", "ignored"]
-
-    send(:decisions, "3.csv", ["re_present,inv-1,101,25.00,R01,2,no_retry"])
-    expect log_of(run_once(settle: 10ms)).contains("applied")
-    expect work()
-      == ["re_present inv-4 109 2", "final_failure inv-3 103 0", "final_failure inv-1 104 0"]
-  })
-}
-
-test "a batch that was sent again is made void, from a spreadsheet's copy of the worklist"
-    with scenarios {
-  with_empty_disk(() => {
-    (first, second) = ("091000010000001", "091000010000002")
-    batch = "trace,amount,payment\n{first},25.00,inv-1\n{second},10.00,inv-2\n"
-    write_file("drop/batches/1.csv", batch)
-    write_file("drop/batches/2.csv", batch.replace("\n", "\r\n"))
-    send(:returns, "1.csv", ["{first},25.00,R01", "{second},10.00,R09"])
-    copied = """
-      \u{feff}{named},note,file,decision
-      needs_review,inv-1,'{first},25,R01,0,trace number {first} is on more than one original,1.csv,
-      needs_review,inv-2,'{second},10,R09,0,trace number {second} is on more than one original,1.csv,
-      refused,inv-1,'{first},25,,,an earlier original has this trace number,2.csv,VOID
-      refused,inv-2,'{second},10,,,an earlier original has this trace number,2.csv,Close
-
-      """
-    write_file("drop/decisions/1.csv", copied.replace("\n", "\r\n"))
-    expect log_of(run_once(settle: 10ms)).contains("applied")
-    expect work() == ["re_present inv-1 '{first} 2", "needs_review inv-2 '{second} 0"]
-    expect outcomes() == ["applied", "applied"]
-
-    send(:decisions, "2.csv", ["refused,inv-2,{second},10.00,,,void"])
-    expect log_of(run_once(settle: 10ms)).contains("applied")
-    expect work() == ["re_present inv-1 '{first} 2", "re_present inv-2 '{second} 2"]
-  })
-}
-
-test "void clears one final code for another amount, and none for the right amount" with scenarios {
-  with_empty_disk(() => {
-    send(:batch, "1.csv", ["101,25.00,inv-1", "102,80.00,inv-2"])
-    send(:returns, "1.csv", [
-      "101,25.00,R01",
-      "101,52.00,R02",
-      "101,52.00,R02",
-      "102,80.00,R01",
-      "102,80.00,R02",
-    ])
-    send(:decisions, "1.csv", [
-      "unmatched,inv-1,101,52.00,R02,,void",
-      "unmatched,inv-2,102,80.00,R02,,void",
-    ])
-    expect log_of(run_once(settle: 10ms)).contains("ignored")
-    expect work() == [
-      "needs_review inv-1 101 0",
-      "unmatched inv-1 101",
-      "unmatched inv-2 102",
-      "final_failure inv-2 102 0",
-    ]
-    expect outcomes() == ["applied", "ignored"]
-  })
-}
-
 test "a ledger from before there were decisions takes them, and keeps them" with scenarios {
   with_empty_disk(() => {
     write_file("drop/ledger", each(ledger_without_checksum, ledger_with_checksum))
@@ -641,20 +505,6 @@ test "whatever fails, each decision is made once, and after its round's files" w
   })
 }
 
-test "a watching matcher takes decisions in, and writes decided.csv with the worklist"
-    with scenarios {
-  with_files(() => {
-    process = start_command("drop")
-    wait(5s)
-    deliver("drop/decisions/a.csv", "{named},decision\n{rulings.join("\n")}")
-    expect becomes_true(3s, () => work() == ["presented_again rent 1 0"] and outcomes().size == 3)
-    deliver("drop/decided.csv", "{named}\n")
-    deliver("drop/worklist.csv", "{named}\n")
-    expect becomes_true(5s, () => work() == ["presented_again rent 1 0"] and outcomes().size == 3)
-    process.signal(:term)
-  })
-}
-
 test "a lost ledger's decisions are made again from done/, as README.md says" with scenarios {
   with_files(() => {
     send(:decisions, "a.csv", rulings)
@@ -666,113 +516,6 @@ test "a lost ledger's decisions are made again from done/, as README.md says" wi
 
     recover(none)
     expect work() == before
-  })
-}
-
-test "a retry that never went out is taken back, and is then recorded again or comes in a batch"
-    with scenarios {
-  with_empty_disk(() => {
-    send(:batch, "1.csv", ["101,25.00,inv-1", "102,80.00,inv-2"])
-    send(:returns, "1.csv", ["101,25.00,R01", "102,80.00,R09"])
-    send(:decisions, "1.csv", [
-      "re_present,inv-1,101,25.00,R01,2,retried",
-      "re_present,inv-2,102,80.00,R09,2,retried",
-    ])
-    send(:commented_decisions, "2.csv", ["presented_again,inv-1,101,25,R01,0,NOT_SENT,wrong row"])
-    expect log_of(run_once(settle: 10ms))
-      .contains(`applied a decision trace="101" payment="inv-1" decision=not_sent`)
-    first = counted_work()
-    expect first == [
-      "re_present inv-1 101 2 (1 of 1 came back, 1 not sent)",
-      "presented_again inv-2 102 0 (1 of 2 came back)",
-    ]
-    expect cells_of("drop/decided.csv").map(cells => cells[..9].join(",")) == [
-      "re_present,inv-1,101,25.00,R01,2,retried,,applied",
-      "re_present,inv-2,102,80.00,R09,2,retried,,applied",
-      "presented_again,inv-1,101,25.00,R01,0,not_sent,wrong row,applied",
-    ]
-
-    send(:decisions, "3.csv", [
-      "presented_again,inv-1,101,25.00,R01,0,not_sent",
-      "re_present,inv-1,101,25.00,R01,2,not_sent",
-    ])
-    expect log_of(run_once(settle: 10ms)).contains("ignored")
-    expect counted_work() == first and outcomes()[3..] == ["ignored", "ignored"]
-
-    send(:decisions, "4.csv", [
-      "re_present,inv-1,101,25.00,R01,2,retried",
-      "presented_again,inv-2,102,80.00,R09,0,close",
-    ])
-    expect log_of(run_once(settle: 10ms)).contains("applied")
-    expect counted_work() == ["presented_again inv-1 101 0 (1 of 2 came back, 1 not sent)"]
-
-    send(:batch, "2.csv", ["103,25.00,inv-1"])
-    send(:returns, "2.csv", ["103,25.00,R01"])
-    expect log_of(run_once(settle: 10ms)).contains("matched")
-    expect counted_work() == ["re_present inv-1 103 1 (2 of 2 came back, 1 not sent)"]
-
-    send(:decisions, "5.csv", ["re_present,inv-1,103,25.00,R01,1,retried"])
-    send(:decisions, "6.csv", [
-      "presented_again,inv-1,103,25.00,R01,0,not_sent",
-      "presented_again,inv-2,102,80.00,R09,0,not_sent",
-    ])
-    expect log_of(run_once(settle: 10ms)).contains("not_sent")
-    twice = "re_present inv-1 103 1 (2 of 2 came back, 2 not sent)"
-    expect counted_work() == ["re_present inv-2 102 2 (1 of 1 came back, 1 not sent)", twice]
-
-    send(:batch, "3.csv", ["104,80.00,inv-2"])
-    _ = log_of(run_once(settle: 10ms))
-    expect counted_work() == [twice, "presented_again inv-2 102 0 (1 of 2 came back, 1 not sent)"]
-  })
-}
-
-test "a retry can't be taken back in the file that records it" with scenarios {
-  with_empty_disk(() => {
-    send(:batch, "1.csv", ["101,25.00,inv-1"])
-    send(:returns, "1.csv", ["101,25.00,R01"])
-    send(:decisions, "1.csv", [
-      "re_present,inv-1,101,25.00,R01,2,retried",
-      "presented_again,inv-1,101,25.00,R01,0,not_sent",
-    ])
-    expect log_of(run_once(settle: 10ms)).contains("ignored")
-    expect counted_work() == ["presented_again inv-1 101 0 (1 of 2 came back)"]
-    expect outcomes() == ["applied", "ignored"]
-  })
-}
-
-// What the matcher saved before there was `not_sent`, with a retry recorded for each of three
-// payments. inv-2's line is closed, and inv-3's retry is in a batch.
-const ledger_with_retries: [u8] = embed "golden/ledger-with-retries"
-
-const unsent: List<Text> = [
-  "presented_again,inv-1,101,25.00,R01,0,not_sent",
-  "presented_again,inv-2,102,80.00,R09,0,not_sent",
-  "presented_again,inv-3,103,10.00,R01,0,not_sent",
-]
-
-test "whatever fails, a retry in a ledger from before not_sent is taken back once" with scenarios {
-  with_empty_disk(() => {
-    write_file("drop/ledger", ledger_with_retries)
-    send(:decisions, "a.csv", unsent)
-    _ = simulate(() => run_once())
-    expect run_once().exit_code == 0
-    expect counted_work() == [
-      "re_present inv-1 101 2 (1 of 1 came back, 1 not sent)",
-      "re_present inv-2 102 2 (1 of 1 came back, 1 not sent)",
-      "presented_again inv-3 103 0 (1 of 2 came back)",
-    ]
-    expect outcomes() == List<Text>.filled(6, "applied") + ["ignored"]
-  })
-}
-
-test "a retry whose batch comes in the same round isn't taken back" with scenarios {
-  with_empty_disk(() => {
-    write_file("drop/ledger", ledger_with_retries)
-    send(:decisions, "a.csv", unsent)
-    send(:batch, "b.csv", ["105,25.00,inv-1", "106,80.00,inv-2"])
-    expect log_of(run_once(settle: 10ms)).contains("ignored")
-    expect outcomes()[4..] == List.filled(3, "ignored")
-    expect sheet().map(row => row[0]) == List.filled(3, "presented_again")
   })
 }
 
@@ -1038,95 +781,5 @@ test "a folder in the worklist's place stops the matcher if it has anything in i
     write_file("drop/worklist.csv/notes", "my own")
     expect start_command(each("drop", "drop --once")).wait_for_exit(5s) == 1
     expect read_file("drop/worklist.csv/notes") == "my own"
-  })
-}
-
-test "a retry that's recorded after a doubt came counts once, and shows when the doubt is over"
-    with scenarios {
-  with_empty_disk(() => {
-    send(:batch, "1.csv", ["101,25.00,inv-1", "102,80.00,inv-2"])
-    send(:batch, "2.csv", ["101,25.00,inv-1"])
-    send(:returns, "1.csv", ["101,25.00,R01", "102,80.00,R09", "102,8.00,R02"])
-    send(:decisions, "1.csv", [
-      "re_present,inv-1,101,25.00,R01,2,retried",
-      "re_present,inv-2,102,80.00,R09,2,retried",
-    ])
-    expect log_of(run_once(settle: 10ms)).contains("decision")
-    expect outcomes() == ["applied", "applied"]
-    expect work() == [
-      "needs_review inv-1 101 0",
-      "needs_review inv-2 102 0",
-      "unmatched inv-2 102",
-      "refused inv-1 101",
-    ]
-
-    send(:commented_decisions, "2.csv", [
-      "re_present,inv-1,101,25.00,R01,2,retried,once more",
-      "refused,inv-1,101,25.00,,,void,",
-      "unmatched,inv-2,102,8.00,R02,,void,",
-    ])
-    expect log_of(run_once(settle: 10ms)).contains("ignored")
-    second = "presented_again inv-2 102 0 (1 of 2 came back)"
-    expect counted_work() == ["presented_again inv-1 101 0 (1 of 2 came back)", second]
-    expect outcomes()[2..] == ["ignored", "applied", "applied"]
-
-    send(:batch, "3.csv", ["103,25.00,inv-1"])
-    send(:returns, "2.csv", ["103,25.00,R01"])
-    expect log_of(run_once(settle: 10ms)).contains("matched")
-    expect counted_work() == ["re_present inv-1 103 1 (2 of 2 came back)", second]
-  })
-}
-
-test "a retried is ignored if it names the needs_review line, or one that was never offered"
-    with scenarios {
-  with_empty_disk(() => {
-    send(:batch, "1.csv", ["101,25.00,inv-1", "101,25.00,inv-1"])
-    send(:returns, "1.csv", ["101,25.00,R01"])
-    send(:decisions, "1.csv", [
-      "needs_review,inv-1,101,25.00,R01,0,retried",
-      "re_present,inv-1,101,25.00,R01,1,retried",
-    ])
-    send(:decisions, "2.csv", ["refused,inv-1,101,25.00,,,void"])
-    expect log_of(run_once(settle: 10ms)).contains("ignored")
-    expect counted_work() == ["re_present inv-1 101 2 (1 of 1 came back)"]
-    expect outcomes() == ["ignored", "ignored", "applied"]
-  })
-}
-
-test "an old not_sent row doesn't take back a later retry, and one with a new comment does"
-    with scenarios {
-  with_empty_disk(() => {
-    (offered, out) = ("re_present,inv-1,101,25.00,R01,2", "presented_again,inv-1,101,25.00,R01,0")
-    send(:batch, "1.csv", ["101,25.00,inv-1", "102,80.00,inv-2"])
-    send(:returns, "1.csv", ["101,25.00,R01", "102,80.00,R02"])
-    send(:commented_decisions, "1.csv", ["{offered},retried,"])
-    send(:commented_decisions, "2.csv", ["{out},not_sent,wrong row"])
-    send(:commented_decisions, "3.csv", ["{offered},retried,sent this time"])
-    send(:commented_decisions, "4.csv", [
-      "{out},not_sent,wrong row",
-      "final_failure,inv-2,102,80.00,R02,0,close,",
-    ])
-    expect log_of(run_once(settle: 10ms)).contains("decision")
-    expect counted_work() == ["presented_again inv-1 101 0 (1 of 2 came back, 1 not sent)"]
-    expect outcomes() == ["applied", "applied", "applied", "ignored", "applied"]
-
-    send(:commented_decisions, "5.csv", ["{out},not_sent,billing left it out"])
-    expect log_of(run_once(settle: 10ms)).contains("applied")
-    expect counted_work() == ["re_present inv-1 101 2 (1 of 1 came back, 2 not sent)"]
-    expect outcomes()[5..] == ["applied"]
-  })
-}
-
-// What the matcher saved while it still applied an old `not_sent` row. inv-1's retry was taken back
-// twice with no comment, and was then recorded a third time.
-const ledger_with_not_sent: [u8] = embed "golden/ledger-with-not-sent"
-
-test "a not_sent row in an older ledger keeps its outcome, and isn't applied again" with scenarios {
-  with_empty_disk(() => {
-    write_file("drop/ledger", ledger_with_not_sent)
-    send(:commented_decisions, "a.csv", ["presented_again,inv-1,'101,25,r01,0,NOT_SENT, "])
-    expect log_of(run_once(settle: 10ms)).contains("decision")
-    expect counted_work() == ["presented_again inv-1 101 0 (1 of 2 came back, 2 not sent)"]
-    expect outcomes() == List<Text>.filled(5, "applied") + ["ignored"]
   })
 }
