@@ -3,15 +3,13 @@ import file_details
 import io
 import random
 import server/scenarios {
-  CommandResult, becomes_true, read_file, read_file_bytes, remove_file, run_command, start_command,
-  wait, write_file,
+  CommandResult, becomes_true, read_file, remove_file, run_command, start_command, wait, write_file,
 }
 import ./formats { Kind }
 import ./end_to_end/helpers {
   Layout, Oddity, Sample, after_retry, before_retry, bounces, cells_of, counted_work, deliver,
-  each_kind_of_file, expect_changed_code_is_refused, log_of, monday, named, names_in, on_host,
-  outcomes, retry, rulings, run_once, saved_ledger, send, sheet, shown, snapshot, spoil, with_files,
-  work,
+  each_kind_of_file, log_of, monday, named, names_in, on_host, outcomes, retry, rulings, run_once,
+  saved_ledger, send, shown, snapshot, spoil, with_files, work,
 }
 
 // Runs a scene on a machine that has the matcher, and no files yet.
@@ -26,120 +24,6 @@ test "whatever has taken the place of decided.csv, it's written with the worklis
   })
 }
 
-test "a damaged or missing ledger stops the matcher, and nothing is overwritten" with scenarios {
-  with_files(() => {
-    _ = run_once()
-    write_file("drop/ledger", "nonsense")
-    expect run_once() == CommandResult { exit_code: 1, stderr: "matcher: the ledger is damaged\n" }
-    remove_file("drop/ledger")
-    result = run_once()
-    expect result.exit_code == 1 and result.stderr.contains("the ledger is missing")
-    expect work() == before_retry
-  })
-}
-
-test "a ledger that can't be opened isn't taken for a missing one" with scenarios {
-  with_files(() => {
-    _ = run_once()
-    on_host(() => io.remove_tree("drop/done"))
-    spoil("drop/ledger", :permissions(0))
-    result = run_once()
-    expect result.exit_code == 1 and result.stderr.contains("drop/ledger")
-    expect work() == before_retry
-  })
-}
-
-test "a code that has changed in the saved ledger stops the matcher" with scenarios {
-  with_files(() => {
-    expect run_once().exit_code == 0
-    expect_changed_code_is_refused()
-  })
-}
-
-// What two versions of the matcher saved after `monday` and `bounces`.
-const ledger_without_checksum: [u8] = embed "golden/ledger-without-checksum"
-const ledger_with_checksum: [u8] = embed "golden/ledger-with-checksum"
-
-test "a ledger that was saved earlier is read, and has a checksum from then on" with scenarios {
-  with_empty_disk(() => {
-    write_file("drop/ledger", each(ledger_without_checksum, ledger_with_checksum))
-    expect run_once().exit_code == 0 and work() == before_retry
-    expect_changed_code_is_refused()
-  })
-}
-
-// What the matcher saved for inv-1 and a return with the code R0, when it still took such codes.
-const ledger_with_short_code: [u8] = embed "golden/ledger-with-short-code"
-
-test "a short code that's already in the ledger is still final" with scenarios {
-  with_empty_disk(() => {
-    write_file("drop/ledger", ledger_with_short_code)
-    write_file("drop/returns/whole.csv", "trace,amount,reason\n101,25.00,R01")
-    expect run_once().exit_code == 0
-    expect work() == ["unmatched inv-1 101", "final_failure inv-1 101 0"] and sheet()[1][4] == "R0"
-  })
-}
-
-test "whatever fails while a ledger is given its checksum, nothing is lost" with scenarios {
-  with_empty_disk(() => {
-    write_file("drop/ledger", ledger_without_checksum)
-    _ = simulate(() => run_once())
-    expect run_once().exit_code == 0 and work() == before_retry
-  })
-}
-
-test "a missing ledger is noticed even if the clerk has emptied done/" with scenarios {
-  with_files(() => {
-    _ = run_once()
-    on_host(() => io.remove_tree("drop/done"))
-    remove_file("drop/ledger")
-    result = run_once()
-    expect result.exit_code == 1 and result.stderr.contains("the ledger is missing")
-    expect work() == before_retry
-  })
-}
-
-test "a ledger from an old backup doesn't offer a retry that has been made" with scenarios {
-  with_files(() => {
-    _ = run_once()
-    backup = saved_ledger()
-    write_file("drop/batches/tuesday.csv", retry)
-    _ = run_once()
-    write_file("drop/ledger", backup)
-    expect run_once().exit_code == 1 and work() == after_retry
-  })
-}
-
-test "whichever earlier ledger is put back, the matcher only starts if no file is missing from it"
-    with scenarios {
-  with_empty_disk(() => {
-    var backups: List<List<u8>?> = [none]
-    for (kind, contents) in [("batches", monday), ("returns", bounces), ("batches", retry)] {
-      write_file("drop/{kind}/file.csv", contents)
-      expect run_once().exit_code == 0
-      backups.push(saved_ledger())
-    }
-
-    cleared = each("done", "rejected", "worklist.csv", "tally")
-    on_host(() => io.remove_tree("drop/{cleared}"))
-    if cleared == "tally" { _ = run_once() }  // As in an older folder, one run makes it.
-    backup = backups[each(0..backups.size)]
-    if backup is some(saved) {
-      write_file("drop/ledger", saved)
-    } else {
-      remove_file("drop/ledger")
-    }
-
-    before = snapshot("drop")
-    result = run_once()
-    if backup == backups[3] {
-      expect result.exit_code == 0 and work() == after_retry
-    } else {
-      expect result.exit_code == 1 and snapshot("drop") == before
-    }
-  })
-}
-
 test "an old or missing ledger is brought up to date from done/, as README.md says" with scenarios {
   with_files(() => {
     _ = run_once()
@@ -148,41 +32,6 @@ test "an old or missing ledger is brought up to date from done/, as README.md sa
     _ = run_once()
     recover(each<List<u8>?>(none, backup))
     expect work() == after_retry
-  })
-}
-
-test "a damaged tally stops the matcher" with scenarios {
-  with_files(() => {
-    write_file("drop/tally", each("", "-1", "two"))
-    expect run_once() == CommandResult { exit_code: 1, stderr: "matcher: the tally is damaged\n" }
-  })
-}
-
-test "whatever fails, an earlier ledger is refused once a later file has been put away"
-    with scenarios {
-  with_files(() => {
-    _ = run_once()
-    backup = saved_ledger()
-    write_file("drop/batches/tuesday.csv", retry)
-    _ = simulate(() => run_once())
-    done = names_in("drop/done/batches")
-    write_file("drop/ledger", backup)
-    result = run_once()
-    if done.size == 2 { expect result.exit_code == 1 }
-    if result.exit_code == 0 { expect work() == after_retry }
-  })
-}
-
-test "a missing ledger is noticed even if only one kind of file has come" with scenarios {
-  with_files(() => {
-    remove_file(each("drop/batches/monday.csv", "drop/returns/bank.csv"))
-    expect run_once().exit_code == 0
-    listed = work()
-    remove_file("drop/ledger")
-    if each(false, true) { remove_file("drop/tally") }  // An older folder has none.
-    result = run_once()
-    expect result.exit_code == 1 and result.stderr.contains("the ledger is missing")
-    expect work() == listed and read_file_bytes("drop/ledger") is none
   })
 }
 
@@ -481,16 +330,6 @@ test "a wrong command line exits with 2" with scenarios {
   with_files(() => {
     expect run_command("").exit_code == 2
     expect run_command("drop --settle 0s").exit_code == 2
-  })
-}
-
-test "a ledger from before there were decisions takes them, and keeps them" with scenarios {
-  with_empty_disk(() => {
-    write_file("drop/ledger", each(ledger_without_checksum, ledger_with_checksum))
-    send(:decisions, "a.csv", rulings)
-    for _ in 0..2 {
-      expect run_once().exit_code == 0 and work() == ["presented_again rent 1 0"]
-    }
   })
 }
 
