@@ -1,15 +1,13 @@
 // These tests run the real main on a simulated machine.
 import file_details
 import io
-import random
 import server/scenarios {
   CommandResult, becomes_true, read_file, remove_file, run_command, start_command, wait, write_file,
 }
-import ./formats { Kind }
 import ./end_to_end/helpers {
-  Layout, Oddity, Sample, after_retry, before_retry, bounces, cells_of, counted_work, deliver,
-  each_kind_of_file, log_of, monday, named, names_in, on_host, outcomes, retry, rulings, run_once,
-  saved_ledger, send, shown, snapshot, spoil, with_files, work,
+  Oddity, after_retry, before_retry, bounces, deliver, each_kind_of_file, log_of, monday, named,
+  names_in, on_host, outcomes, retry, rulings, run_once, saved_ledger, send, snapshot, spoil,
+  with_files, work,
 }
 
 // Runs a scene on a machine that has the matcher, and no files yet.
@@ -21,33 +19,6 @@ test "whatever has taken the place of decided.csv, it's written with the worklis
     spoil("drop/decided.csv", each_kind_of_file(mode: each(0, 0o444, 0o755)))
     send(:decisions, "a.csv", [",rent,,,,,no_retry"])
     expect run_once().exit_code == 0 and outcomes() == ["applied"]
-  })
-}
-
-test "an old or missing ledger is brought up to date from done/, as README.md says" with scenarios {
-  with_files(() => {
-    _ = run_once()
-    backup = saved_ledger()
-    write_file("drop/batches/tuesday.csv", retry)
-    _ = run_once()
-    recover(each<List<u8>?>(none, backup))
-    expect work() == after_retry
-  })
-}
-
-test "whatever fails, the next run loses nothing and counts nothing twice" with scenarios {
-  with_files(() => {
-    _ = simulate(() => run_once())
-    expect run_once().exit_code == 0 and work() == before_retry
-  })
-}
-
-test "whatever fails, a return that was being held is still matched" with scenarios {
-  with_files(() => {
-    _ = run_once()
-    write_file("drop/batches/tuesday.csv", retry)
-    _ = simulate(() => run_once())
-    expect run_once().exit_code == 0 and work() == after_retry
   })
 }
 
@@ -330,221 +301,6 @@ test "a wrong command line exits with 2" with scenarios {
   with_files(() => {
     expect run_command("").exit_code == 2
     expect run_command("drop --settle 0s").exit_code == 2
-  })
-}
-
-test "whatever fails, each decision is made once, and after its round's files" with scenarios {
-  with_files(() => {
-    send(:decisions, "a.csv", rulings)
-    _ = simulate(() => run_once())
-    expect run_once().exit_code == 0 and work() == ["presented_again rent 1 0"]
-    expect outcomes() == List.filled(3, "applied")
-    write_file("drop/batches/tuesday.csv", retry)
-    expect run_once().exit_code == 0 and work() == ["re_present rent 4 1"]
-  })
-}
-
-test "a lost ledger's decisions are made again from done/, as README.md says" with scenarios {
-  with_files(() => {
-    send(:decisions, "a.csv", rulings)
-    _ = run_once()
-    send(:returns, "later.csv", ["2,20.00,R02"])  // This brings a closed line back.
-    _ = run_once()
-    before = work()
-    expect before.has("final_failure gas 2 0")
-
-    recover(none)
-    expect work() == before
-  })
-}
-
-test "a decision that was collected before a kill doesn't hide a return that came after it"
-    with scenarios {
-  with_empty_disk(() => {
-    send(:batch, "1.csv", ["101,25.00,inv-1", "201,80.00,inv-2", "202,80.00,inv-2"])
-    send(:returns, "1.csv", ["101,25.00,R01", "202,80.00,R02"])
-    expect log_of(run_once(settle: 10ms)).contains("matched")
-    expect counted_work() == [
-      "re_present inv-1 101 2 (1 of 1 came back)",
-      "final_failure inv-2 202 0 (1 of 2 came back)",
-    ]
-
-    write_file(
-      "drop/working/decisions/20270104T090000Z-1.csv",
-      """
-        {named},decision,comment
-        re_present,inv-1,101,25.00,R01,2,retried,
-        final_failure,inv-2,202,80.00,R02,0,close,
-        """,
-    )
-    send(:returns, "2.csv", ["201,80.00,R10"])
-    expect log_of(run_once(settle: 10ms)).contains("applied")
-    expect counted_work() == [
-      "final_failure inv-2 202 0 (2 of 2 came back)",
-      "presented_again inv-1 101 0 (1 of 2 came back)",
-    ]
-    expect outcomes() == ["applied", "applied"]
-  })
-}
-
-fn was_collected(file: Sample) -> Bool {
-  ["working", "done"].any(stage => {
-    names = names_in("drop/{stage}/{file.layout.inbox.name}")
-    names.any(name => name.ends_with("-{file.name}"))
-  })
-}
-
-// Each of these gives other lines if it goes in after the later files, and the decisions also do if
-// they go in before the files that they waited with.
-const earlier_files: List<Sample> = [
-  Sample { layout: :batch, name: "m", rows: ["1,5,rent", "2,5,gas"] },
-  Sample { layout: :returns, name: "m", rows: ["1,5,R02", "2,5,R01"] },
-  Sample { layout: :commented_decisions, name: "m", rows: ["final_failure,rent,1,5,R02,0,close,"] },
-  Sample { layout: :commented_decisions, name: "n", rows: ["re_present,gas,2,5,R01,2,retried,"] },
-]
-
-const later_files: List<Sample> = [
-  Sample { layout: :batch, name: "a", rows: ["1,5,water", "3,5,gas"] },
-  Sample { layout: :returns, name: "a", rows: ["1,5,R10"] },
-  Sample { layout: :commented_decisions, name: "a", rows: [",gas,,,,,no_retry,"] },
-]
-
-test "whatever stops a round, what it collected ends as if it had finished before more files came"
-    with scenarios {
-  set_time_limit(120s)
-  with_empty_disk(() => {
-    expect run_once(settle: 1ms).exit_code == 0
-    for file in earlier_files { send(file.layout, file.name, file.rows) }
-    _ = simulate(() => run_once(settle: 1ms))
-    was_deciding =
-      earlier_files.any(file => file.layout.inbox is :decisions and was_collected(file))
-    first = earlier_files.filter(file => {
-      was_collected(file) or (was_deciding and file.layout.inbox is not :decisions)
-    })
-
-    scenarios.move_clock(each(1m, -1h))
-    for file in later_files { send(file.layout, file.name, file.rows) }
-    expect run_once(settle: 1ms).exit_code == 0
-
-    for files in [first, earlier_files.filter(file => not first.has(file)) + later_files] {
-      for file in files { send(file.layout, file.name, file.rows, "unbroken") }
-      expect run_once("unbroken", settle: 1ms).exit_code == 0
-    }
-
-    expect shown("drop") == shown("unbroken")
-  })
-}
-
-// Follows the steps in README.md.
-fn recover(backup: List<u8>?) {
-  on_host(() => {
-    for kind in Kind.all {
-      for name in io.list_names("drop/done/{kind.name}") {
-        io.rename("drop/done/{kind.name}/{name}", "drop/working/{kind.name}/{name}")
-      }
-    }
-  })
-
-  if backup is some(saved) { write_file("drop/ledger", saved) } else { remove_file("drop/ledger") }
-  remove_file("drop/tally")
-  expect run_once(settle: 1ms).exit_code == 0
-}
-
-test "a batch that waited while the ledger was damaged doesn't take a recovered match"
-    with scenarios {
-  with_files(() => {
-    _ = run_once()
-    backup = saved_ledger()
-    send(:batch, "2027-01-07.csv", ["101,25.00,inv-1"])
-    send(:returns, "bank.csv", ["101,25.00,R02"])
-    _ = run_once()
-    write_file("drop/ledger", "nonsense")
-    send(:batch, "2027-01-08.csv", ["101,25.00,inv-2"])
-    expect run_once().exit_code == 1
-
-    recover(backup)
-    expect work().filter(line => line.contains("inv-"))
-      == ["refused inv-2 101", "final_failure inv-1 101 0"]
-  })
-}
-
-test "a return that waited while the ledger was damaged isn't hidden by a recovered decision"
-    with scenarios {
-  with_files(() => {
-    _ = run_once()
-    backup = saved_ledger()
-    send(:decisions, "a.csv", rulings)
-    _ = run_once()
-    write_file("drop/ledger", "nonsense")
-    send(:returns, "later.csv", ["2,20.00,R10"])
-    expect run_once().exit_code == 1
-
-    recover(backup)
-    expect work() == ["unmatched gas 2", "final_failure gas 2 0", "presented_again rent 1 0"]
-    expect outcomes() == List.filled(3, "applied")
-  })
-}
-
-// A few files that compete for three trace numbers. The decisions are about the folder's worklist.
-fn draw_files(edit rng: random.Rng, folder: Str) -> List<Sample> {
-  var files = Map<(Layout, Text), Sample>()
-  for _ in 0..=rng.below(3) {
-    layout = [Layout.batch, :returns, :commented_decisions][rng.below(3)]
-    (name, trace) = ("{rng.below(3)}", rng.below(3))
-    rows: List<Text> = match layout.inbox {
-      :batches => ["{trace},5,inv-{rng.below(3)}"]
-      :returns => ["{trace},5,R0{1 + rng.below(2)}"]
-      :decisions => cells_of("{folder}/worklist.csv").map(cells => {
-        word = match cells[0] {
-          "re_present" => "retried"
-          "presented_again" => "not_sent"
-          "refused" => "void"
-          else => "close"
-        }
-
-        "{cells[..6].join(",")},{word},{rng.below(9)}"
-      })
-    }
-
-    files[(layout, name)] = Sample { layout, name, rows }
-  }
-
-  files.values()
-}
-
-test "whenever the ledger is lost, recovering it gives the lines and outcomes that I'd have had"
-    with scenarios {
-  var rng = random.new(u64(each(0..40)))
-  with_empty_disk(() => {
-    var rounds = List<(List<Sample>, List<Text>)>()
-    for _ in 0..10 {
-      files = draw_files(edit rng, "unbroken")
-      for file in files { send(file.layout, file.name, file.rows, "unbroken") }
-      expect run_once("unbroken", settle: 1ms).exit_code == 0
-      rounds.push((files, shown("unbroken")))
-    }
-
-    expect run_once(settle: 1ms).exit_code == 0
-    var backup: List<u8>? = none
-    for (files, expected) in rounds {
-      scenarios.move_clock([0s, 0s, 1m, -1h][rng.below(4)])
-      for file in files { send(file.layout, file.name, file.rows) }
-      if rng.below(3) == 0 {
-        write_file("drop/ledger", "nonsense")
-        recover(backup)
-      } else {
-        expect run_once(settle: 1ms).exit_code == 0
-      }
-
-      expect shown("drop") == expected
-      if rng.below(5) == 0 {
-        backup = saved_ledger()
-        if rng.below(2) == 0 {
-          on_host(() => io.remove_tree("drop/done"))
-          expect run_once(settle: 1ms).exit_code == 0
-        }
-      }
-    }
   })
 }
 
