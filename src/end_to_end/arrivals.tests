@@ -1,7 +1,9 @@
 // When a file in an inbox is noticed, and when it counts as complete.
 import server/scenarios { becomes_true, read_file, start_command, wait, write_file }
+import ../main { with_empty_disk }
 import ./helpers {
-  after_retry, before_retry, deliver, deliver_unreported, monday, retry, run_once, with_files, work,
+  after_retry, before_retry, deliver, deliver_unreported, log_of, monday, names_in, retry, run_once,
+  send, with_files, work,
 }
 
 test "a file is taken in within seconds of landing" with scenarios {
@@ -68,5 +70,16 @@ test "--once takes in a complete file, even if another of its name has only just
     }
 
     expect work() == after_retry
+  })
+}
+
+test "a file that keeps its temporary name stays in its inbox, and isn't mentioned" with scenarios {
+  with_empty_disk(() => {
+    send(:batch, "1.csv", ["101,25.00,inv-1"])
+    send(:returns, "1.csv", ["101,25.00,R01"])
+    send(:returns, "bank.tmp", ["101,25.00,R02"])
+    log = log_of(run_once(settle: 10ms))
+    expect log.contains("matched") and not log.contains("bank.tmp")
+    expect work() == ["re_present inv-1 101 2"] and names_in("drop/returns") == ["bank.tmp"]
   })
 }

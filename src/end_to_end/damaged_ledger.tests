@@ -1,10 +1,10 @@
 // A ledger that's damaged, missing or out of date stops the matcher.
 import io
-import server/scenarios { CommandResult, read_file_bytes, remove_file, write_file }
+import server/scenarios { CommandResult, read_file, read_file_bytes, remove_file, write_file }
 import ../main { with_empty_disk }
 import ./helpers {
   after_retry, before_retry, bounces, expect_changed_code_is_refused, monday, names_in, on_host,
-  retry, run_once, saved_ledger, snapshot, spoil, with_files, work,
+  retry, run_once, saved_ledger, send, snapshot, spoil, with_files, work,
 }
 
 test "a damaged or missing ledger stops the matcher, and nothing is overwritten" with scenarios {
@@ -121,5 +121,27 @@ test "a damaged tally stops the matcher" with scenarios {
   with_files(() => {
     write_file("drop/tally", each("", "-1", "two"))
     expect run_once() == CommandResult { exit_code: 1, stderr: "matcher: the tally is damaged\n" }
+  })
+}
+
+test "with a damaged ledger, no waiting file is taken in and no worklist is written"
+    with scenarios {
+  with_empty_disk(() => {
+    write_file("drop/ledger", "nonsense")
+    send(:batch, "1.csv", ["101,25.00,inv-1"])
+    result = run_once(settle: 10ms)
+    expect result.exit_code == 1 and result.stdout == "" and result.stderr.contains("damaged")
+    expect read_file("drop/ledger") == "nonsense" and read_file("drop/worklist.csv") is none
+    expect names_in("drop/batches") == ["1.csv"]
+  })
+}
+
+test "with a tally and no ledger, neither a ledger nor a worklist is made" with scenarios {
+  with_empty_disk(() => {
+    write_file("drop/tally", "2\n")
+    send(:returns, "1.csv", ["101,25.00,R01"])
+    result = run_once(settle: 10ms)
+    expect result.exit_code == 1 and result.stdout == "" and result.stderr.contains("missing")
+    expect read_file_bytes("drop/ledger") is none and read_file("drop/worklist.csv") is none
   })
 }

@@ -110,3 +110,17 @@ test "a lack of funds that's reported twice, or for another amount, costs no ret
     expect work() == ["re_present inv-1 101 2", "unmatched inv-1 101", "unmatched inv-1 101"]
   })
 }
+
+test "three tries that all came back are a final failure, which shows the highest trace number"
+    with scenarios {
+  with_empty_disk(() => {
+    for name in ["1.csv", "copy.csv"] {
+      send(:batch, name, ["7,25.00,inv-1", "9,25.00,inv-1", "10,25.00,inv-1"])
+    }
+
+    send(:returns, "1.csv", ["7,25.00,R01", "9,25.00,r09", "10,25,R01", "007,25.00,R02"])
+    expect log_of(run_once(settle: 10ms)).contains("skipped")
+    expect work() == ["unmatched '007", "final_failure inv-1 10 0"]
+    expect sheet()[1][6].ends_with("(3 of 3 came back)")
+  })
+}

@@ -5,8 +5,8 @@ import server/scenarios { remove_file, write_file }
 import ../formats { Kind }
 import ../main { with_empty_disk }
 import ./helpers {
-  Layout, Sample, after_retry, cells_of, on_host, outcomes, retry, rulings, run_once, saved_ledger,
-  send, shown, with_files, work,
+  Layout, Sample, after_retry, cells_of, log_of, on_host, outcomes, retry, rulings, run_once,
+  saved_ledger, send, sheet, shown, with_files, work,
 }
 
 // Follows the steps in README.md.
@@ -144,5 +144,22 @@ test "whenever the ledger is lost, recovering it gives the lines and outcomes th
         }
       }
     }
+  })
+}
+
+test "with no backup, files go in by the stamps in their names, and a waiting one goes in last"
+    with scenarios {
+  with_empty_disk(() => {
+    (stamp, recovered) = ("20270104T090000Z", "drop/working")
+    send(:batch, "{stamp}-monday.csv", ["101,25.00,inv-1", "102,25.00,inv-1"], recovered)
+    send(:returns, "{stamp}-bank.csv", ["102,25.00,R02"], recovered)
+    close = "final_failure,inv-1,102,25.00,R02,0,close,"
+    send(:commented_decisions, "{stamp}-clerk.csv", [close], recovered)
+    send(:returns, "{stamp}000001-bank.csv", ["101,25.00,R10"], recovered)
+    send(:batch, "2027-01-05.csv", ["101,25.00,inv-2"])
+
+    expect log_of(run_once(settle: 10ms)).contains("applied")
+    expect work() == ["refused inv-2 101", "final_failure inv-1 102 0"]
+    expect sheet()[1][6].ends_with("(2 of 2 came back)") and outcomes() == ["applied"]
   })
 }

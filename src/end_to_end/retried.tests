@@ -2,7 +2,7 @@
 import server/scenarios { write_file }
 import ../main { with_empty_disk }
 import ./helpers {
-  after_retry, counted_work, log_of, outcomes, retry, run_once, send, with_files, work,
+  after_retry, counted_work, log_of, outcomes, retry, run_once, send, sheet, with_files, work,
 }
 
 test "a retry whose batch comes in the same round as its decision counts once" with scenarios {
@@ -69,5 +69,24 @@ test "a retried is ignored if it names the needs_review line, or one that was ne
     expect log_of(run_once(settle: 10ms)).contains("ignored")
     expect counted_work() == ["re_present inv-1 101 2 (1 of 1 came back)"]
     expect outcomes() == ["ignored", "ignored", "applied"]
+  })
+}
+
+test "a retried is applied if the doubt is a refused try, and still counts once that's void"
+    with scenarios {
+  with_empty_disk(() => {
+    send(:batch, "1.csv", ["101,25.00,inv-1"])
+    send(:returns, "1.csv", ["101,25.00,R01"])
+    expect log_of(run_once(settle: 10ms)).contains("matched")
+
+    send(:batch, "2.csv", ["101,52.00,inv-1"])
+    send(:commented_decisions, "1.csv", ["re_present,inv-1,101,25.00,R01,2,retried,"])
+    expect log_of(run_once(settle: 10ms)).contains("applied")
+    expect work() == ["needs_review inv-1 101 0", "refused inv-1 101"] and sheet()[1][3] == "52.00"
+    expect outcomes() == ["applied"]
+
+    send(:commented_decisions, "2.csv", ["refused,inv-1,101,52.00,,,void,"])
+    expect log_of(run_once(settle: 10ms)).contains("applied")
+    expect counted_work() == ["presented_again inv-1 101 0 (1 of 2 came back)"]
   })
 }
