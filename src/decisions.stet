@@ -14,7 +14,7 @@ pub data Name {
   retries_left: Text,
 }
 
-// A row of a decisions file. Its payment and its reason may still have the worklist's ' marks.
+// A row of a decisions file. Its payment and its reason may still have an apostrophe added.
 pub data Request { name: Name, choice: Choice, comment: Text, file: Text }
 
 pub type Outcome = applied | ignored
@@ -29,7 +29,7 @@ pub spec fn Decided.is_old_not_sent(self, earlier: [Decided]) -> Bool {
   }
 }
 
-// The text of decided.csv, which is marked for a spreadsheet as the worklist is.
+// The text of decided.csv, which has apostrophes for a spreadsheet as the worklist does.
 pub fn to_csv(all: [Decided]) -> Text {
   var sheet = csv.Writer.for_people(
     ',',

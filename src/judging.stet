@@ -1,6 +1,6 @@
 // Judges a file of decisions against the worklist as it stood before the file, and carries out
 // those that apply.
-import csv
+import ./apostrophes { Fit }
 import ./decisions { Choice, Decided, Name, Outcome, Request }
 import ./doubts { doubtful_payments }
 import ./entries { Entry, Mark, PaymentId, Standing }
@@ -98,8 +98,8 @@ pub fn carry_out(edit ledger: Ledger, earlier: [Decided], requests: [Request]) -
     }
 
     Request { choice, comment, file, .. } = request
-    name = listing.reading(request.name)
-    is_old = choice is :not_sent and is_among(request, name, seen)
+    name = apostrophes.best_reading(request.name, reading => listing.fit(reading))
+    is_old = choice is :not_sent and apostrophes.is_among(request, name, seen)
     taken = if is_old { none } else { listing.take_line(name, choice) }
     is_applied = taken is not none or (choice is :no_retry and listing.payments.has(name.payment))
     if is_applied and choice is :no_retry { ledger.give_up(name.payment) }
@@ -193,16 +193,6 @@ fn not_sent_traces(requests: [Request]) -> Set<Text> {
   }
 
   traces
-}
-
-// The name may have been read either way the first time, and a copy of decided.csv has its comments
-// marked too.
-fn is_among(request: Request, name: Name, rows: Set<(Name, Text)>) -> Bool {
-  claim if rows.has((name, request.comment)) { result }
-
-  [name, unmarked(request.name)].any(each => {
-    rows.has((each, request.comment)) or rows.has((each, csv.unescape_formula(request.comment)))
-  })
 }
 
 fn record_retries(edit ledger: Ledger, retried: Set<PaymentId>) {
@@ -312,33 +302,20 @@ fn Listing.take_line(edit self, name: Name, choice: Choice) -> Line? {
   if suits(choice, try left.first()) { left.pop_front() } else { none }
 }
 
-// A ' may be the worklist's or part of the cell, so we go by which of the two there is.
-fn Listing.reading(self, name: Name) -> Name {
-  claim result.trace == name.trace
-
-  other = unmarked(name)
-  if @fit(name) > @fit(other) { name } else { other }
-}
-
-fn unmarked(name: Name) -> Name {
-  Name {
-    ..name,
-    payment: csv.unescape_formula(name.payment),
-    reason: csv.unescape_formula(name.reason),
+fn Listing.fit(self, name: Name) -> Fit {
+  if @lines.has(name) or @replaced.has(name) {
+    :line
+  } else if @payments.has(name.payment) {
+    :payment
+  } else {
+    :nothing
   }
-}
-
-fn Listing.fit(self, name: Name) -> (Bool, Bool) {
-  (@lines.has(name) or @replaced.has(name), @payments.has(name.payment))
 }
 
 // Of the ids that these rows may mean, those that an original has.
 fn known_payments(ledger: Ledger, requests: [Request]) -> Set<PaymentId> {
-  var named = Set<Text>(), known = Set<PaymentId>()
-  for request in requests {
-    named.extend([copy request.name.payment, csv.unescape_formula(request.name.payment)])
-  }
-
+  named = apostrophes.possible_ids(requests)
+  var known = Set<PaymentId>()
   for _, entry in ledger.entries {
     entry.each_original(original => {
       if named.has(original.payment) { _ = known.add(original.payment) }

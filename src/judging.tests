@@ -1,3 +1,4 @@
+import csv
 import ./entries { Amount, Return }
 import ./formats
 import ./reasons { Code }
@@ -35,10 +36,10 @@ test "no_retry applies to a payment that has no line yet, or only a refused orig
   expect listed(ledger) == ["refused,gas,2,5.00,,", "final_failure,rent,1,5.00,R01,0"]
 }
 
-test "a payment is found with or without the worklist's mark, even if its id begins with one" {
-  (id, marked) = each(("007", "'007"), ("=x", "'=x"), ("'007", "''007"), ("'tis", "'tis"))
+test "a payment is found with or without an apostrophe, even if its id begins with one" {
+  (id, listed_id) = each(("007", "'007"), ("=x", "'=x"), ("'007", "''007"), ("'tis", "'tis"))
   var ledger = ledger_of([sent("1", 5, id)], [])
-  expect decide(edit ledger, [",{each(id, marked)},,,,,no_retry"]) == "applied"
+  expect decide(edit ledger, [",{each(id, listed_id)},,,,,no_retry"]) == "applied"
   expect ledger.given_up.keys() == [id]
 }
 
@@ -77,7 +78,7 @@ test "a line is taken once, by the first row that suits it, as it stood before t
   expect decide(edit ledger, ["final_failure,rent,1,5,R01,0,retried"]) == "ignored"
 }
 
-test "of two ids that differ only by a mark, a row means the one whose line it names" {
+test "of two ids that differ only by an apostrophe, a row means the one whose line it names" {
   var ledger =
     ledger_of([sent("1", 5, "007"), sent("2", 5, "'007")], [returned("1", 5), returned("2", 5)])
   (trace, id) = each(("1", "007"), ("2", "'007"))

@@ -344,8 +344,8 @@ pub fn refused_row(original: Original) -> Row {
   Row { status: :refused, payment, trace, amount, note, file }
 }
 
-// The clerk opens this in a spreadsheet, which would round a trace number that wasn't marked as a
-// code, and would misread accents without the byte-order mark.
+// The clerk opens this in a spreadsheet, which would round a trace number that had no apostrophe
+// before it, and would misread accents without the byte-order mark.
 pub fn to_csv(all: [Row]) -> Text {
   claim csv.Writer.write_record.calls.size == all.size
   claim every row in all {
