@@ -15,6 +15,11 @@ pub spec fn times_accepted(entries: [Entry], payment: Str) -> Int {
   entries.count(entry => entry.original?.payment == payment)
 }
 
+// Whether it has a recorded retry that no batch has yet.
+pub spec fn is_awaited(ledger: Ledger, payment: PaymentId) -> Bool {
+  (ledger.retried.get(payment) else 0) > times_presented(ledger.entries.values(), payment)
+}
+
 pub spec fn times_returned(entries: [Entry], payment: Str) -> Int {
   entries.count(entry => is_returned(entry, payment))
 }
