@@ -4,15 +4,12 @@ import crc
 import file_details
 import file_watch
 import io
-import time
 import ./formats { Kind, Malformed }
+import ./stamps { Stamp }
 
 // A file is moved to `working` before it's read, so that the next one of its name can't replace it
 // while it's being taken in.
 pub type Stage = working | done | rejected
-
-// Most disks allow a name 255 bytes, and the stamp takes some of them.
-const max_name_bytes = 200
 
 // The files that the matcher writes. The tally says how many files the ledger has taken in.
 pub table OwnFile | path: Str {
@@ -176,7 +173,7 @@ fn DropFolder.try_to_collect(self, kind: Kind, entry: io.Entry, edit stamp: Stam
   inbox = @top.subfolder(kind.name)
   if inbox.is_open_for_writing(entry.name) == true { return :waiting }
 
-  while @is_name_used(kind, stamp.before(entry.name)) { stamp.serial += 1 }
+  while @is_name_used(kind, stamp.before(entry.name)) { stamp = stamp.next() }
   stamped = stamp.before(entry.name)
   working = @top.subfolder(place(:working, kind))
   inbox.rename_new(entry.name, stamped, into: working) catch failure {
@@ -198,41 +195,16 @@ fn DropFolder.is_name_used(self, kind: Kind, name: Str) -> Bool {
 // hasn't moved on, or has gone back. The order of a batch and a return file makes no difference.
 // Those that are done count too, since a lost ledger is recovered by taking them in again.
 fn DropFolder.next_stamp(self, kind: Kind) -> Stamp {
-  var stamp = Stamp.now()
+  var stamp = Stamp.at(Clock.now())
   for other in Kind.all {
     names = @list(:working, other) + @list(:done, other)
     latest = names.map(Stamp.on).max() else continue
     may_be_shared = other != kind and other is not :decisions
-    earliest = if may_be_shared { latest } else { Stamp { ..latest, serial: latest.serial + 1 } }
+    earliest = if may_be_shared { latest } else { latest.next() }
     if earliest > stamp { stamp = earliest }
   }
 
   stamp
-}
-
-// What goes before a file's name, since a sender may use the same name every day. It's also the
-// only record of the order that files go in. `serial` tells apart those of one second.
-data Stamp { second: Text, serial: Int = 0 }
-
-Stamp is Ordered
-
-fn Stamp.now() -> Stamp {
-  Stamp { second: time.format(Clock.now()).first_bytes(19).replace(":", "").replace("-", "") + "Z" }
-}
-
-// A name that has no stamp counts as earlier than any that has.
-fn Stamp.on(name: Str) -> Stamp {
-  (second, rest) = name.cut('Z')
-  if second.size != 15 or second.replace("T", "").parse_digits(10) is none {
-    return Stamp { second: "" }
-  }
-
-  Stamp { second: "{second}Z", serial: rest?.cut('-').0.parse_digits(10) else 0 }
-}
-
-fn Stamp.before(self, name: Str) -> Text {
-  serial = if @serial == 0 { "" } else { @serial.zero_pad(6) }
-  "{@second}{serial}-{name.first_bytes(max_name_bytes)}"
 }
 
 // Fails with Malformed if the fault is the file's, and with io.Error if it's the disk's.
