@@ -5,6 +5,7 @@ import file_details
 import file_watch
 import io
 import ./formats { Kind, Malformed }
+import ./order { Collected }
 import ./stamps { Stamp }
 
 // A file is moved to `working` before it's read, so that the next one of its name can't replace it
@@ -128,13 +129,10 @@ pub fn DropFolder.list(self, stage: Stage, kind: Kind) -> List<Text> {
   names.filter(name => not name.starts_with("."))
 }
 
-pub data Collected { kind: Kind, name: Text }
-
-// The files in `working`, in the order that they were collected. Of those with one stamp, the
-// decisions were last.
+// The files in `working`, in the order that they go in.
 pub fn DropFolder.collected(self) -> List<Collected> {
   files = Kind.all.flat_map(kind => @list(:working, kind).map(name => Collected { kind, name }))
-  files.sorted_by(file => (Stamp.on(file.name), file.kind is :decisions))
+  order.sorted(files)
 }
 
 // This changes whenever a rejected file is edited or taken away.
@@ -155,7 +153,7 @@ pub fn DropFolder.collect_unchanged(self, kind: Kind, earlier: [io.Entry]) -> Le
   if earlier.is_empty() { return left }
   before = Map.of(earlier, entry => (entry.name, entry.stat))
 
-  var stamp = @next_stamp(kind)
+  var stamp = order.next_stamp(kind, Stamp.at(Clock.now()), @latest_stamps())
   for entry in @arrivals(kind) {
     is_settled = before.get(entry.name) == entry.stat
     attempt: Attempt = if is_settled { @try_to_collect(kind, entry, edit stamp) } else { :waiting }
@@ -191,20 +189,13 @@ fn DropFolder.is_name_used(self, kind: Kind, name: Str) -> Bool {
   Stage.all.any(stage => @top.subfolder(place(stage, kind)).exists(name))
 }
 
-// A stamp that puts a file of this kind after all that have been collected, even if the clock
-// hasn't moved on, or has gone back. The order of a batch and a return file makes no difference.
-// Those that are done count too, since a lost ledger is recovered by taking them in again.
-fn DropFolder.next_stamp(self, kind: Kind) -> Stamp {
-  var stamp = Stamp.at(Clock.now())
-  for other in Kind.all {
-    names = @list(:working, other) + @list(:done, other)
-    latest = names.map(Stamp.on).max() else continue
-    may_be_shared = other != kind and other is not :decisions
-    earliest = if may_be_shared { latest } else { latest.next() }
-    if earliest > stamp { stamp = earliest }
-  }
-
-  stamp
+// The highest stamp of each kind that has any files. Those that are done count too, since a lost
+// ledger is recovered by taking them in again.
+fn DropFolder.latest_stamps(self) -> List<(Kind, Stamp)> {
+  Kind.all.filter_map(kind => {
+    names = @list(:working, kind) + @list(:done, kind)
+    (kind, try names.map(Stamp.on).max())
+  })
 }
 
 // Fails with Malformed if the fault is the file's, and with io.Error if it's the disk's.

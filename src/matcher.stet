@@ -6,9 +6,10 @@ import error
 import io
 import logging
 import tasks
-import ./folder { Collected, DropFolder, Stage }
+import ./folder { DropFolder, Stage }
 import ./formats { Kind, Malformed }
 import ./intake { Books, Desk }
+import ./order { Collected }
 import ./worklist { Row }
 
 // A watch doesn't see what another machine writes to a shared disk, so we also look this often.
@@ -148,15 +149,13 @@ fn Matcher.try_round(edit self) {
 }
 
 fn Matcher.collect(edit self) {
-  inboxes = Kind.all.map(kind => (kind, @folder.arrivals(kind)))
-  if inboxes.any(((_, files)) => not files.is_empty()) {
+  arrivals = Map.of(Kind.all, kind => (kind, @folder.arrivals(kind)))
+  if arrivals.any((_, files) => not files.is_empty()) {
     @wait_up_to(@settle, time => tasks.sleep(time) is not :woke)
   }
 
-  // Decisions wait for the other inboxes, so that they're judged against all that has arrived, even
-  // if the round is cut short.
-  leftovers = inboxes.chunks_by(((kind, _)) => kind is :decisions).flat_map(together => {
-    tasks.map(together, ((kind, files)) => (kind, @folder.collect_unchanged(kind, files)))
+  leftovers = order.kinds_by_turn().flat_map(together => {
+    tasks.map(together, kind => (kind, @folder.collect_unchanged(kind, arrivals[kind])))
   })
 
   var waiting = Set<Text>(), stuck = Set<Text>()
@@ -178,8 +177,7 @@ fn Matcher.collect(edit self) {
   @stuck = stuck
 }
 
-// A decisions file is judged against just the files that were collected before it. That isn't all
-// of them if its round was cut short.
+// Takes in all that's in working/, which includes whatever an earlier round left there.
 fn take_in_collected(folder: DropFolder) -> List<Handled> {
   claim if succeeds {
     last DropFolder.collected returned files and every file in files { has_handled(result, file) }
@@ -187,19 +185,20 @@ fn take_in_collected(folder: DropFolder) -> List<Handled> {
 
   claim if succeeds and result.is_empty() { take_in never called }
 
-  runs = folder.collected().chunks_by(file => file.kind is :decisions)
+  groups = order.groups(folder.collected())
   var handled = List<Handled>()
-  for done, run in runs {
-    invariant every file in runs[..done].flat_map(files => files) { has_handled(handled, file) }
+  for done, group in groups {
+    invariant every file in groups[..done].flat_map(files => files) { has_handled(handled, file) }
     invariant if handled.is_empty() { take_in never called }
 
-    handled.append(take_in_together(folder, run))
+    handled.append(take_in_together(folder, group))
   }
 
   handled
 }
 
-// Each stream takes its own files in order, so the outcome doesn't depend on which is faster.
+// There's a stream for each kind that the group has. Each takes its own files in order, so the
+// outcome doesn't depend on which is faster.
 fn take_in_together(folder: DropFolder, files: [Collected]) -> List<Handled> {
   claim if succeeds {
     every file in files { has_handled(result, file) }
@@ -207,8 +206,8 @@ fn take_in_together(folder: DropFolder, files: [Collected]) -> List<Handled> {
 
   claim if succeeds and result.is_empty() { take_in never called }
 
-  streams = cores.map([Kind.batches, :returns], kind => take_in_stream(folder, kind, files))
-  streams[0] + streams[1] + take_in_stream(folder, :decisions, files)
+  kinds = Kind.all.filter(kind => files.any(file => file.kind == kind))
+  cores.map(kinds, kind => take_in_stream(folder, kind, files)).flat_map(handled => handled)
 }
 
 spec fn has_handled(all: [Handled], file: Collected) -> Bool {
