@@ -5,6 +5,7 @@ import io
 import ./folder { DropFolder }
 import ./intake { Desk }
 import ./matcher { Matcher }
+import ./storage
 
 // The claims on these functions say what's saved and when a file is put away, so nothing else may
 // do either.
@@ -14,8 +15,8 @@ claim never uses files except [
   DropFolder.lock,
   DropFolder.make_subfolders,
   DropFolder.collect_unchanged,
-  matcher.load_books,
-  Matcher.commit,
+  storage.load_books,
+  storage.commit,
   Matcher.write_worklist,
 ]
 
@@ -37,7 +38,7 @@ fn run(options: Options) {
     fail error.other("another matcher is using this folder")
   }
 
-  with Desk = matcher.load_books(folder) {
+  with Desk = storage.load_books(folder) {
     var running = Matcher.new(folder, options.settle)
     if options.once { running.run_round() } else { running.watch() }
   }

@@ -6,10 +6,11 @@ import error
 import io
 import logging
 import tasks
-import ./folder { DropFolder, Stage }
+import ./folder { DropFolder }
 import ./formats { Kind, Malformed }
-import ./intake { Books, Desk }
+import ./intake { Desk }
 import ./order { Collected }
+import ./storage { Handled }
 import ./worklist { Row }
 
 // A watch doesn't see what another machine writes to a shared disk, so we also look this often.
@@ -35,44 +36,8 @@ pub type Matcher {
   worklist_checksum: u32? = none,
 }
 
-// A file that has been read, and where it's to go.
-data Handled { kind: Kind, name: Text, stage: Stage }
-
 pub fn Matcher.new(take folder: DropFolder, settle: Duration) -> Matcher {
   Matcher { folder, settle }
-}
-
-// Fails if the ledger lacks files that were taken in. Carrying on would drop their held returns,
-// and forget the retries that have been made.
-pub fn load_books(folder: DropFolder) -> Books {
-  tally = load_tally(folder)
-  saved = folder.load(:ledger) else {
-    // A folder from before there were tallies has only done/ to go by.
-    if tally > 0 or Kind.all.any(kind => not folder.list(:done, kind).is_empty()) {
-      fail error.other("the ledger is missing, but files were taken into it")
-    }
-
-    return Books.new()
-  }
-
-  books = Books.decode(saved) else fail error.other("the ledger is damaged")
-  count = books.file_count()
-  if count < tally {
-    fail error.other("the ledger is out of date: it has {count} of the {tally} files taken in")
-  }
-
-  if not intake.has_checksum(saved) {
-    folder.save(:ledger, books.encode())
-    logging.warn("added a checksum to a ledger that had none", [])
-  }
-
-  if count > tally { folder.save(:tally, "{count}\n") }
-  books
-}
-
-fn load_tally(folder: DropFolder) -> Int {
-  saved = folder.load(:tally) else return 0
-  saved.trim().parse_digits(10) else fail error.other("the tally is damaged")
 }
 
 // Runs a round whenever the folder changes. There's nothing to do at a signal, since it's safe to
@@ -123,22 +88,22 @@ pub fn Matcher.run_round(edit self) {
 
 fn Matcher.try_round(edit self) {
   // No file is taken in between saving the books and putting the files away.
-  claim before take_in(_, _, _) { not Matcher.commit called }
+  claim before take_in(_, _, _) { not storage.commit called }
 
   // Whatever is taken in is saved, and then listed.
   claim if succeeds {
-    after take_in(_, _, _) returned _ { Matcher.commit returned _ }
+    after take_in(_, _, _) returned _ { storage.commit returned _ }
   }
 
   claim if succeeds {
-    after Matcher.commit(_, _) returned _ { Matcher.write_worklist returned _ }
+    after storage.commit(_, _) returned _ { Matcher.write_worklist returned _ }
   }
 
   @folder.make_subfolders()  // They may be new, or the clerk may have cleared one away.
   @collect()
 
   handled = take_in_collected(@folder)
-  if not handled.is_empty() { @commit(handled) }
+  if not handled.is_empty() { storage.commit(@folder, handled) }
 
   @check_worklist()
   rejected = @folder.rejected_entries()
@@ -247,25 +212,6 @@ fn take_in(folder: DropFolder, kind: Kind, name: Str) -> Handled {
 
   _ = intake.ingest(delivery)
   Handled { kind, name, stage: :done }
-}
-
-// If this is cut short after the save, the next round knows the files by their fingerprints.
-fn Matcher.commit(self, files: [Handled]) {
-  claim before DropFolder.put_away(_, _, _, _) {
-    DropFolder.save(file: :ledger) returned _ and DropFolder.save(file: :tally) returned _
-  }
-
-  claim before DropFolder.save(_, file, contents) {
-    if file is :ledger {
-      last Desk.encode returned books and contents == books
-    } else {
-      DropFolder.save(file: :ledger) returned _  // So the tally is never ahead of the ledger.
-    }
-  }
-
-  @folder.save(:ledger, Desk.encode())
-  @folder.save(:tally, "{Desk.file_count()}\n")
-  for file in files { @folder.put_away(file.kind, file.name, file.stage) }
 }
 
 // Writes the worklist afresh if someone else has changed it.
