@@ -5,6 +5,7 @@ import io
 import ./folder { DropFolder }
 import ./intake { Desk }
 import ./matcher { Matcher }
+import ./sheets { Sheets }
 import ./storage
 
 // The claims on these functions say what's saved and when a file is put away, so nothing else may
@@ -17,7 +18,7 @@ claim never uses files except [
   DropFolder.collect_unchanged,
   storage.load_books,
   storage.commit,
-  Matcher.write_worklist,
+  Sheets.write_both,
 ]
 
 // Matches the files in FOLDER/returns to those in FOLDER/batches, and writes FOLDER/worklist.csv.

@@ -1,23 +1,19 @@
 // Runs the matcher in rounds. Each one collects files, takes them in, saves the books, puts the
-// files away and writes the worklist. A round that's cut short is finished by the next.
+// files away and writes the sheets. A round that's cut short is finished by the next.
 import cores
-import crc
 import error
 import io
 import logging
 import tasks
 import ./folder { DropFolder }
 import ./formats { Kind, Malformed }
-import ./intake { Desk }
+import ./intake
 import ./order { Collected }
+import ./sheets { Sheets }
 import ./storage { Handled }
-import ./worklist { Row }
 
 // A watch doesn't see what another machine writes to a shared disk, so we also look this often.
 const poll_interval = 30s
-
-// The worklist has to be put right within five seconds of a change, so it's checked this often.
-const check_interval = 1s
 
 const folder_is_gone = "the drop folder has been moved or removed"
 
@@ -26,14 +22,7 @@ pub type Matcher {
   settle: Duration,
   // The files that the last round left, because they were still being written.
   waiting: Set<Text> = Set(),
-  // The folders that it left in an inbox, because it may not move them.
-  stuck: Set<Text> = Set(),
-  // What rejected/ had when the worklist was last written, or none if that has to be written
-  // anyway.
-  rejected: List<io.Entry>? = none,
-  is_watching: Bool = false,
-  // The worklist's checksum when it was last written, or before that, when the watch began.
-  worklist_checksum: u32? = none,
+  sheets: Sheets = Sheets.new(),
 }
 
 pub fn Matcher.new(take folder: DropFolder, settle: Duration) -> Matcher {
@@ -48,26 +37,16 @@ pub fn Matcher.watch(edit self) {
     fail error.other(folder_is_gone)
   }
 
-  @is_watching = true
-  @worklist_checksum = @folder.worklist_checksum()
+  @sheets.start_guarding(@folder)
   while not tasks.is_canceled() {
     @run_round()
     if not @waiting.is_empty() { continue }  // The next round begins by waiting for them.
 
-    @wait_up_to(poll_interval, time => {
+    @sheets.wait_and_check(@folder, poll_interval, time => {
       changes = tasks.limit_waits(time, () => watcher.next()) else return false
       if changes.any(change => change.kind is :watch_ended) { fail error.other(folder_is_gone) }
       true
     })
-  }
-}
-
-// Every wait goes through here, so that the worklist is checked during it. `is_over` waits for the
-// time that it's given, and returns true to end the wait early.
-fn Matcher.wait_up_to<E>(edit self, time: Duration, is_over: fn(Duration) -> Bool fails E) {
-  end = Clock.monotonic() + time
-  while not is_over(min(end - Clock.monotonic(), check_interval)) and Clock.monotonic() < end {
-    @check_worklist()
   }
 }
 
@@ -78,7 +57,7 @@ pub fn Matcher.run_round(edit self) {
     if not @folder.is_in_place() { fail error.other(folder_is_gone) }
     @try_round() catch io.Error(failure) {
       if not (failure.reason is :missing and @folder.has_been_cleared()) { fail failure }
-      @rejected = none  // The worklist may be behind the ledger, so have it written.
+      @sheets.set_stale()  // They may be behind the ledger.
       continue
     }
 
@@ -96,27 +75,26 @@ fn Matcher.try_round(edit self) {
   }
 
   claim if succeeds {
-    after storage.commit(_, _) returned _ { Matcher.write_worklist returned _ }
+    after storage.commit(_, _) returned _ { Sheets.write_both returned _ }
   }
 
   @folder.make_subfolders()  // They may be new, or the clerk may have cleared one away.
   @collect()
 
   handled = take_in_collected(@folder)
-  if not handled.is_empty() { storage.commit(@folder, handled) }
-
-  @check_worklist()
-  rejected = @folder.rejected_entries()
-  if not handled.is_empty() or @rejected != rejected {
-    @write_worklist()
-    @rejected = rejected
+  if not handled.is_empty() {
+    storage.commit(@folder, handled)
+    @sheets.set_stale()
   }
+
+  @sheets.check(@folder)
+  @sheets.update(@folder)
 }
 
 fn Matcher.collect(edit self) {
   arrivals = Map.of(Kind.all, kind => (kind, @folder.arrivals(kind)))
   if arrivals.any((_, files) => not files.is_empty()) {
-    @wait_up_to(@settle, time => tasks.sleep(time) is not :woke)
+    @sheets.wait_and_check(@folder, @settle, time => tasks.sleep(time) is not :woke)
   }
 
   leftovers = order.kinds_by_turn().flat_map(together => {
@@ -133,13 +111,12 @@ fn Matcher.collect(edit self) {
     logging.info("left a file that's still being written", [("file", "{name}")])
   }
 
-  for name in stuck.difference(@stuck) {
+  for name in stuck.difference(@sheets.stuck) {
     logging.warn("left a folder that the matcher may not move", [("file", "{name}")])
   }
 
-  if stuck != @stuck { @rejected = none }
   @waiting = waiting
-  @stuck = stuck
+  @sheets.set_stuck(stuck)
 }
 
 // Takes in all that's in working/, which includes whatever an earlier round left there.
@@ -212,59 +189,4 @@ fn take_in(folder: DropFolder, kind: Kind, name: Str) -> Handled {
 
   _ = intake.ingest(delivery)
   Handled { kind, name, stage: :done }
-}
-
-// Writes the worklist afresh if someone else has changed it.
-fn Matcher.check_worklist(edit self) {
-  if not @is_watching { return }
-  is_same = @folder.worklist_checksum() == @worklist_checksum
-  if is_same and not @folder.is_unusable(:worklist) { return }
-
-  @write_worklist()
-  logging.warn("someone else changed the worklist, so it was written afresh", [])
-}
-
-fn Matcher.write_worklist(edit self) {
-  claim if succeeds {
-    DropFolder.save(file: :worklist) returned _ and DropFolder.save(file: :decided) returned _
-  }
-
-  // What's saved has all of the ledger's lines, after those for rejected files.
-  claim before DropFolder.save(_, file, contents) {
-    if file is :decided {
-      last Desk.decided_sheet returned sheet and contents == sheet
-    } else {
-      any worklist.to_csv(listed) returned sheet {
-        contents == sheet and last Desk.rows returned rows and listed.ends_with(rows)
-      }
-    }
-  }
-
-  rejected = Kind.all.flat_map(kind => {
-    @folder.list(:rejected, kind).filter_map(name => @rejected_row(kind, name))
-  })
-
-  note = "it's a folder, and the matcher has no permission to move it"
-  stuck = @stuck.map(file => Row { status: :rejected_file, note, file })
-  text = worklist.to_csv(rejected + stuck + Desk.rows())
-  @folder.save_sheet(:worklist, text)
-  @worklist_checksum = crc.crc32(0, text)
-  @folder.save_sheet(:decided, Desk.decided_sheet())
-}
-
-// A rejected file may have returns in it, so it's listed until the clerk takes it away. It's read
-// again each time, which tells the clerk whether a correction has worked.
-fn Matcher.rejected_row(self, kind: Kind, name: Str) -> Row? {
-  note = {
-    _ = formats.parse(kind, name, @folder.read(:rejected, kind, name))
-    "it can be read now, so move it back to {kind.name}/"
-  } catch e {
-    match e {
-      Malformed(malformed) => malformed.problem
-      io.Error(failure) if failure.reason is :missing => return none
-      io.Error(failure) => "{failure}"  // The clerk may be in the middle of saving it.
-    }
-  }
-
-  Row { status: :rejected_file, note, file: "rejected/{kind.name}/{name}" }
 }
