@@ -7,6 +7,7 @@ import ./intake { Desk }
 import ./matcher { Matcher }
 import ./sheets { Sheets }
 import ./storage
+import ./watching
 
 // The claims on these functions say what's saved and when a file is put away, so nothing else may
 // do either.
@@ -41,7 +42,7 @@ fn run(options: Options) {
 
   with Desk = storage.load_books(folder) {
     var running = Matcher.new(folder, options.settle)
-    if options.once { running.run_round() } else { running.watch() }
+    if options.once { running.run_round() } else { watching.watch(edit running) }
   }
 }
 

@@ -12,42 +12,18 @@ import ./order { Collected }
 import ./sheets { Sheets }
 import ./storage { Handled }
 
-// A watch doesn't see what another machine writes to a shared disk, so we also look this often.
-const poll_interval = 30s
-
-const folder_is_gone = "the drop folder has been moved or removed"
+pub const folder_is_gone = "the drop folder has been moved or removed"
 
 pub type Matcher {
-  folder: DropFolder,
+  pub readonly folder: DropFolder,
   settle: Duration,
   // The files that the last round left, because they were still being written.
-  waiting: Set<Text> = Set(),
-  sheets: Sheets = Sheets.new(),
+  pub readonly waiting: Set<Text> = Set(),
+  pub sheets: Sheets = Sheets.new(),
 }
 
 pub fn Matcher.new(take folder: DropFolder, settle: Duration) -> Matcher {
   Matcher { folder, settle }
-}
-
-// Runs a round whenever the folder changes. There's nothing to do at a signal, since it's safe to
-// stop at any point.
-pub fn Matcher.watch(edit self) {
-  // The watch begins before the first round, so that no file can arrive unseen between the two.
-  var watcher = @folder.watch() catch io.Error { reason: :missing, .. } {
-    fail error.other(folder_is_gone)
-  }
-
-  @sheets.start_guarding(@folder)
-  while not tasks.is_canceled() {
-    @run_round()
-    if not @waiting.is_empty() { continue }  // The next round begins by waiting for them.
-
-    @sheets.wait_and_check(@folder, poll_interval, time => {
-      changes = tasks.limit_waits(time, () => watcher.next()) else return false
-      if changes.any(change => change.kind is :watch_ended) { fail error.other(folder_is_gone) }
-      true
-    })
-  }
 }
 
 // The round begins again if the clerk clears a folder away in the middle of it. If the drop folder
