@@ -7,8 +7,7 @@ pub type Ledger {
   pub readonly entries: Map<Trace, Entry> = Map(),
   // The payments that have been marked `no_retry`.
   pub readonly given_up: Set<PaymentId> = Set(),
-  // Which of its presentations a payment's latest recorded retry is. So the retry counts at once,
-  // and no more when the batches come to have that many.
+  // Which of a payment's tries its latest recorded retry is. payments.stet says how that's counted.
   pub readonly retried: Map<PaymentId, Size> = Map(),
   // How many of a payment's recorded retries have been taken back, if any have.
   pub readonly not_sent: Map<PaymentId, Int> = Map(),

@@ -37,9 +37,7 @@ pub fn Listing.of(ledger: Ledger, requests: [Request], closed_traces: Set<Text>)
     if not (closed_traces.has(trace) or (returned.is_open and traces.has(trace))) { continue }
     row = worklist.payment_row(ledger, payment, returned, doubtful.get(payment))
     listing.add(row, :payment(row.status), if returned.is_open { :open } else { :closed })
-    if (ledger.retried.get(payment) else 0) > returned.presentations {
-      _ = listing.awaited.add(payment)
-    }
+    if returned.awaits_retry(ledger, payment) { _ = listing.awaited.add(payment) }
 
     if row.status is :needs_review {
       usual = row_but_for_doubt(ledger, payment, returned)

@@ -1,5 +1,22 @@
 // Gathers each payment's history, which the ledger has under the trace numbers that it went out
 // with.
+//
+// A payment's tries are counted in three ways:
+// - `accepted` is how many of its originals stand. A refused one never counts.
+// - `presentations` adds the refused originals that the bank may have tried anyway. It's only more
+//   than `accepted` while the payment is in doubt.
+// - `Ledger.retried` is which try the clerk's latest recorded retry is: one more than `accepted`
+//   was at the time. It's ahead of `presentations` until a batch has that retry.
+//
+// The worklist goes by `Returned.tries`, which is the larger of the last two. So a recorded retry
+// counts at once, and not again when its batch comes. For example:
+//
+//     after                          accepted  presentations  retried  tries
+//     a batch has 101, for 25.00     1         1              none     1
+//     the clerk records a retry      1         1              2        2
+//     a batch has 101, for 52.00     1         2              2        2
+//     the clerk makes that one void  1         1              2        2
+//     a batch has 102, for 25.00     2         2              2        2
 import ./entries { Entry, Original, PaymentId, Return }
 import ./ledger { Ledger }
 import ./reasons { Code }
@@ -10,7 +27,6 @@ pub spec fn times_presented(entries: [Entry], payment: Str) -> Int {
   entries.sum(entry => presentations_in(entry, payment))
 }
 
-// Its presentations that weren't refused.
 pub spec fn times_accepted(entries: [Entry], payment: Str) -> Int {
   entries.count(entry => entry.original?.payment == payment)
 }
@@ -69,11 +85,15 @@ spec fn codes_in(entry: Entry, payment: Str) -> List<Code> {
   entry.returns.filter(item => item.amount == first.amount).map(item => item.code)
 }
 
-// What the three counts say of each entry, in terms of its own fields.
+// What `times_presented`, `times_returned` and `codes_of` say of each entry, in terms of its own
+// fields.
 pub proof fn history_is_whole(entries: [Entry], payment: Str) {
+  // Each original that stands is a presentation, and so is each one that has come back.
   claim entries.count(entry => entry.original?.payment == payment)
     <= times_presented(entries, payment)
   claim times_returned(entries, payment) <= times_presented(entries, payment)
+
+  // If all its presentations are back, it stands and is matched in each entry that it counts in.
   claim if times_returned(entries, payment) == times_presented(entries, payment) {
     every entry in entries {
       if entry.counts_for(payment) {
@@ -82,6 +102,7 @@ pub proof fn history_is_whole(entries: [Entry], payment: Str) {
     }
   }
 
+  // Its codes include that of every return for the right amount.
   claim every entry in entries {
     every item in entry.returns {
       if entry.original?.payment == payment and entry.original?.amount == item.amount {
@@ -99,8 +120,17 @@ pub data Returned {
   codes: List<Code> = [],
   matches: Size = 0,
   presentations: Size = 0,
-  accepted: Size = 0,  // The presentations that weren't refused.
+  accepted: Size = 0,
   is_open: Bool = false,
+}
+
+pub fn Returned.tries(self, ledger: Ledger, payment: PaymentId) -> Size {
+  max(@presentations, ledger.retried.get(payment) else 0)
+}
+
+// Whether the last of its tries is a recorded retry that no batch has yet.
+pub fn Returned.awaits_retry(self, ledger: Ledger, payment: PaymentId) -> Bool {
+  @tries(ledger, payment) > @presentations
 }
 
 pub fn returned_payments(ledger: Ledger) -> Map<PaymentId, Returned> {

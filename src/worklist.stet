@@ -216,10 +216,10 @@ pub fn payment_row(ledger: Ledger, payment: PaymentId, returned: Returned, doubt
     and every code in returned.codes { left <= retry_limit(code) }
 
   Returned { latest, codes, matches, .. } = returned
-  presentations = max(returned.presentations, ledger.retried.get(payment) else 0)
+  tries = returned.tries(ledger, payment)
   decision = reasons.decide(History {
-    presentations,
-    outstanding: presentations - matches,
+    presentations: tries,
+    outstanding: tries - matches,
     codes: codes.sorted(),
   })
 
@@ -237,7 +237,7 @@ pub fn payment_row(ledger: Ledger, payment: PaymentId, returned: Returned, doubt
     amount: latest.amount,
     reason: decision.code,
     retries_left: decision.allowance,
-    note: "{reasons.meaning(decision.code)} ({matches} of {presentations} came back{not_sent})",
+    note: "{reasons.meaning(decision.code)} ({matches} of {tries} came back{not_sent})",
     file: latest.file,
   }
 
