@@ -179,7 +179,7 @@ pub fn returned_payments(ledger: Ledger) -> Map<PaymentId, Returned> {
       )
     }
 
-    count_presentations(edit payments, ledger.entries.value_at(at))
+    count_originals(edit payments, ledger.entries.value_at(at))
   }
 
   payments
@@ -239,7 +239,14 @@ spec fn has_counted(was: Returned?, now: Returned?, more: Int, accepted: Int, op
     and (after.latest, after.codes, after.matches) == (before.latest, before.codes, before.matches)
 }
 
-fn count_presentations(edit payments: Map<PaymentId, Returned>, entry: Entry) {
+// What an original adds to its payment's counts.
+table Role    | presentations: Size | accepted: Size {
+  standing    | 1                   | 1
+  refused_try | 1                   | 0
+  not_a_try   | 0                   | 0
+}
+
+fn count_originals(edit payments: Map<PaymentId, Returned>, entry: Entry) {
   claim every payment: PaymentId {
     has_counted(
       (old payments).get(payment),
@@ -251,7 +258,7 @@ fn count_presentations(edit payments: Map<PaymentId, Returned>, entry: Entry) {
   }
 
   original = entry.original else return
-  add_original(edit payments, entry, original, is_presentation: true, is_accepted: true)
+  count_original(edit payments, entry, original, :standing)
 
   // Refusing an original doesn't stop the bank from trying it. So it counts against its payment,
   // unless it's only the same row sent again, or is void.
@@ -270,30 +277,35 @@ fn count_presentations(edit payments: Map<PaymentId, Returned>, entry: Entry) {
     }
 
     is_repeat = other.payment == original.payment and other.amount == original.amount
-    is_presentation = not is_repeat and entry.refusal_mark(at) is not :void
-    add_original(edit payments, entry, other, is_presentation, is_accepted: false)
+    role: Role = if is_repeat or entry.refusal_mark(at) is :void {
+      :not_a_try
+    } else {
+      :refused_try
+    }
+
+    count_original(edit payments, entry, other, role)
   }
 }
 
-fn add_original(
+// Whatever its role, an original keeps its payment's line open until that's closed in this entry.
+fn count_original(
   edit payments: Map<PaymentId, Returned>,
   entry: Entry,
   original: Original,
-  is_presentation: Bool,
-  is_accepted: Bool,
+  role: Role,
 ) {
   claim every payment: PaymentId {
     has_counted(
       (old payments).get(payment),
       payments.get(payment),
-      Int(original.payment == payment and is_presentation),
-      Int(original.payment == payment and is_accepted),
+      if original.payment == payment { role.presentations } else { 0 },
+      if original.payment == payment { role.accepted } else { 0 },
       original.payment == payment and not entry.has_closed(payment),
     )
   }
 
   edit returned = payments.get(original.payment) else return
-  if is_presentation { returned.presentations += 1 }
-  if is_accepted { returned.accepted += 1 }
+  returned.presentations += role.presentations
+  returned.accepted += role.accepted
   if not entry.has_closed(original.payment) { returned.is_open = true }
 }
