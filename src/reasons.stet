@@ -34,10 +34,10 @@ pub data History { presentations: Size, outstanding: Size, codes: List<Code> }
 pub type Verdict = present_again | final_code | retries_used | outstanding
 
 // `code` is the one that decided it, and `allowance` is how many retries the clerk has left.
-pub data Decision { verdict: Verdict, code: Code, allowance: Size }
+pub data Assessment { verdict: Verdict, code: Code, allowance: Size }
 
 // The strictest code decides, so the order in which the returns arrived makes no difference.
-pub fn decide(history: History) -> Decision {
+pub fn assess(history: History) -> Assessment {
   claim history.codes.has(result.code)
   claim every code in history.codes { result.allowance <= retry_limit(code) }
   claim (result.verdict is :present_again) == (result.allowance > 0)
@@ -65,12 +65,12 @@ pub fn decide(history: History) -> Decision {
   limit = retry_limit(strictest)
   retries_made = history.presentations - 1
   if limit == 0 {
-    Decision { verdict: :final_code, code: strictest, allowance: 0 }
+    Assessment { verdict: :final_code, code: strictest, allowance: 0 }
   } else if history.outstanding > 0 {
-    Decision { verdict: :outstanding, code: strictest, allowance: 0 }
+    Assessment { verdict: :outstanding, code: strictest, allowance: 0 }
   } else if retries_made >= limit {
-    Decision { verdict: :retries_used, code: strictest, allowance: 0 }
+    Assessment { verdict: :retries_used, code: strictest, allowance: 0 }
   } else {
-    Decision { verdict: :present_again, code: strictest, allowance: limit - retries_made }
+    Assessment { verdict: :present_again, code: strictest, allowance: limit - retries_made }
   }
 }

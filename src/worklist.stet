@@ -217,13 +217,13 @@ pub fn payment_row(ledger: Ledger, payment: PaymentId, returned: Returned, doubt
 
   Returned { latest, codes, matches, .. } = returned
   tries = returned.tries(ledger, payment)
-  decision = reasons.decide(History {
+  assessment = reasons.assess(History {
     presentations: tries,
     outstanding: tries - matches,
     codes: codes.sorted(),
   })
 
-  status: Status = match decision.verdict {
+  status: Status = match assessment.verdict {
     :present_again => :re_present
     :final_code | :retries_used => :final_failure
     :outstanding => :presented_again
@@ -235,9 +235,9 @@ pub fn payment_row(ledger: Ledger, payment: PaymentId, returned: Returned, doubt
     payment,
     trace: latest.trace,
     amount: latest.amount,
-    reason: decision.code,
-    retries_left: decision.allowance,
-    note: "{reasons.meaning(decision.code)} ({matches} of {tries} came back{not_sent})",
+    reason: assessment.code,
+    retries_left: assessment.allowance,
+    note: "{reasons.meaning(assessment.code)} ({matches} of {tries} came back{not_sent})",
     file: latest.file,
   }
 
