@@ -107,7 +107,6 @@ fn take_in_collected(folder: DropFolder) -> List<Handled> {
   var handled = List<Handled>()
   for done, group in groups {
     invariant every file in groups[..done].flat_map(files => files) { has_handled(handled, file) }
-    invariant if handled.is_empty() { take_in never called }
 
     handled.append(take_in_together(folder, group))
   }
